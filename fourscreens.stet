@@ -1,0 +1,1 @@
+// Simulates video players that share one home server.
