@@ -1,0 +1,56 @@
+// What a caller supplies: a server, its titles, and the people who watch them.
+
+import json { Json }
+
+// These limits keep every total within 64 bits, since no total exceeds a speed times a time.
+pub const max_ms = 1_000_000_000  // About 11 days.
+const max_bytes = 1_000_000_000_000
+const max_power = 1_000_000_000
+
+pub type Millis = Int where 0 <= it <= max_ms
+pub type Length = Int where 1 <= it <= max_ms
+pub type ByteCount = Int where 1 <= it <= max_bytes
+pub type Power = Int where 1 <= it <= max_power
+pub type Height = Int where it >= 1
+
+pub data Scenario {
+  server: Server,
+  titles: List<Title> = [],
+  viewers: List<Viewer> = [],
+  until_ms: Length = max_ms,  // The run ends here, or sooner if nothing more can happen.
+}
+
+pub Scenario is Json
+
+pub data Server {
+  disk_bytes_per_second: ByteCount,
+  upload_bytes_per_second: ByteCount,
+  conversion_power: Power,  // In any unit, as long as each recipe's cost uses the same one.
+}
+
+pub data Title { name: Text, segment_ms: Length, formats: List<Format> = [] }
+
+pub data Format {
+  name: Text,
+  codec: Text,
+  height: Height,
+  segment_bytes: List<ByteCount> = [],
+  recipe: Recipe? = none,  // A format that has none is already stored on the disk.
+}
+
+pub data Recipe {
+  from: Text,   // The name of a stored format of the same title.
+  cost: Power,  // The power that converts a second of video in a second.
+}
+
+pub data Viewer { name: Text, title: Text, device: Device, actions: List<Action> = [] }
+
+pub data Device {
+  codecs: List<Text> = [],
+  max_height: Height,
+  buffer_ms: Length = 30_000,  // It downloads while it holds less video than this.
+  start_ms: Length = 4_000,    // A pause lasts until it holds this much, or the rest of the title.
+}
+
+pub data Action { at_ms: Millis, press: Button }
+pub type Button = play
