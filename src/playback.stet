@@ -1,0 +1,71 @@
+// A player's buffer, and the record of what it has shown. Only this module can add to that record.
+
+import ./downloads { Download }
+import ./scenario { Length, Millis }
+
+// An unbroken stretch of one segment on the screen.
+pub data Showing {
+  at_ms: Millis,  // When it began.
+  from_ms: Size,  // The part of the title that it covers.
+  to_ms: Size,
+  download: Size,  // An index into `arrived`.
+}
+
+pub type Playback {
+  pub readonly segment_ms: Length,
+  pub readonly position_ms: Size = 0,
+  pub readonly showings: List<Showing> = [],
+
+  // Every download that has ever arrived. The buffer is those from `front` on, and it starts with
+  // the segment that the position is in.
+  pub readonly arrived: List<Download> = [],
+  front: Size = 0,
+}
+
+pub fn Playback.new(segment_ms: Length) -> Playback { Playback { segment_ms } }
+
+fn Playback.segment(self) -> Int { @position_ms / @segment_ms }
+
+// Returns the first segment that the buffer lacks.
+pub fn Playback.next_segment(self) -> Int { @segment() + @arrived.size - @front }
+
+pub fn Playback.is_empty(self) -> Bool { @front == @arrived.size }
+
+pub fn Playback.buffered_ms(self) -> Int {
+  if @is_empty() { 0 } else { @next_segment() * @segment_ms - @position_ms }
+}
+
+pub fn Playback.ms_left_in_segment(self) -> Int { (@segment() + 1) * @segment_ms - @position_ms }
+
+pub fn Playback.add(edit self, take download: Download) {
+  require download.has_arrived(), download.segment == @next_segment()
+
+  @arrived.push(download)
+}
+
+// Shows the next `ms` of the segment at the front of the buffer.
+pub fn Playback.show(edit self, now: Millis, ms: Length) {
+  require not @is_empty(), ms <= @ms_left_in_segment()
+
+  showing = Showing {
+    at_ms: now,
+    from_ms: @position_ms,
+    to_ms: @position_ms + ms,
+    download: @front,
+  }
+
+  if edit @showings.last() is some(last) and last.runs_into(showing) {
+    last.to_ms = showing.to_ms
+  } else {
+    @showings.push(showing)
+  }
+
+  if ms == @ms_left_in_segment() { @front += 1 }
+  @position_ms += ms
+}
+
+pub fn Showing.duration_ms(self) -> Int { @to_ms - @from_ms }
+
+fn Showing.runs_into(self, next: Showing) -> Bool {
+  next.download == @download and next.at_ms == @at_ms + @duration_ms()
+}
