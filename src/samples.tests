@@ -1,6 +1,9 @@
 // Small titles and viewers, whose numbers are easy to follow by hand.
 
-import ./scenario { Action, ByteCount, Device, Format, Height, Power, Recipe, Title, Viewer }
+import ./scenario {
+  Action, Button, ByteCount, Device, Format, Height, Millis, Power, Recipe, Scenario, Server, Title,
+  Viewer,
+}
 
 pub fn stored(name: Str, height: Height, bytes: ByteCount, count: Size = 4) -> Format {
   Format { name, codec: "h264", height, segment_bytes: List.filled(count, bytes) }
@@ -18,9 +21,19 @@ pub fn film(take formats: List<Format>) -> Title {
 // It starts as soon as it has one segment.
 pub fn tv() -> Device { Device { codecs: ["h264"], max_height: 1080, start_ms: 1 } }
 
-pub fn viewer(
-  name: Str,
-  take actions: List<Action> = [Action { at_ms: 0, press: :play }],
-) -> Viewer {
+pub fn viewer(name: Str, take actions: List<Action> = [at(0, :play)]) -> Viewer {
   Viewer { name, title: "film", device: tv(), actions }
 }
+
+// A segment of 1,000 bytes takes 10 ms to read and 100 ms to send.
+pub const server = Server {
+  disk_bytes_per_second: 100_000,
+  upload_bytes_per_second: 10_000,
+  conversion_power: 100,
+}
+
+pub fn night(take formats: List<Format>, take viewers: List<Viewer>) -> Scenario {
+  Scenario { server, titles: [film(formats)], viewers }
+}
+
+pub fn at(at_ms: Millis, press: Button) -> Action { Action { at_ms, press } }

@@ -1,0 +1,93 @@
+// One viewer's player: what it requests, when it shows video and when it has to wait.
+
+import ./catalog { Film, can_play }
+import ./downloads { Download }
+import ./jobs { Share }
+import ./playback { Playback }
+import ./scenario { Action, Button, Device, Length, Millis, Viewer }
+
+pub type Mode = stopped | playing
+
+pub type Player {
+  pub readonly name: Text,
+  pub readonly film: Frozen<Film>,
+  device: Device,
+  actions: Deque<Action>,  // The ones still to come, in order.
+  pub readonly mode: Mode = :stopped,
+  is_buffering: Bool = false,
+  pub readonly download: Download? = none,  // The one that's on its way.
+  pub readonly playback: Playback,
+}
+
+pub fn Player.new(viewer: Viewer, take film: Frozen<Film>) -> Player {
+  Player {
+    name: viewer.name,
+    device: viewer.device,
+    actions: Deque.of(viewer.actions.sorted_by(action => action.at_ms)),
+    playback: Playback(film.segment_ms),
+    film,
+  }
+}
+
+// Makes the decisions that are due at this instant.
+pub fn Player.react(edit self, now: Millis) {
+  while @actions.first() is some(action) and action.at_ms <= now {
+    @press(action.press)
+    @actions.pop_front()
+  }
+
+  if @is_at_end() { @mode = :stopped }
+  if @mode is :stopped { return }
+
+  if @playback.is_empty() { @is_buffering = true }
+  if @has_enough_to_start() { @is_buffering = false }
+  if @ms_until_request() == 0 { @request(now) }
+}
+
+// Returns how long the player can go before it has to react again, unless its download arrives
+// first. Returns none if it never will.
+pub fn Player.ms_until_decision(self, now: Millis) -> Int? {
+  until_action = @actions.first().map(action => action.at_ms - now)
+  if not @is_showing() { return until_action }
+  sooner(until_action, sooner(@playback.ms_left_in_segment(), @ms_until_request()))
+}
+
+pub fn sooner(a: Int?, b: Int?) -> Int? { min(a else return b, b else return a) }
+
+// Lets time pass. The download, if there is one, gets `share`.
+pub fn Player.advance(edit self, now: Millis, ms: Length, share: Share?) {
+  if @is_showing() { @playback.show(now, ms) }
+
+  var download = @download.take() else return
+  download.advance(share else panic("every download has a share"), ms)
+  if download.has_arrived() { @playback.add(download) } else { @download = download }
+}
+
+pub fn Player.is_at_end(self) -> Bool { @playback.position_ms == @film.length_ms() }
+
+fn Player.is_showing(self) -> Bool { @mode is :playing and not @is_buffering }
+
+fn Player.has_the_rest(self) -> Bool { @playback.next_segment() == @film.segment_count }
+
+fn Player.has_enough_to_start(self) -> Bool {
+  @playback.buffered_ms() >= @device.start_ms or @has_the_rest()
+}
+
+// Returns how much video has to be shown before the next request, or none if none is coming.
+fn Player.ms_until_request(self) -> Int? {
+  if @download is not none or @has_the_rest() { return none }
+  max(@playback.buffered_ms() - @device.buffer_ms + 1, 0)
+}
+
+fn Player.request(edit self, now: Millis) {
+  encoding = @film.encodings.find_where(each => can_play(@device, each))
+    else panic("a viewer who can't play any format is refused")
+
+  @download = Download(@film, @playback.next_segment(), encoding, now)
+}
+
+fn Player.press(edit self, button: Button) {
+  match button {
+    :play => @mode = :playing
+  }
+}

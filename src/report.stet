@@ -1,0 +1,71 @@
+// What a caller gets back.
+
+import json { Json }
+
+import ./evening { Evening }
+import ./player { Player }
+
+pub data Report { ended_ms: Int, viewers: List<ViewerReport> }
+
+pub Report is Json
+
+pub data ViewerReport {
+  name: Text,
+  outcome: Outcome,
+  requests: List<Request>,
+  showings: List<Showing>,
+}
+
+// How things stood when the run ended. It's `watching` only if `until_ms` cut the viewer off.
+pub type Outcome = finished | stopped | watching
+
+pub data Request { at_ms: Int, duration_ms: Int, segment: Int, format: Text, has_arrived: Bool }
+
+// An unbroken stretch of one segment on the screen, which starts `position_ms` into the title.
+pub data Showing { at_ms: Int, duration_ms: Int, position_ms: Int, segment: Int, format: Text }
+
+pub fn Report.of(evening: Evening) -> Report {
+  Report { ended_ms: evening.now, viewers: evening.players.map(viewer_report) }
+}
+
+fn viewer_report(player: Player) -> ViewerReport {
+  ViewerReport {
+    name: player.name,
+    outcome: outcome(player),
+    requests: requests(player),
+    showings: showings(player),
+  }
+}
+
+fn outcome(player: Player) -> Outcome {
+  if player.is_at_end() { return :finished }
+  match player.mode {
+    :stopped => :stopped
+    :playing => :watching
+  }
+}
+
+fn requests(player: Player) -> List<Request> {
+  var downloads = copy player.playback.arrived
+  if player.download is some(download) { downloads.push(download) }
+  downloads.map(download => Request {
+    at_ms: download.requested_ms,
+    duration_ms: download.elapsed_ms,
+    segment: download.segment,
+    format: player.film.encodings[download.encoding].name,
+    has_arrived: download.has_arrived(),
+  })
+}
+
+fn showings(player: Player) -> List<Showing> {
+  player.playback.showings.map(showing => {
+    download = player.playback.arrived[showing.download]
+    Showing {
+      at_ms: showing.at_ms,
+      duration_ms: showing.duration_ms(),
+      position_ms: showing.from_ms,
+      segment: download.segment,
+      format: player.film.encodings[download.encoding].name,
+    }
+  })
+}
