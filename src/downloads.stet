@@ -2,14 +2,15 @@
 
 import ./catalog { Film }
 import ./jobs { Job, Share, transfer }
+import ./pauses { Delays }
 import ./scenario { Length, Millis }
 
 pub data Download {
   segment: Size,
   encoding: Size,
   requested_ms: Millis,
-  elapsed_ms: Size = 0,
   job: Job,
+  delays: Delays = Delays {},
 }
 
 pub fn Download.new(film: Film, segment: Size, encoding: Size, now: Millis) -> Download {
@@ -21,6 +22,6 @@ pub fn Download.new(film: Film, segment: Size, encoding: Size, now: Millis) -> D
 pub fn Download.has_arrived(self) -> Bool { @job.is_done() }
 
 pub fn Download.advance(edit self, share: Share, ms: Length) {
-  @elapsed_ms += ms
+  @delays.add(share, ms)
   @job.advance(share, ms)
 }

@@ -3,6 +3,7 @@
 import ./catalog { Film, can_play }
 import ./downloads { Download }
 import ./jobs { Share }
+import ./pauses { Pause, Reason, record_wait }
 import ./playback { Playback }
 import ./scenario { Action, Button, Device, Length, Millis, Viewer }
 
@@ -14,9 +15,10 @@ pub type Player {
   device: Device,
   actions: Deque<Action>,  // The ones still to come, in order.
   pub readonly mode: Mode = :stopped,
-  is_buffering: Bool = false,
+  waiting_for: Reason? = none,              // Why it can't show video yet, if it can't.
   pub readonly download: Download? = none,  // The one that's on its way.
   pub readonly playback: Playback,
+  pub readonly pauses: List<Pause> = [],
 }
 
 pub fn Player.new(viewer: Viewer, take film: Frozen<Film>) -> Player {
@@ -39,8 +41,8 @@ pub fn Player.react(edit self, now: Millis) {
   if @is_at_end() { @mode = :stopped }
   if @mode is :stopped { return }
 
-  if @playback.is_empty() { @is_buffering = true }
-  if @has_enough_to_start() { @is_buffering = false }
+  if @playback.is_empty() and @waiting_for is none { @waiting_for = :stall }
+  if @has_enough_to_start() { @waiting_for = none }
   if @ms_until_request() == 0 { @request(now) }
 }
 
@@ -59,13 +61,25 @@ pub fn Player.advance(edit self, now: Millis, ms: Length, share: Share?) {
   if @is_showing() { @playback.show(now, ms) }
 
   var download = @download.take() else return
-  download.advance(share else panic("every download has a share"), ms)
+  given = share else panic("every download has a share")
+  if @mode is :playing and @waiting_for is some(reason) {
+    pause = Pause {
+      at_ms: now,
+      position_ms: @playback.position_ms,
+      reason,
+      delays: download.delays,
+    }
+
+    record_wait(edit @pauses, pause, given, ms)
+  }
+
+  download.advance(given, ms)
   if download.has_arrived() { @playback.add(download) } else { @download = download }
 }
 
 pub fn Player.is_at_end(self) -> Bool { @playback.position_ms == @film.length_ms() }
 
-fn Player.is_showing(self) -> Bool { @mode is :playing and not @is_buffering }
+fn Player.is_showing(self) -> Bool { @mode is :playing and @waiting_for is none }
 
 fn Player.has_the_rest(self) -> Bool { @playback.next_segment() == @film.segment_count }
 
@@ -88,6 +102,9 @@ fn Player.request(edit self, now: Millis) {
 
 fn Player.press(edit self, button: Button) {
   match button {
-    :play => @mode = :playing
+    :play => {
+      if @mode is :stopped { @waiting_for = :start }
+      @mode = :playing
+    }
   }
 }

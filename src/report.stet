@@ -3,6 +3,8 @@
 import json { Json }
 
 import ./evening { Evening }
+import ./jobs { Resource }
+import ./pauses { Delays, Reason }
 import ./player { Player }
 
 pub data Report { ended_ms: Int, viewers: List<ViewerReport> }
@@ -12,12 +14,23 @@ pub Report is Json
 pub data ViewerReport {
   name: Text,
   outcome: Outcome,
+  pauses: List<Pause>,
   requests: List<Request>,
   showings: List<Showing>,
 }
 
 // How things stood when the run ended. It's `watching` only if `until_ms` cut the viewer off.
 pub type Outcome = finished | stopped | watching
+
+// A time when the viewer wanted video and had to wait.
+pub data Pause {
+  at_ms: Int,
+  duration_ms: Int,
+  position_ms: Int,
+  reason: Reason,
+  bottleneck: Resource,  // Where the segments that it waited for spent the most time.
+  delays: Delays,
+}
 
 pub data Request { at_ms: Int, duration_ms: Int, segment: Int, format: Text, has_arrived: Bool }
 
@@ -32,6 +45,7 @@ fn viewer_report(player: Player) -> ViewerReport {
   ViewerReport {
     name: player.name,
     outcome: outcome(player),
+    pauses: pauses(player),
     requests: requests(player),
     showings: showings(player),
   }
@@ -45,12 +59,23 @@ fn outcome(player: Player) -> Outcome {
   }
 }
 
+fn pauses(player: Player) -> List<Pause> {
+  player.pauses.map(pause => Pause {
+    at_ms: pause.at_ms,
+    duration_ms: pause.duration_ms,
+    position_ms: pause.position_ms,
+    reason: pause.reason,
+    bottleneck: pause.delays.bottleneck(),
+    delays: pause.delays,
+  })
+}
+
 fn requests(player: Player) -> List<Request> {
   var downloads = copy player.playback.arrived
   if player.download is some(download) { downloads.push(download) }
   downloads.map(download => Request {
     at_ms: download.requested_ms,
-    duration_ms: download.elapsed_ms,
+    duration_ms: download.delays.total_ms(),
     segment: download.segment,
     format: player.film.encodings[download.encoding].name,
     has_arrived: download.has_arrived(),

@@ -1,0 +1,62 @@
+// The times that a viewer was kept waiting, and what kept them.
+
+import ./jobs { Resource, Share }
+import ./scenario { Length, Millis }
+
+// A player waits for its first video, for video after a seek, or because its buffer ran dry.
+pub type Reason = start | seek | stall
+
+// The time spent at one resource, and the most jobs that shared it meanwhile.
+pub data Delay { ms: Size = 0, most_jobs: Size = 0 }
+
+pub data Delays { disk: Delay = Delay {}, conversion: Delay = Delay {}, upload: Delay = Delay {} }
+
+pub fn Delays.at(self, resource: Resource) -> edit Delay {
+  match resource {
+    :disk => @disk
+    :conversion => @conversion
+    :upload => @upload
+  }
+}
+
+pub fn Delays.add(edit self, share: Share, ms: Length) {
+  edit delay = @at(share.resource)
+  delay.ms += ms
+  delay.most_jobs = max(delay.most_jobs, share.jobs)
+}
+
+pub fn Delays.total_ms(self) -> Int { @disk.ms + @conversion.ms + @upload.ms }
+
+pub fn Delays.bottleneck(self) -> Resource {
+  claim every other: Resource { @at(other).ms <= @at(result).ms }
+
+  if @disk.ms >= max(@conversion.ms, @upload.ms) { return :disk }
+  if @conversion.ms >= @upload.ms { :conversion } else { :upload }
+}
+
+pub data Pause {
+  at_ms: Millis,
+  duration_ms: Size = 0,
+  position_ms: Size,
+  reason: Reason,
+
+  // These count from when the late segment was requested, and not from when the picture froze. A
+  // segment that was slow to convert may be almost sent by then, and the upload isn't to blame.
+  delays: Delays,
+}
+
+// Records that the viewer waited `ms` for a download that had `share`. `start` is the pause that
+// begins now, unless the last one is still going on.
+pub fn record_wait(edit pauses: List<Pause>, take start: Pause, share: Share, ms: Length) {
+  if not (pauses.last() is some(last) and last.runs_into(start)) { pauses.push(start) }
+
+  edit pause = pauses[pauses.size - 1]
+  pause.duration_ms += ms
+  pause.delays.add(share, ms)
+}
+
+fn Pause.runs_into(self, next: Pause) -> Bool {
+  next.at_ms == @at_ms + @duration_ms
+    and next.position_ms == @position_ms
+    and next.reason == @reason
+}
