@@ -94,6 +94,12 @@ fn check_viewer(viewer: Viewer, films: [Film]) -> Size {
     refuse("{subject} has a start_ms above its buffer_ms")
   }
 
+  for action in viewer.actions {
+    if action.press is :seek(to_ms) and to_ms > film.length_ms() {
+      refuse("{subject} seeks to {to_ms} ms, past the end of \"{film.name}\"")
+    }
+  }
+
   film_id
 }
 

@@ -1,4 +1,4 @@
-import ./samples { converted, film, stored, tv, viewer }
+import ./samples { at, converted, film, stored, tv, viewer }
 
 fn refusal(titles: [Title], viewers: [Viewer] = []) -> Text {
   _ = check_viewers(viewers, check_titles(titles)) catch e { return e.message }
@@ -52,4 +52,11 @@ test "a viewer who could never watch is refused" {
     == "accepted"
   expect refusal(titles, [Viewer { ..ann, device: Device { ..tv(), start_ms: 30_001 } }])
     == `viewer "ann" has a start_ms above its buffer_ms`
+}
+
+test "a seek past the end is refused" {
+  titles = [film([stored("hd", 1080, 50)])]
+  expect refusal(titles, [viewer("ann", [at(0, :seek(4000))])]) == "accepted"
+  expect refusal(titles, [viewer("ann", [at(0, :seek(4001))])])
+    == `viewer "ann" seeks to 4001 ms, past the end of "film"`
 }

@@ -9,6 +9,7 @@ pub data Showing {
   from_ms: Size,  // The part of the title that it covers.
   to_ms: Size,
   download: Size,  // An index into `arrived`.
+  follows_seek: Bool,
 }
 
 pub type Playback {
@@ -20,6 +21,7 @@ pub type Playback {
   // the segment that the position is in.
   pub readonly arrived: List<Download> = [],
   front: Size = 0,
+  has_sought: Bool = false,  // Whether there was a seek since the last showing.
 }
 
 pub fn Playback.new(segment_ms: Length) -> Playback { Playback { segment_ms } }
@@ -52,6 +54,7 @@ pub fn Playback.show(edit self, now: Millis, ms: Length) {
     from_ms: @position_ms,
     to_ms: @position_ms + ms,
     download: @front,
+    follows_seek: @has_sought,
   }
 
   if edit @showings.last() is some(last) and last.runs_into(showing) {
@@ -62,10 +65,21 @@ pub fn Playback.show(edit self, now: Millis, ms: Length) {
 
   if ms == @ms_left_in_segment() { @front += 1 }
   @position_ms += ms
+  @has_sought = false
 }
+
+// Moves the position. If it lands in the buffer, the segments from there on are kept.
+pub fn Playback.seek(edit self, to_ms: Millis) {
+  skipped = to_ms / @segment_ms - @segment()
+  @front = if 0 <= skipped < @arrived.size - @front { @front + skipped } else { @arrived.size }
+  @position_ms = to_ms
+  @has_sought = true
+}
+
+pub fn Playback.empty_buffer(edit self) { @front = @arrived.size }
 
 pub fn Showing.duration_ms(self) -> Int { @to_ms - @from_ms }
 
 fn Showing.runs_into(self, next: Showing) -> Bool {
-  next.download == @download and next.at_ms == @at_ms + @duration_ms()
+  not next.follows_seek and next.download == @download and next.at_ms == @at_ms + @duration_ms()
 }

@@ -29,8 +29,8 @@ test "a showing lasts until its segment ends or the picture stops" {
   playback.show(1050, 100)
   playback.show(2000, 100)
   expect playback.showings == [
-    Showing { at_ms: 50, from_ms: 0, to_ms: 1000, download: 0 },
-    Showing { at_ms: 1050, from_ms: 1000, to_ms: 1100, download: 1 },
-    Showing { at_ms: 2000, from_ms: 1100, to_ms: 1200, download: 1 },
+    Showing { at_ms: 50, from_ms: 0, to_ms: 1000, download: 0, follows_seek: false },
+    Showing { at_ms: 1050, from_ms: 1000, to_ms: 1100, download: 1, follows_seek: false },
+    Showing { at_ms: 2000, from_ms: 1100, to_ms: 1200, download: 1, follows_seek: false },
   ]
 }

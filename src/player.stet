@@ -7,7 +7,7 @@ import ./pauses { Pause, Reason, record_wait }
 import ./playback { Playback }
 import ./scenario { Action, Button, Device, Length, Millis, Viewer }
 
-pub type Mode = stopped | playing
+pub type Mode = stopped | playing | on_hold
 
 pub type Player {
   pub readonly name: Text,
@@ -17,6 +17,7 @@ pub type Player {
   pub readonly mode: Mode = :stopped,
   waiting_for: Reason? = none,              // Why it can't show video yet, if it can't.
   pub readonly download: Download? = none,  // The one that's on its way.
+  pub readonly abandoned: List<Download> = [],
   pub readonly playback: Playback,
   pub readonly pauses: List<Pause> = [],
 }
@@ -106,5 +107,28 @@ fn Player.press(edit self, button: Button) {
       if @mode is :stopped { @waiting_for = :start }
       @mode = :playing
     }
+    :hold => if @mode is :playing { @mode = :on_hold }
+    :seek(to_ms) => {
+      @playback.seek(to_ms)
+      @waiting_for = :seek
+      if @download?.segment != @playback.next_segment() { @abandon_download() }
+    }
+    :stop => {
+      @mode = :stopped
+      @playback.empty_buffer()
+      @abandon_download()
+    }
   }
+}
+
+fn Player.abandon_download(edit self) {
+  if @download.take() is some(download) { @abandoned.push(download) }
+}
+
+// Returns every download that the player has requested, in the order of the requests.
+pub fn Player.downloads(self) -> List<Download> {
+  var downloads = @playback.arrived + @abandoned
+  if @download is some(download) { downloads.push(download) }
+  downloads.sort_by_int(download => download.requested_ms)
+  downloads
 }

@@ -20,7 +20,7 @@ pub data ViewerReport {
 }
 
 // How things stood when the run ended. It's `watching` only if `until_ms` cut the viewer off.
-pub type Outcome = finished | stopped | watching
+pub type Outcome = finished | stopped | on_hold | watching
 
 // A time when the viewer wanted video and had to wait.
 pub data Pause {
@@ -55,6 +55,7 @@ fn outcome(player: Player) -> Outcome {
   if player.is_at_end() { return :finished }
   match player.mode {
     :stopped => :stopped
+    :on_hold => :on_hold
     :playing => :watching
   }
 }
@@ -71,9 +72,7 @@ fn pauses(player: Player) -> List<Pause> {
 }
 
 fn requests(player: Player) -> List<Request> {
-  var downloads = copy player.playback.arrived
-  if player.download is some(download) { downloads.push(download) }
-  downloads.map(download => Request {
+  player.downloads().map(download => Request {
     at_ms: download.requested_ms,
     duration_ms: download.delays.total_ms(),
     segment: download.segment,

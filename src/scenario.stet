@@ -53,4 +53,6 @@ pub data Device {
 }
 
 pub data Action { at_ms: Millis, press: Button }
-pub type Button = play
+
+// `hold` is the pause button. It keeps downloading, while `stop` also empties the buffer.
+pub type Button = play | hold | seek(Millis) | stop
