@@ -18,6 +18,7 @@ pub data Encoding {
   codec: Text,
   height: Height,
   segment_bytes: List<ByteCount>,
+  average_bytes: Int,
   source: Source?,
 }
 
@@ -65,6 +66,7 @@ fn check_title(title: Title) -> Film {
     codec: format.codec,
     height: format.height,
     segment_bytes: format.segment_bytes,
+    average_bytes: Int(format.segment_bytes.sum(bytes => i128(bytes)) / segment_count),
     source: find_source(title, format),
   })
 

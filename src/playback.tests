@@ -1,7 +1,7 @@
 import ./jobs { Job }
 
 fn arrival(segment: Size) -> Download {
-  Download { segment, encoding: 0, requested_ms: 0, job: Job { stages: [] } }
+  Download { segment, encoding: 0, bytes: 1, requested_ms: 0, job: Job { stages: [] } }
 }
 
 fn holding(count: Size) -> Playback {

@@ -1,10 +1,11 @@
 // One viewer's player: what it requests, when it shows video and when it has to wait.
 
-import ./catalog { Film, can_play }
+import ./catalog { Film }
 import ./downloads { Download }
 import ./jobs { Share }
 import ./pauses { Pause, Reason, record_wait }
 import ./playback { Playback }
+import ./quality
 import ./scenario { Action, Button, Device, Length, Millis, Viewer }
 
 pub type Mode = stopped | playing | on_hold
@@ -95,9 +96,7 @@ fn Player.ms_until_request(self) -> Int? {
 }
 
 fn Player.request(edit self, now: Millis) {
-  encoding = @film.encodings.find_where(each => can_play(@device, each))
-    else panic("a viewer who can't play any format is refused")
-
+  encoding = quality.choose(@film, @device, @playback.arrived)
   @download = Download(@film, @playback.next_segment(), encoding, now)
 }
 

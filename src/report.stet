@@ -15,6 +15,7 @@ pub data ViewerReport {
   name: Text,
   outcome: Outcome,
   pauses: List<Pause>,
+  quality_changes: List<QualityChange>,
   requests: List<Request>,
   showings: List<Showing>,
 }
@@ -32,6 +33,9 @@ pub data Pause {
   delays: Delays,
 }
 
+// A change in the format on the screen. One that's only downloaded doesn't count.
+pub data QualityChange { at_ms: Int, position_ms: Int, from: Text, to: Text }
+
 pub data Request { at_ms: Int, duration_ms: Int, segment: Int, format: Text, has_arrived: Bool }
 
 // An unbroken stretch of one segment on the screen, which starts `position_ms` into the title.
@@ -42,12 +46,14 @@ pub fn Report.of(evening: Evening) -> Report {
 }
 
 fn viewer_report(player: Player) -> ViewerReport {
+  shown = showings(player)
   ViewerReport {
     name: player.name,
     outcome: outcome(player),
     pauses: pauses(player),
+    quality_changes: quality_changes(shown),
     requests: requests(player),
-    showings: showings(player),
+    showings: shown,
   }
 }
 
@@ -69,6 +75,23 @@ fn pauses(player: Player) -> List<Pause> {
     bottleneck: pause.delays.bottleneck(),
     delays: pause.delays,
   })
+}
+
+fn quality_changes(shown: [Showing]) -> List<QualityChange> {
+  var changes = List<QualityChange>()
+  for i in 1..shown.size {
+    from = shown[i - 1].format
+    next = shown[i]
+    if next.format == from { continue }
+    changes.push(QualityChange {
+      at_ms: next.at_ms,
+      position_ms: next.position_ms,
+      from,
+      to: next.format,
+    })
+  }
+
+  changes
 }
 
 fn requests(player: Player) -> List<Request> {
