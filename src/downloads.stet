@@ -12,6 +12,7 @@ pub data Download {
   requested_ms: Millis,
   job: Job,
   delays: Delays = Delays {},
+  converting_ms: Size = 0,  // How much of those delays was spent waiting for a conversion.
 }
 
 pub fn Download.new(film: Film, segment: Size, encoding: Size, now: Millis) -> Download {
@@ -22,7 +23,11 @@ pub fn Download.new(film: Film, segment: Size, encoding: Size, now: Millis) -> D
 
 pub fn Download.has_arrived(self) -> Bool { @job.is_done() }
 
-pub fn Download.advance(edit self, share: Share, ms: Length) {
-  @delays.add(share, ms)
-  @job.advance(share, ms)
+// What the server is doing for a download. If it's converting the segment, the share is the
+// conversion's, and the download's own job has to wait.
+pub data Service { share: Share, is_converting: Bool }
+
+pub fn Download.advance(edit self, service: Service, ms: Length) {
+  @delays.add(service.share, ms)
+  if service.is_converting { @converting_ms += ms } else { @job.advance(service.share, ms) }
 }

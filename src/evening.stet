@@ -1,14 +1,18 @@
 // Runs a scenario. Speeds only change when a stage ends or a player decides something, so the
 // clock jumps straight from one such event to the next.
 
-import ./catalog { check_titles, check_viewers }
+import ./catalog { Film, check_titles, check_viewers }
+import ./conversions { Conversions, Piece }
+import ./downloads { Service }
 import ./jobs { Stage, divide }
 import ./player { Player, sooner }
 import ./scenario { Length, Millis, Scenario, Server }
 
 pub type Evening {
   server: Server,
+  pub readonly films: List<Frozen<Film>>,
   pub readonly players: List<Player>,
+  pub readonly conversions: Conversions,
   pub readonly now: Millis = 0,
 }
 
@@ -25,8 +29,9 @@ fn Evening.new(scenario: Scenario) -> Evening {
   checked = check_titles(scenario.titles)
   film_ids = check_viewers(scenario.viewers, checked)
   films = checked.map(film => Frozen.of(film))
-  players = List.filled_by(film_ids.size, i => Player(scenario.viewers[i], films[film_ids[i]]))
-  Evening { server: scenario.server, players }
+  players =
+    List.filled_by(film_ids.size, i => Player(scenario.viewers[i], film_ids[i], films[film_ids[i]]))
+  Evening { server: scenario.server, films, players, conversions: Conversions() }
 }
 
 // Runs until the next event, or for `limit_ms` if that's sooner. Returns false if no event is left.
@@ -44,30 +49,60 @@ fn Evening.step(edit self, limit_ms: Length) -> Bool {
   for i, stage in plan.stages { until_event = sooner(until_event, stage.ms_left(shares[i])) }
   ms = min(until_event else return false, limit_ms)
 
+  for piece, slot in plan.conversions { @conversions.advance(piece, shares[slot], @now, ms) }
   for i, edit player in @players {
-    player.advance(@now, ms, plan.awaited[i].map(at => shares[at]))
+    service = plan.awaited[i].map(awaited => Service {
+      share: shares[awaited.slot],
+      is_converting: awaited.is_converting,
+    })
+
+    player.advance(@now, ms, service)
   }
 
   @now += ms
   true
 }
 
-// What the server has to work on now.
+// What the server has to work on now. A slot is a position in `stages`.
 type Plan {
   stages: List<Stage> = [],
-  awaited: List<Size?> = [],  // For each player, the stage that its download is waiting for.
+  conversions: Map<Piece, Size> = Map(),  // The slot of each one that's running.
+  awaited: List<Awaited?> = [],           // For each player, what its download is waiting for.
 }
 
-fn Evening.plan(self) -> Plan {
+type Awaited { slot: Size, is_converting: Bool }
+
+// A conversion that nobody needs any more is left out, and so rests until somebody does.
+fn Evening.plan(edit self) -> Plan {
   var plan = Plan {}
   for player in @players {
-    if player.download is some(download) {
-      plan.awaited.push(plan.stages.size)
-      plan.stages.push(download.job.stage() else panic("a download that's done has arrived"))
-    } else {
+    download = player.download else {
       plan.awaited.push(none)
+      continue
+    }
+
+    piece = player.piece(download)
+    if @conversions.need(piece, player.film, @now) is some(stage) {
+      slot = plan.add_conversion(piece, stage)
+      plan.awaited.push(Awaited { slot, is_converting: true })
+    } else {
+      slot = plan.add(download.job.stage() else panic("a download that's done has arrived"))
+      plan.awaited.push(Awaited { slot, is_converting: false })
     }
   }
 
   plan
+}
+
+fn Plan.add(edit self, stage: Stage) -> Size {
+  @stages.push(stage)
+  @stages.size - 1
+}
+
+// A conversion has one slot, however many viewers need it.
+fn Plan.add_conversion(edit self, piece: Piece, stage: Stage) -> Size {
+  if @conversions.get(piece) is some(slot) { return slot }
+  slot = @add(stage)
+  @conversions[piece] = slot
+  slot
 }

@@ -1,8 +1,8 @@
 // One viewer's player: what it requests, when it shows video and when it has to wait.
 
 import ./catalog { Film }
-import ./downloads { Download }
-import ./jobs { Share }
+import ./conversions { Piece }
+import ./downloads { Download, Service }
 import ./pauses { Pause, Reason, record_wait }
 import ./playback { Playback }
 import ./quality
@@ -12,6 +12,7 @@ pub type Mode = stopped | playing | on_hold
 
 pub type Player {
   pub readonly name: Text,
+  pub readonly film_id: Size,
   pub readonly film: Frozen<Film>,
   device: Device,
   actions: Deque<Action>,  // The ones still to come, in order.
@@ -23,12 +24,13 @@ pub type Player {
   pub readonly pauses: List<Pause> = [],
 }
 
-pub fn Player.new(viewer: Viewer, take film: Frozen<Film>) -> Player {
+pub fn Player.new(viewer: Viewer, film_id: Size, take film: Frozen<Film>) -> Player {
   Player {
     name: viewer.name,
     device: viewer.device,
     actions: Deque.of(viewer.actions.sorted_by(action => action.at_ms)),
     playback: Playback(film.segment_ms),
+    film_id,
     film,
   }
 }
@@ -58,12 +60,12 @@ pub fn Player.ms_until_decision(self, now: Millis) -> Int? {
 
 pub fn sooner(a: Int?, b: Int?) -> Int? { min(a else return b, b else return a) }
 
-// Lets time pass. The download, if there is one, gets `share`.
-pub fn Player.advance(edit self, now: Millis, ms: Length, share: Share?) {
+// Lets time pass. The download, if there is one, gets `service`.
+pub fn Player.advance(edit self, now: Millis, ms: Length, service: Service?) {
   if @is_showing() { @playback.show(now, ms) }
 
   var download = @download.take() else return
-  given = share else panic("every download has a share")
+  given = service else panic("every download is served")
   if @mode is :playing and @waiting_for is some(reason) {
     pause = Pause {
       at_ms: now,
@@ -72,11 +74,15 @@ pub fn Player.advance(edit self, now: Millis, ms: Length, share: Share?) {
       delays: download.delays,
     }
 
-    record_wait(edit @pauses, pause, given, ms)
+    record_wait(edit @pauses, pause, given.share, ms)
   }
 
   download.advance(given, ms)
   if download.has_arrived() { @playback.add(download) } else { @download = download }
+}
+
+pub fn Player.piece(self, download: Download) -> Piece {
+  Piece { film: @film_id, encoding: download.encoding, segment: download.segment }
 }
 
 pub fn Player.is_at_end(self) -> Bool { @playback.position_ms == @film.length_ms() }

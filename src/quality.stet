@@ -29,6 +29,9 @@ fn keeps_up(film: Film, encoding: Encoding, recent: [Download]) -> Bool {
   if recent.is_empty() { return false }
 
   bytes = recent.sum(download => Int(download.bytes))
-  ms = recent.sum(download => download.delays.total_ms())
+  var ms = recent.sum(download => download.delays.total_ms())
+
+  // Otherwise a slow conversion would keep a player from ever trying a format that needs none.
+  if encoding.source is none { ms -= recent.sum(download => download.converting_ms) }
   i128(encoding.average_bytes) * ms * 100 <= i128(bytes) * film.segment_ms * safe_percent
 }

@@ -7,7 +7,7 @@ import ./jobs { Resource }
 import ./pauses { Delays, Reason }
 import ./player { Player }
 
-pub data Report { ended_ms: Int, viewers: List<ViewerReport> }
+pub data Report { ended_ms: Int, viewers: List<ViewerReport>, conversions: List<Conversion> }
 
 pub Report is Json
 
@@ -41,8 +41,28 @@ pub data Request { at_ms: Int, duration_ms: Int, segment: Int, format: Text, has
 // An unbroken stretch of one segment on the screen, which starts `position_ms` into the title.
 pub data Showing { at_ms: Int, duration_ms: Int, position_ms: Int, segment: Int, format: Text }
 
+// It has no `finished_ms` if everyone lost interest first, or the run ended.
+pub data Conversion { title: Text, format: Text, segment: Int, started_ms: Int, finished_ms: Int? }
+
 pub fn Report.of(evening: Evening) -> Report {
-  Report { ended_ms: evening.now, viewers: evening.players.map(viewer_report) }
+  Report {
+    ended_ms: evening.now,
+    viewers: evening.players.map(viewer_report),
+    conversions: conversions(evening),
+  }
+}
+
+fn conversions(evening: Evening) -> List<Conversion> {
+  evening.conversions.by_piece.map((piece, conversion) => {
+    film = evening.films[piece.film]
+    Conversion {
+      title: film.name,
+      format: film.encodings[piece.encoding].name,
+      segment: piece.segment,
+      started_ms: conversion.started_ms,
+      finished_ms: conversion.finished_ms,
+    }
+  })
 }
 
 fn viewer_report(player: Player) -> ViewerReport {

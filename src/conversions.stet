@@ -1,0 +1,38 @@
+// The server's conversions. Each is kept for the whole run, finished or not, so none is done twice.
+
+import ./catalog { Film }
+import ./jobs { Job, Share, Stage, transfer }
+import ./scenario { Length, Millis }
+
+// One segment of one title in one format.
+pub data Piece { film: Size, encoding: Size, segment: Size }
+
+pub data Conversion { started_ms: Millis, finished_ms: Int? = none, job: Job }
+
+pub type Conversions { pub readonly by_piece: Map<Piece, Conversion> }
+
+pub fn Conversions.new() -> Conversions { Conversions { by_piece: Map() } }
+
+// Returns the stage that the piece's conversion is at, after starting one if there's none yet.
+// Returns none if the piece is on the disk.
+pub fn Conversions.need(edit self, piece: Piece, film: Film, now: Millis) -> Stage? {
+  target = film.encodings[piece.encoding]
+  source = try target.source
+  if not @by_piece.has(piece) {
+    stages: List<Stage> = [
+      transfer(:disk, film.encodings[source.encoding].segment_bytes[piece.segment]),
+      Stage { resource: :conversion, amount: source.cost * film.segment_ms },
+      transfer(:disk, target.segment_bytes[piece.segment]),
+    ]
+
+    @by_piece[piece] = Conversion { started_ms: now, job: Job { stages } }
+  }
+
+  @by_piece.get(piece)?.job.stage()
+}
+
+pub fn Conversions.advance(edit self, piece: Piece, share: Share, now: Millis, ms: Length) {
+  edit conversion = @by_piece.get(piece) else panic("only a conversion that was needed runs")
+  conversion.job.advance(share, ms)
+  if conversion.job.is_done() { conversion.finished_ms = now + ms }
+}
