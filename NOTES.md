@@ -13,4 +13,4 @@
 4. Viewers who need the same segment in the same format share one conversion.
 5. The server never does more than its disk, conversion power or upload allows.
 6. Every moment that a viewer spends waiting is in a reported pause, which names its bottleneck.
-7. Work is called wasted exactly when nobody saw any of the segment that it was for.
+7. A download or a conversion is called wasted exactly when nobody saw any of it.

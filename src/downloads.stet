@@ -13,6 +13,7 @@ pub data Download {
   job: Job,
   delays: Delays = Delays {},
   converting_ms: Size = 0,  // How much of those delays was spent waiting for a conversion.
+  was_shown: Bool = false,  // Whether any part of it was.
 }
 
 pub fn Download.new(film: Film, segment: Size, encoding: Size, now: Millis) -> Download {

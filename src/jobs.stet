@@ -12,6 +12,8 @@ pub fn transfer(resource: Resource, bytes: ByteCount) -> Stage {
   Stage { resource, amount: bytes * 1000 }
 }
 
+pub fn Stage.bytes_done(self) -> Int { @done / 1000 }
+
 // A job goes through its stages one at a time.
 pub data Job { stages: List<Stage> }
 

@@ -63,6 +63,7 @@ pub fn Playback.show(edit self, now: Millis, ms: Length) {
     @showings.push(showing)
   }
 
+  @arrived[@front].was_shown = true
   if ms == @ms_left_in_segment() { @front += 1 }
   @position_ms += ms
   @has_sought = false

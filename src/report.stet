@@ -2,12 +2,19 @@
 
 import json { Json }
 
+import ./conversions { Piece }
 import ./evening { Evening }
 import ./jobs { Resource }
 import ./pauses { Delays, Reason }
 import ./player { Player }
+import ./waste { Tally, shown_pieces }
 
-pub data Report { ended_ms: Int, viewers: List<ViewerReport>, conversions: List<Conversion> }
+pub data Report {
+  ended_ms: Int,
+  viewers: List<ViewerReport>,
+  conversions: List<Conversion>,
+  work: Tally,
+}
 
 pub Report is Json
 
@@ -16,6 +23,7 @@ pub data ViewerReport {
   outcome: Outcome,
   pauses: List<Pause>,
   quality_changes: List<QualityChange>,
+  work: Tally,  // Only for this viewer's downloads, since conversions are shared.
   requests: List<Request>,
   showings: List<Showing>,
 }
@@ -36,23 +44,45 @@ pub data Pause {
 // A change in the format on the screen. One that's only downloaded doesn't count.
 pub data QualityChange { at_ms: Int, position_ms: Int, from: Text, to: Text }
 
-pub data Request { at_ms: Int, duration_ms: Int, segment: Int, format: Text, has_arrived: Bool }
+pub data Request {
+  at_ms: Int,
+  duration_ms: Int,
+  segment: Int,
+  format: Text,
+  has_arrived: Bool,
+  was_shown: Bool,
+}
 
 // An unbroken stretch of one segment on the screen, which starts `position_ms` into the title.
 pub data Showing { at_ms: Int, duration_ms: Int, position_ms: Int, segment: Int, format: Text }
 
 // It has no `finished_ms` if everyone lost interest first, or the run ended.
-pub data Conversion { title: Text, format: Text, segment: Int, started_ms: Int, finished_ms: Int? }
+pub data Conversion {
+  title: Text,
+  format: Text,
+  segment: Int,
+  started_ms: Int,
+  finished_ms: Int?,
+  was_shown: Bool,
+}
 
 pub fn Report.of(evening: Evening) -> Report {
+  shown = shown_pieces(evening.players)
+  var work = Tally {}
+  for player in evening.players { work.add_downloads(player) }
+  for piece, conversion in evening.conversions.by_piece {
+    work.add(conversion.job, shown.has(piece))
+  }
+
   Report {
     ended_ms: evening.now,
     viewers: evening.players.map(viewer_report),
-    conversions: conversions(evening),
+    conversions: conversions(evening, shown),
+    work,
   }
 }
 
-fn conversions(evening: Evening) -> List<Conversion> {
+fn conversions(evening: Evening, shown: Set<Piece>) -> List<Conversion> {
   evening.conversions.by_piece.map((piece, conversion) => {
     film = evening.films[piece.film]
     Conversion {
@@ -61,17 +91,21 @@ fn conversions(evening: Evening) -> List<Conversion> {
       segment: piece.segment,
       started_ms: conversion.started_ms,
       finished_ms: conversion.finished_ms,
+      was_shown: shown.has(piece),
     }
   })
 }
 
 fn viewer_report(player: Player) -> ViewerReport {
+  var work = Tally {}
+  work.add_downloads(player)
   shown = showings(player)
   ViewerReport {
     name: player.name,
     outcome: outcome(player),
     pauses: pauses(player),
     quality_changes: quality_changes(shown),
+    work,
     requests: requests(player),
     showings: shown,
   }
@@ -121,6 +155,7 @@ fn requests(player: Player) -> List<Request> {
     segment: download.segment,
     format: player.film.encodings[download.encoding].name,
     has_arrived: download.has_arrived(),
+    was_shown: download.was_shown,
   })
 }
 

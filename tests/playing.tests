@@ -9,8 +9,22 @@ test "a segment is read, then sent, and then shown" {
   report = run(night([stored("hd", 1080, 1000, 2)], [viewer("ann")]))
   ann = report.viewers[0]
   expect ann.requests == [
-    Request { at_ms: 0, duration_ms: 110, segment: 0, format: "hd", has_arrived: true },
-    Request { at_ms: 110, duration_ms: 110, segment: 1, format: "hd", has_arrived: true },
+    Request {
+      at_ms: 0,
+      duration_ms: 110,
+      segment: 0,
+      format: "hd",
+      has_arrived: true,
+      was_shown: true,
+    },
+    Request {
+      at_ms: 110,
+      duration_ms: 110,
+      segment: 1,
+      format: "hd",
+      has_arrived: true,
+      was_shown: true,
+    },
   ]
 
   expect ann.showings == [
