@@ -16,9 +16,16 @@ pub data Download {
   was_shown: Bool = false,  // Whether any part of it was.
 }
 
-pub fn Download.new(film: Film, segment: Size, encoding: Size, now: Millis) -> Download {
+pub fn Download.new(
+  film: Film,
+  segment: Size,
+  encoding: Size,
+  is_at_home: Bool,
+  now: Millis,
+) -> Download {
   bytes = film.encodings[encoding].segment_bytes[segment]
-  job = Job { stages: [transfer(:disk, bytes), transfer(:upload, bytes)] }
+  var job = Job { stages: [transfer(:disk, bytes)] }
+  if not is_at_home { job.stages.push(transfer(:upload, bytes)) }
   Download { segment, encoding, bytes, requested_ms: now, job }
 }
 

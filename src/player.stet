@@ -15,6 +15,7 @@ pub type Player {
   pub readonly film_id: Size,
   pub readonly film: Frozen<Film>,
   device: Device,
+  is_at_home: Bool,
   actions: Deque<Action>,  // The ones still to come, in order.
   pub readonly mode: Mode = :stopped,
   waiting_for: Reason? = none,              // Why it can't show video yet, if it can't.
@@ -28,6 +29,7 @@ pub fn Player.new(viewer: Viewer, film_id: Size, take film: Frozen<Film>) -> Pla
   Player {
     name: viewer.name,
     device: viewer.device,
+    is_at_home: viewer.is_at_home,
     actions: Deque.of(viewer.actions.sorted_by(action => action.at_ms)),
     playback: Playback(film.segment_ms),
     film_id,
@@ -103,7 +105,7 @@ fn Player.ms_until_request(self) -> Int? {
 
 fn Player.request(edit self, now: Millis) {
   encoding = quality.choose(@film, @device, @playback.arrived)
-  @download = Download(@film, @playback.next_segment(), encoding, now)
+  @download = Download(@film, @playback.next_segment(), encoding, @is_at_home, now)
 }
 
 fn Player.press(edit self, button: Button) {

@@ -43,7 +43,13 @@ pub data Recipe {
   cost: Power,  // The power that converts a second of video in a second.
 }
 
-pub data Viewer { name: Text, title: Text, device: Device, actions: List<Action> = [] }
+pub data Viewer {
+  name: Text,
+  title: Text,
+  device: Device,
+  is_at_home: Bool = false,  // A screen in the server's own house doesn't use the upload.
+  actions: List<Action> = [],
+}
 
 pub data Device {
   codecs: List<Text> = [],

@@ -69,3 +69,9 @@ test "a night with nobody watching ends at once" {
   expect run(night([hd], [])).ended_ms == 0
   expect run(night([hd], [viewer("ann", [])])).ended_ms == 0
 }
+
+test "a viewer at home shares the disk, but not the upload" {
+  report = run(night([hd], [Viewer { ..viewer("ann"), is_at_home: true }, viewer("bo")]))
+  expect report.viewers.map(each => each.showings[0].at_ms) == [20, 120]
+  expect report.viewers.map(each => each.work.total.upload_bytes) == [0, 4000]
+}
