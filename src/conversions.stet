@@ -31,6 +31,24 @@ pub fn Conversions.need(edit self, piece: Piece, film: Film, now: Millis) -> Sta
   @by_piece.get(piece)?.job.stage()
 }
 
+// Does the same for the first of the `count` segments after a piece that isn't on the disk yet.
+pub fn Conversions.need_ahead(
+  edit self,
+  piece: Piece,
+  count: Size,
+  film: Film,
+  now: Millis,
+) -> (Piece, Stage)? {
+  if film.encodings[piece.encoding].source is none { return none }
+
+  for segment in piece.segment + 1..min(piece.segment + 1 + count, film.segment_count) {
+    next = Piece { ..piece, segment }
+    if @need(next, film, now) is some(stage) { return (next, stage) }
+  }
+
+  none
+}
+
 pub fn Conversions.advance(edit self, piece: Piece, share: Share, now: Millis, ms: Length) {
   edit conversion = @by_piece.get(piece) else panic("only a conversion that was needed runs")
   conversion.job.advance(share, ms)

@@ -88,6 +88,10 @@ fn Evening.plan(edit self) -> Plan {
     } else {
       slot = plan.add(download.job.stage() else panic("a download that's done has arrived"))
       plan.awaited.push(Awaited { slot, is_converting: false })
+      if @conversions.need_ahead(piece, @server.convert_ahead, player.film, @now)
+          is some((next, stage)) {
+        _ = plan.add_conversion(next, stage)
+      }
     }
   }
 

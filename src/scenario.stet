@@ -26,6 +26,9 @@ pub data Server {
   disk_bytes_per_second: ByteCount,
   upload_bytes_per_second: ByteCount,
   conversion_power: Power,  // In any unit, as long as each recipe's cost uses the same one.
+
+  // How many segments past a download it converts, in the same format, while that's being sent.
+  convert_ahead: Size = 0,
 }
 
 pub data Title { name: Text, segment_ms: Length, formats: List<Format> = [] }

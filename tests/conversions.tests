@@ -1,7 +1,7 @@
 import /fourscreens { run }
 import /src/report { Report }
-import /src/samples { at, converted, film, night, stored, viewer }
-import /src/scenario { Format, Power, Scenario, Title, Viewer }
+import /src/samples { at, converted, film, night, server, stored, viewer }
+import /src/scenario { Format, Power, Scenario, Server, Title, Viewer }
 
 // Nobody can play the original. At a cost of 50, a conversion reads for 40 ms, converts for 500 and
 // writes for 10.
@@ -68,4 +68,24 @@ test "a slow conversion keeps a player from a larger one" {
   (cost, second) = each((5, "hd"), (50, "sd"))
   sd = converted(stored("sd", 480, 500), "4k", cost)
   expect run(night(formats(cost) + [sd], [viewer("ann")])).viewers[0].requests[1].format == second
+}
+
+test "converting ahead overlaps with sending, and so saves a viewer from stalls" {
+  (convert_ahead, stalls) = each((0, 3), (1, 0), (1000, 0))
+  scenario = Scenario {
+    ..night(formats(90), [viewer("ann")]),
+    server: Server { ..server, convert_ahead },
+  }
+
+  report = run(scenario)
+  expect report.viewers[0].pauses.count(pause => pause.reason is :stall) == stalls
+  expect report.conversions.size == 4
+}
+
+test "a server converts no further ahead than it's told to" {
+  convert_ahead = each(0, 1, 2)
+  slow_upload = Server { ..server, upload_bytes_per_second: 100, convert_ahead }
+  ann = viewer("ann", [at(0, :play), at(5000, :stop)])
+  report = run(Scenario { ..night(formats(), [ann]), server: slow_upload })
+  expect report.work.wasted.conversion_work == (1 + convert_ahead) * 50_000
 }
