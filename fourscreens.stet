@@ -1,5 +1,7 @@
 // Simulates video players that share one home server.
 
+import json
+
 import ./src/catalog { Refusal }
 import ./src/evening
 import ./src/report { Report }
@@ -7,3 +9,10 @@ import ./src/scenario { Scenario }
 
 // The same scenario always gives the same report.
 pub fn run(scenario: Scenario) -> Report fails Refusal { Report.of(evening.run(scenario)) }
+
+// Runs a Scenario that's written as JSON, and returns its Report as JSON. An unknown field is
+// refused, since a misspelled setting would otherwise silently take its default.
+export fn run_json(scenario_json: [u8]) -> Text fails Refusal {
+  scenario = json.decode_strict<Scenario>(scenario_json) catch e { fail Refusal { message: "{e}" } }
+  json.encode(run(scenario))
+}

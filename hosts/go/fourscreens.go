@@ -1,0 +1,80 @@
+// Package fourscreens simulates video players that share one home server.
+//
+// It calls the Stet library, which has to be built into lib/ first, as README.md shows.
+package fourscreens
+
+// #cgo LDFLAGS: ${SRCDIR}/lib/libfourscreens.a
+// #include <stdlib.h>
+// #include "lib/fourscreens.h"
+import "C"
+
+import (
+	"bytes"
+	_ "embed"
+	"encoding/json"
+	"fmt"
+	"runtime"
+	"unsafe"
+)
+
+// Embedding the archive is what makes Go's build cache notice that it has changed.
+//
+//go:embed lib/libfourscreens.a
+var _ string
+
+// A Refusal says what's wrong with a scenario.
+type Refusal struct{ Message string }
+
+func (r *Refusal) Error() string { return r.Message }
+
+// Run simulates a scenario, and always gives the same report for the same one. If the scenario
+// makes no sense, the error is a *Refusal. Any number of goroutines may call it at once.
+func Run(scenario Scenario) (Report, error) {
+	input, err := json.Marshal(scenario)
+	if err != nil {
+		return Report{}, err
+	}
+	output, err := runJSON(input)
+	if err != nil {
+		return Report{}, err
+	}
+
+	// Being strict catches a field that the library has and this package lacks.
+	decoder := json.NewDecoder(bytes.NewReader(output))
+	decoder.DisallowUnknownFields()
+	var report Report
+	if err := decoder.Decode(&report); err != nil {
+		return Report{}, fmt.Errorf("reading the library's report: %w", err)
+	}
+	return report, nil
+}
+
+func runJSON(input []byte) ([]byte, error) {
+	// The reason that a call stopped is kept for each thread.
+	runtime.LockOSThread()
+	defer runtime.UnlockOSThread()
+
+	// Everything that the call allocates, including its result, is freed with this heap.
+	heap := (*C.fourscreens_Heap)(C.calloc(1, C.sizeof_fourscreens_Heap))
+	if heap == nil {
+		return nil, fmt.Errorf("no memory for the simulation")
+	}
+	defer C.free(unsafe.Pointer(heap))
+	defer C.fourscreens_free_heap(heap)
+
+	scenario := C.fourscreens_Bytes{data: (*C.uint8_t)(unsafe.SliceData(input)), size: C.size_t(len(input))}
+	var result C.fourscreens_TextOrRefusal
+	if C.fourscreens_try_run_json(heap, scenario, &result) != C.fourscreens_RETURNED {
+		return nil, fmt.Errorf("the simulation stopped: %s", C.GoString(C.fourscreens_stopped()))
+	}
+
+	union := unsafe.Pointer(&result.anon0)
+	if result.kind == C.fourscreens_TextOrRefusal_failed {
+		return nil, &Refusal{string(copyText((*C.fourscreens_Refusal)(union).message))}
+	}
+	return copyText(*(*C.fourscreens_Text)(union)), nil
+}
+
+func copyText(text C.fourscreens_Text) []byte {
+	return bytes.Clone(unsafe.Slice((*byte)(unsafe.Pointer(text.data)), text.size))
+}

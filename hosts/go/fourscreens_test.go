@@ -1,0 +1,116 @@
+package fourscreens
+
+import (
+	"encoding/json"
+	"errors"
+	"reflect"
+	"sync"
+	"testing"
+)
+
+// A segment of "hd" takes 550 ms to convert, and then 110 ms to read and send.
+func smallNight(actions ...Action) Scenario {
+	return Scenario{
+		Server: Server{DiskBytesPerSecond: 100_000, UploadBytesPerSecond: 10_000, ConversionPower: 100},
+		Titles: []Title{{Name: "film", SegmentMs: 1000, Formats: []Format{
+			{Name: "4k", Codec: "hevc", Height: 2160, SegmentBytes: []int64{4000, 4000}},
+			{Name: "hd", Codec: "h264", Height: 1080, SegmentBytes: []int64{1000, 1000}, Recipe: &Recipe{"4k", 50}},
+		}}},
+		Viewers: []Viewer{{
+			Name:    "Zoë",
+			Title:   "film",
+			Device:  Device{Codecs: []string{"h264"}, MaxHeight: 1080, StartMs: 1},
+			Actions: actions,
+		}},
+	}
+}
+
+func mustRun(t *testing.T, scenario Scenario) Report {
+	t.Helper()
+	report, err := Run(scenario)
+	if err != nil {
+		t.Error(err)
+	}
+	return report
+}
+
+func expectEqual[T any](t *testing.T, got, want T) {
+	t.Helper()
+	if !reflect.DeepEqual(got, want) {
+		t.Errorf("got %+v\nwant %+v", got, want)
+	}
+}
+
+func TestAWholeReport(t *testing.T) {
+	finished := int64(550)
+	expectEqual(t, mustRun(t, smallNight(Action{0, Play}, Action{800, Stop})), Report{
+		EndedMs: 800,
+		Viewers: []ViewerReport{{
+			Name:           "Zoë",
+			Outcome:        Stopped,
+			Pauses:         []Pause{{0, 660, 0, Starting, Converter, map[Resource]Delay{Disk: {60, 1}, Converter: {500, 1}, Upload: {100, 1}}}},
+			QualityChanges: []QualityChange{},
+			Work:           Tally{Total: Work{1000, 0, 1000}},
+			Requests:       []Request{{0, 660, 0, "hd", true, true}, {660, 140, 1, "hd", false, false}},
+			Showings:       []Showing{{660, 140, 0, 0, "hd"}},
+		}},
+		Conversions: []Conversion{{"film", "hd", 0, 0, &finished, true}, {"film", "hd", 1, 660, nil, false}},
+		Work:        Tally{Total: Work{10_000, 60_000, 1000}, Wasted: Work{4000, 10_000, 0}},
+	})
+}
+
+func TestOptionalSettingsReachTheLibrary(t *testing.T) {
+	scenario := smallNight(Action{0, Play}, Action{0, Seek(400)})
+	scenario.UntilMs = 600
+	scenario.Server.ConvertAhead = 1
+	scenario.Viewers[0].IsAtHome = true
+	scenario.Viewers[0].Device.BufferMs = 1
+	report := mustRun(t, scenario)
+	expectEqual(t, report.Viewers[0].Outcome, Watching)
+	expectEqual(t, report.Viewers[0].Pauses[0].Reason, Seeking)
+	expectEqual(t, report.Viewers[0].Showings, []Showing{{570, 30, 400, 0, "hd"}})
+	expectEqual(t, len(report.Viewers[0].Requests), 1)
+}
+
+func TestRefusals(t *testing.T) {
+	for message, scenario := range map[string]Scenario{
+		`viewer "Zoë" seeks to 2001 ms, past the end of "film"`:      smallNight(Action{0, Seek(2001)}),
+		`"viewers[0].actions[0].at_ms": must be 0 to 1000000000`:     smallNight(Action{-1, Play}),
+		`"server.disk_bytes_per_second": must be 1 to 1000000000000`: {},
+	} {
+		_, err := Run(scenario)
+		var refusal *Refusal
+		if !errors.As(err, &refusal) || refusal.Message != message {
+			t.Errorf("got %v, want %s", err, message)
+		}
+	}
+}
+
+func TestSettingsSurviveBeingSaved(t *testing.T) {
+	scenario := smallNight(Action{0, Play}, Action{1, Hold}, Action{2, Seek(0)}, Action{3, Seek(7)}, Action{4, Stop})
+	saved, err := json.Marshal(scenario)
+	expectEqual(t, err, nil)
+	var loaded Scenario
+	expectEqual(t, json.Unmarshal(saved, &loaded), nil)
+	expectEqual(t, loaded, scenario)
+
+	for _, bad := range []string{`"seek"`, `"rewind"`, `null`, `{}`, `{"seek": null}`, `{"seek": 1, "play": 1}`} {
+		if json.Unmarshal([]byte(bad), new(Button)) == nil {
+			t.Errorf("%s was read as a button", bad)
+		}
+	}
+}
+
+func TestCallsAtTheSameTimeDontMix(t *testing.T) {
+	var calls sync.WaitGroup
+	for start := range int64(16) {
+		calls.Add(1)
+		go func() {
+			defer calls.Done()
+			for range 50 {
+				expectEqual(t, mustRun(t, smallNight(Action{start, Play})).EndedMs, start+2660)
+			}
+		}()
+	}
+	calls.Wait()
+}

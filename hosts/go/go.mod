@@ -1,0 +1,3 @@
+module fourscreens
+
+go 1.24

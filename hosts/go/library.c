@@ -1,0 +1,2 @@
+#include "lib/fourscreens_rt.c"
+#include "lib/fourscreens_try.c"
