@@ -14,3 +14,35 @@
 5. The server never does more than its disk, conversion power or upload allows.
 6. Every moment that a viewer spends waiting is in a reported pause, which names its bottleneck.
 7. A download or a conversion is called wasted exactly when nobody saw any of it.
+
+## Other rules
+**The server**
+- Time passes in whole milliseconds. A job does one stage at a time, and what's left of the
+  millisecond in which a stage ends goes unused.
+- A download reads its segment from the disk, and then uploads it. Nothing is cached in memory.
+- A conversion reads the source's segment, converts it, and writes the result. Only then does a
+  download of it begin.
+- Each resource is divided evenly among the jobs that need it. Earlier viewers get any remainder.
+- A conversion that nobody needs rests, and picks up where it was if somebody needs it again.
+- With `convert_ahead`, a download that's being read or sent also drives the first unfinished
+  conversion among that many later segments in its format.
+
+**A player**
+- It has one download at a time, and doesn't abandon one for being slow.
+- Its speed is the bytes of its last three complete downloads, over the time that they took. When
+  it judges a stored format, it leaves out time that it spent waiting for conversions.
+- It chooses the best format whose average segment needs at most 80% of that speed. The taller one
+  is better, then the stored one, then the larger one, then the one listed first. If none fits, or
+  nothing has arrived yet, it chooses the smallest.
+- Actions are taken by their time, and then in the order given. `hold` does nothing unless the
+  player is playing. `stop` keeps the position. A seek neither starts nor stops a player.
+- A seek keeps the buffer from its target on, and the download too if the target is in the buffer
+  or is that download's segment. Segments behind the current one aren't kept.
+- At the end of the title it stops, so watching again takes a seek and a `play`.
+
+**The report**
+- Time on hold or stopped isn't a pause. A hold splits a pause in two, and so does a seek elsewhere.
+- A tie for the bottleneck goes to the disk, and then to conversion. A conversion's reading and
+  writing count as the disk.
+- A segment that was shown in part isn't wasted. One that's still unseen at `until_ms` is.
+- A transfer that was left unfinished counts for its whole bytes.

@@ -1,0 +1,273 @@
+// A slow, plain simulator that follows NOTES.md one millisecond at a time, and shares no code with
+// the library. The two have to agree on what each screen does in every millisecond.
+
+import /fourscreens { run }
+import /src/jobs { Resource }
+import /src/pauses { Reason }
+import /src/report { ViewerReport }
+import /src/scenario { Button, Format, Scenario, Title, Viewer }
+import /src/waste { Tally, Work }
+import ./nights { random_night }
+
+type Frame = blank | picture(Int, Text) | frozen(Int, Reason)
+
+// A download or a conversion.
+type Task {
+  title: Text,
+  format: Format,
+  segment: Int,
+  steps: List<Step>,
+  spent: List<Resource> = [],  // For a download, where it was in each millisecond.
+  converting_ms: Int = 0,
+  was_shown: Bool = false,
+}
+
+type Step { resource: Resource, needed: Int, done: Int = 0 }
+
+type Screen {
+  viewer: Viewer,
+  title: Title,
+  is_on: Bool = false,
+  is_held: Bool = false,
+  reason: Reason? = none,
+  position: Int = 0,
+  buffer: List<Int> = [],  // These and `download` are positions in the model's tasks.
+  download: Int? = none,
+  arrivals: List<Int> = [],
+  frames: List<Frame> = [],
+  blame: List<List<Resource>> = [],  // For each pause, where its downloads spent each millisecond.
+}
+
+type Model {
+  scenario: Scenario,
+  screens: List<Screen>,
+  tasks: List<Task> = [],
+  conversions: Map<(Text, Text, Int), Int> = Map(),
+}
+
+fn Task.step(self) -> Int? { @steps.find_where(step => step.done < step.needed) }
+
+fn Screen.count(self) -> Int { @title.formats[0].segment_bytes.size }
+
+fn Screen.next(self) -> Int { @position / @title.segment_ms + @buffer.size }
+
+fn Screen.buffered(self) -> Int { max(@next() * @title.segment_ms - @position, 0) }
+
+fn Screen.press(edit self, button: Button, tasks: [Task]) {
+  match button {
+    :play => {
+      if not @is_on { @reason = :start }
+      (@is_on, @is_held) = (true, false)
+    }
+    :hold => @is_held = true
+    :stop => (@is_on, @buffer, @download) = (false, [], none)
+    :seek(to) => {
+      target = to / @title.segment_ms
+      is_near = @position / @title.segment_ms <= target <= @next()
+      @buffer.retain(id => is_near and tasks[id].segment >= target)
+      if not is_near { @download = none }
+      (@position, @reason) = (to, :seek)
+    }
+  }
+}
+
+fn average(format: Format) -> Int {
+  format.segment_bytes.sum(b => Int(b)) / format.segment_bytes.size
+}
+
+fn Screen.pick(self, tasks: [Task]) -> Format {
+  device = @viewer.device
+  options = @title.formats.filter(f => device.codecs.has(f.codec) and f.height <= device.max_height)
+  recent = @arrivals.last_items(3).map(id => tasks[id])
+  bytes = recent.sum(task => Int(task.format.segment_bytes[task.segment]))
+  for format in options.sorted_by(f => (-f.height, f.recipe is not none, -average(f))) {
+    ms = recent.sum(
+      task => task.spent.size - if format.recipe is none { task.converting_ms } else { 0 }
+    )
+    if bytes > 0 and 5 * average(format) * ms <= 4 * bytes * @title.segment_ms { return format }
+  }
+
+  options.sorted_by(f => average(f))[0]
+}
+
+fn Screen.decide(edit self, now: Int, edit tasks: List<Task>) {
+  for action in copy @viewer.actions {
+    if action.at_ms == now { @press(action.press, tasks) }
+  }
+
+  if @position == @count() * @title.segment_ms { @is_on = false }
+  if not @is_on { return }
+
+  if @buffer.is_empty() { @reason = @reason else :stall }
+  if @buffered() >= @viewer.device.start_ms or @next() == @count() { @reason = none }
+  if @download is none and @next() < @count() and @buffered() < @viewer.device.buffer_ms {
+    format = @pick(tasks)
+    needed = 1000 * format.segment_bytes[@next()]
+    var steps: List<Step> = [Step { resource: :disk, needed }]
+    if not @viewer.is_at_home { steps.push(Step { resource: :upload, needed }) }
+    @download = tasks.size
+    tasks.push(Task { title: @title.name, format, segment: @next(), steps })
+  }
+}
+
+// Returns the segment's conversion, if it needs one that isn't finished.
+fn Model.unfinished(edit self, title: Title, format: Format, segment: Int) -> Int? {
+  recipe = try format.recipe
+  id = copy @conversions.get_or_insert((title.name, format.name, segment), @tasks.size)
+  if id == @tasks.size {
+    source = title.formats.filter(other => other.name == recipe.from)[0]
+    steps: List<Step> = [
+      Step { resource: :disk, needed: 1000 * source.segment_bytes[segment] },
+      Step { resource: :conversion, needed: recipe.cost * title.segment_ms },
+      Step { resource: :disk, needed: 1000 * format.segment_bytes[segment] },
+    ]
+
+    @tasks.push(Task { title: title.name, format, segment, steps })
+  }
+
+  if @tasks[id].step() is none { none } else { id }
+}
+
+fn Model.step_of(self, id: Int) -> edit Step {
+  @tasks[id].steps[@tasks[id].step() else panic("done")]
+}
+
+// Adds the tasks that a screen keeps running, and returns the one that it's waiting for.
+fn Model.demand(edit self, screen: Screen, edit running: List<Int>) -> Int? {
+  download = try screen.download
+  task = @tasks[download]
+  awaited = @unfinished(screen.title, task.format, task.segment) else download
+  running.push_unique(awaited)
+  if awaited != download { return awaited }
+
+  for segment in task.segment + 1..screen.count() {
+    if segment > task.segment + @scenario.server.convert_ahead { break }
+    running.push_unique(@unfinished(screen.title, task.format, segment) else continue)
+    break
+  }
+
+  awaited
+}
+
+fn Model.draw(edit self, i: Int, awaited: Int?) {
+  edit screen = @screens[i]
+  frame: Frame = if not screen.is_on or screen.is_held {
+    :blank
+  } else if screen.reason is some(reason) {
+    :frozen(screen.position, reason)
+  } else {
+    :picture(screen.position, @tasks[screen.buffer[0]].format.name)
+  }
+
+  if frame is :picture(_, _) {
+    @tasks[screen.buffer[0]].was_shown = true
+    screen.position += 1
+    if screen.position % screen.title.segment_ms == 0 { _ = screen.buffer.remove(0) }
+  }
+
+  if screen.download is some(id) and awaited is some(other) {
+    resource = @tasks[other].steps[@tasks[other].step() else panic("done")].resource
+    if frame is :frozen(_, _) {
+      if screen.frames.last() != frame { screen.blame.push(@tasks[id].spent) }
+      screen.blame[screen.blame.size - 1].push(resource)
+    }
+
+    @tasks[id].spent.push(resource)
+    if other != id { @tasks[id].converting_ms += 1 }
+  }
+
+  screen.frames.push(frame)
+}
+
+fn Model.tick(edit self, now: Int) {
+  for edit screen in @screens { screen.decide(now, edit @tasks) }
+
+  var running = List<Int>()
+  for i in 0..@screens.size { @draw(i, @demand(@screens[i], edit running)) }
+
+  server = @scenario.server
+  groups = Resource.all.map(resource => running.filter(id => @step_of(id).resource == resource))
+  for r, speed in [
+    server.disk_bytes_per_second,
+    server.conversion_power,
+    server.upload_bytes_per_second,
+  ] {
+    for place, id in groups[r] {
+      edit step = @step_of(id)
+      share = speed / groups[r].size + if place < speed % groups[r].size { 1 } else { 0 }
+      step.done = min(step.done + share, step.needed)
+    }
+  }
+
+  for edit screen in @screens {
+    id = screen.download else continue
+    if @tasks[id].step() is not none { continue }
+    screen.buffer.push(id)
+    screen.arrivals.push(id)
+    screen.download = none
+  }
+}
+
+fn work_of(tasks: [Task]) -> Work {
+  steps = tasks.flat_map(task => task.steps)
+  Work {
+    disk_bytes: steps.sum(step => if step.resource is :disk { step.done / 1000 } else { 0 }),
+    conversion_work: steps.sum(step => if step.resource is :conversion { step.done } else { 0 }),
+    upload_bytes: steps.sum(step => if step.resource is :upload { step.done / 1000 } else { 0 }),
+  }
+}
+
+fn Model.tally(self) -> Tally {
+  var tasks = copy @tasks
+  for (title, format, segment), id in @conversions {
+    tasks[id].was_shown = @tasks.any(task => {
+      task.was_shown
+        and task.title == title
+        and task.format.name == format
+        and task.segment == segment
+    })
+  }
+
+  Tally { total: work_of(tasks), wasted: work_of(tasks.filter(task => not task.was_shown)) }
+}
+
+fn ViewerReport.frames(self, until_ms: Int) -> List<Frame> {
+  var frames = List.filled(until_ms, Frame.blank)
+  for each in @showings {
+    for ms in 0..each.duration_ms {
+      frames[each.at_ms + ms] = :picture(each.position_ms + ms, each.format)
+    }
+  }
+
+  for each in @pauses {
+    for ms in 0..each.duration_ms {
+      frames[each.at_ms + ms] = :frozen(each.position_ms, each.reason)
+    }
+  }
+
+  frames
+}
+
+test "the library agrees with the model" (seed: u64) {
+  scenario = random_night(seed)
+  report = run(scenario)
+  var model = Model {
+    scenario,
+    screens: scenario.viewers.map(viewer => {
+      Screen { viewer, title: scenario.titles.filter(title => title.name == viewer.title)[0] }
+    }),
+  }
+
+  // The model goes on a little longer, to show that the library didn't end too soon.
+  until_ms = min(report.ended_ms + 20, scenario.until_ms)
+  for now in 0..until_ms { model.tick(now) }
+
+  expect report.work == model.tally()
+  for i, seen in report.viewers {
+    expect seen.frames(until_ms) == model.screens[i].frames
+    expect seen.pauses.map(pause => Resource.all.map(resource => Int(pause.delays.at(resource).ms)))
+      == model.screens[i].blame.map(
+        spent => Resource.all.map(resource => Int(spent.count(r => r == resource)))
+      )
+  }
+}

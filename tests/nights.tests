@@ -1,0 +1,76 @@
+// Makes up small, busy scenarios, in which viewers often want the same segment at the same time.
+
+import random { Rng }
+
+import /src/scenario {
+  Action, Button, ByteCount, Device, Format, Recipe, Scenario, Server, Title, Viewer,
+}
+
+pub fn random_night(seed: u64) -> Scenario {
+  var rng = random.new(seed)
+  server = Server {
+    disk_bytes_per_second: 1000 + rng.below(20_000),
+    upload_bytes_per_second: 500 + rng.below(6000),
+    conversion_power: 1 + rng.below(12),
+    convert_ahead: rng.below(3),
+  }
+
+  titles = List.filled_by(1 + rng.below(2), i => random_title(edit rng, "title {i}"))
+  viewers = List.filled_by(1 + rng.below(4), i => {
+    random_viewer(edit rng, "viewer {i}", titles[rng.below(titles.size)])
+  })
+
+  Scenario {
+    server,
+    titles,
+    viewers,
+    until_ms: if rng.below(4) == 0 { 1 + rng.below(150) } else { 2000 },
+  }
+}
+
+fn random_title(edit rng: Rng, name: Str) -> Title {
+  count = 1 + rng.below(10)
+  formats = List.filled_by(2 + rng.below(3), i => Format {
+    name: "format {i}",
+    codec: ["h264", "hevc"][rng.below(2)],
+    height: 1 + rng.below(3),
+    segment_bytes: random_sizes(edit rng, count),
+    recipe: if i > 0 and rng.below(4) > 0 {
+      Recipe { from: "format 0", cost: 1 + rng.below(4) }
+    } else {
+      none
+    },
+  })
+
+  Title { name, segment_ms: 1 + rng.below(15), formats }
+}
+
+fn random_sizes(edit rng: Rng, count: Size) -> List<ByteCount> {
+  most = 1 + rng.below(30)
+  List.filled_by(count, _ => 1 + rng.below(most))
+}
+
+fn random_viewer(edit rng: Rng, name: Str, title: Title) -> Viewer {
+  playable = title.formats[rng.below(title.formats.size)]
+  start_ms = 1 + rng.below(20)
+  device = Device {
+    codecs: if rng.below(2) == 0 { ["h264", "hevc"] } else { [playable.codec] },
+    max_height: playable.height + rng.below(2),
+    buffer_ms: start_ms + rng.below(40),
+    start_ms,
+  }
+
+  var actions: List<Action> = [Action { at_ms: 5 * rng.below(4), press: :play }]
+  for _ in 0..rng.below(8) {
+    press: Button = match rng.below(8) {
+      0 => :stop
+      1 => :hold
+      2..=4 => :play
+      else => :seek(rng.below(playable.segment_bytes.size * title.segment_ms + 1))
+    }
+
+    actions.push(Action { at_ms: 5 * rng.below(30), press })
+  }
+
+  Viewer { name, title: title.name, device, is_at_home: rng.below(3) == 0, actions }
+}

@@ -1,0 +1,145 @@
+// Checks the rules in NOTES.md from the outside, by reading only a scenario and its report.
+
+import /fourscreens { run }
+import /src/jobs { Resource }
+import /src/report { Report, Request, Showing, ViewerReport }
+import /src/scenario { Format, Scenario, Title, Viewer }
+import ./nights { random_night }
+
+fn Scenario.title_of(self, viewer: Viewer) -> Title {
+  @titles.first_where(title => title.name == viewer.title) else panic("no such title")
+}
+
+fn Title.format(self, name: Str) -> Format {
+  @formats.first_where(format => format.name == name) else panic("no such format")
+}
+
+fn Request.is_for(self, showing: Showing) -> Bool {
+  @segment == showing.segment and @format == showing.format
+}
+
+test "a player shows only segments that have fully arrived" (seed: u64) {
+  scenario = random_night(seed)
+  for i, seen in run(scenario).viewers {
+    segment_ms = scenario.title_of(scenario.viewers[i]).segment_ms
+    for showing in seen.showings {
+      expect showing.position_ms / segment_ms == showing.segment
+      expect (showing.position_ms + showing.duration_ms - 1) / segment_ms == showing.segment
+      expect seen.requests.any(request => {
+        request.is_for(showing)
+          and request.has_arrived
+          and request.at_ms + request.duration_ms <= showing.at_ms
+      })
+    }
+  }
+}
+
+test "a player goes on from where it was, or from the latest seek" (seed: u64) {
+  scenario = random_night(seed)
+  for i, seen in run(scenario).viewers {
+    var position_ms = 0, since_ms = 0
+    for showing in seen.showings {
+      for action in scenario.viewers[i].actions.sorted_by(each => each.at_ms) {
+        if action.press is :seek(to_ms) and since_ms <= action.at_ms <= showing.at_ms {
+          position_ms = to_ms
+        }
+      }
+
+      expect showing.position_ms == position_ms and showing.at_ms >= since_ms
+      position_ms += showing.duration_ms
+      since_ms = showing.at_ms + showing.duration_ms
+    }
+  }
+}
+
+test "a player never requests a format that it can't play" (seed: u64) {
+  scenario = random_night(seed)
+  for i, seen in run(scenario).viewers {
+    viewer = scenario.viewers[i]
+    for request in seen.requests {
+      format = scenario.title_of(viewer).format(request.format)
+      expect viewer.device.codecs.has(format.codec) and format.height <= viewer.device.max_height
+    }
+  }
+}
+
+test "a segment is converted once, before anyone gets it" (seed: u64) {
+  scenario = random_night(seed)
+  report = run(scenario)
+  for i, seen in report.viewers {
+    title = scenario.title_of(scenario.viewers[i])
+    for request in seen.requests {
+      conversions = report.conversions.filter(each => {
+        each.title == title.name
+          and each.format == request.format
+          and each.segment == request.segment
+      })
+
+      expect conversions.size == if title.format(request.format).recipe is none { 0 } else { 1 }
+      if request.has_arrived and conversions.first() is some(conversion) {
+        expect conversion.finished_ms is some(ms) and ms < request.at_ms + request.duration_ms
+      }
+    }
+  }
+}
+
+test "the server never does more than it had time for" (seed: u64, until_ms: u8) {
+  scenario = Scenario { ..random_night(seed), until_ms: 1 + Int(until_ms) }
+  report = run(scenario)
+  work = report.work.total
+  expect work.disk_bytes * 1000 <= scenario.server.disk_bytes_per_second * report.ended_ms
+  expect work.upload_bytes * 1000 <= scenario.server.upload_bytes_per_second * report.ended_ms
+  expect work.conversion_work <= scenario.server.conversion_power * report.ended_ms
+}
+
+test "a viewer who only presses play sees it all, and is always watching or in a pause" (
+  seed: u64,
+) {
+  var scenario = Scenario { ..random_night(seed), until_ms: 1_000_000 }
+  for edit viewer in scenario.viewers { viewer.actions.truncate(1) }
+
+  for i, seen in run(scenario).viewers {
+    viewer = scenario.viewers[i]
+    spans = seen.showings.map(each => (each.at_ms, each.duration_ms))
+      + seen.pauses.map(each => (each.at_ms, each.duration_ms))
+
+    var now: Int = viewer.actions[0].at_ms
+    for (at_ms, duration_ms) in spans.sorted() {
+      expect at_ms == now and duration_ms > 0
+      now += duration_ms
+    }
+
+    title = scenario.title_of(viewer)
+    expect seen.showings.sum(each => each.duration_ms)
+      == title.segment_ms * title.formats[0].segment_bytes.size
+    expect seen.outcome == :finished and seen.work.wasted.disk_bytes == 0
+  }
+}
+
+test "a conversion is wasted exactly when nobody saw its segment" (seed: u64) {
+  scenario = random_night(seed)
+  report = run(scenario)
+  for conversion in report.conversions {
+    var was_seen = false
+    for i, seen in report.viewers {
+      if scenario.viewers[i].title != conversion.title { continue }
+      if seen.showings.any(
+        each => each.format == conversion.format and each.segment == conversion.segment
+      ) {
+        was_seen = true
+      }
+    }
+
+    expect conversion.was_shown == was_seen
+  }
+}
+
+test "the made-up nights reach the cases that the rules are about" {
+  reports = List.filled_by(100, seed => run(random_night(u64(seed))))
+  viewers = reports.flat_map(report => report.viewers)
+  stalls = viewers.flat_map(viewer => viewer.pauses).filter(pause => pause.reason is :stall)
+  expect Resource.all.all(resource => stalls.any(stall => stall.bottleneck == resource))
+  expect viewers.count(viewer => not viewer.quality_changes.is_empty()) >= 20
+  expect viewers.count(viewer => viewer.requests.any(request => not request.has_arrived)) >= 20
+  expect reports.count(report => report.work.wasted.conversion_work > 0) >= 20
+}
