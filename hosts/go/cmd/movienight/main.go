@@ -1,0 +1,71 @@
+// Movienight graphs a night of viewing, and says what was behind its stalls.
+package main
+
+import (
+	"encoding/json"
+	"errors"
+	"fmt"
+	"io"
+	"os"
+	"strings"
+
+	"fourscreens"
+)
+
+const usage = `usage: movienight            graph the sample night
+       movienight -sample    print the sample's settings, to save and edit
+       movienight FILE       graph the night in a settings file`
+
+func main() {
+	if err := run(os.Args[1:], os.Stdout); err != nil {
+		fmt.Fprintln(os.Stderr, err)
+		os.Exit(1)
+	}
+}
+
+func run(args []string, out io.Writer) error {
+	switch {
+	case len(args) == 0:
+		return simulate(sampleNight(), out)
+	case len(args) == 1 && args[0] == "-sample":
+		encoder := json.NewEncoder(out)
+		encoder.SetIndent("", "  ")
+		return encoder.Encode(sampleNight())
+	case len(args) == 1 && !strings.HasPrefix(args[0], "-"):
+		scenario, err := load(args[0])
+		if err != nil {
+			return err
+		}
+		return simulate(scenario, out)
+	default:
+		return errors.New(usage)
+	}
+}
+
+func load(path string) (fourscreens.Scenario, error) {
+	var scenario fourscreens.Scenario
+	file, err := os.Open(path)
+	if err != nil {
+		return scenario, err
+	}
+	defer file.Close()
+
+	decoder := json.NewDecoder(file)
+	decoder.DisallowUnknownFields()
+	if err := decoder.Decode(&scenario); err != nil {
+		return scenario, fmt.Errorf("%s: %w", path, err)
+	}
+	if _, err := decoder.Token(); err != io.EOF {
+		return scenario, fmt.Errorf("%s: there's more after the settings", path)
+	}
+	return scenario, nil
+}
+
+func simulate(scenario fourscreens.Scenario, out io.Writer) error {
+	report, err := fourscreens.Run(scenario)
+	if err != nil {
+		return err
+	}
+	_, err = io.WriteString(out, graph(scenario, report)+"\n"+summary(scenario, report))
+	return err
+}

@@ -1,0 +1,122 @@
+package main
+
+import (
+	"fmt"
+	"os"
+	"path/filepath"
+	"strings"
+	"testing"
+
+	fs "fourscreens"
+)
+
+func output(t *testing.T, args ...string) string {
+	t.Helper()
+	var out strings.Builder
+	if err := run(args, &out); err != nil {
+		t.Fatal(err)
+	}
+	return out.String()
+}
+
+func saved(t *testing.T, settings string) string {
+	t.Helper()
+	path := filepath.Join(t.TempDir(), "night.json")
+	if err := os.WriteFile(path, []byte(settings), 0o600); err != nil {
+		t.Fatal(err)
+	}
+	return path
+}
+
+func stallsInTheLivingRoom(t *testing.T, scenario fs.Scenario) map[fs.Resource]int {
+	t.Helper()
+	report, err := fs.Run(scenario)
+	if err != nil {
+		t.Fatal(err)
+	}
+	stalls := map[fs.Resource]int{}
+	for _, pause := range report.Viewers[0].Pauses {
+		if pause.Reason == fs.Stalled {
+			stalls[pause.Bottleneck]++
+		}
+	}
+	return stalls
+}
+
+func TestTheBottleneckIsWhatNeedsUpgrading(t *testing.T) {
+	if stalls := stallsInTheLivingRoom(t, sampleNight()); len(stalls) != 1 || stalls[fs.Converter] == 0 {
+		t.Errorf("with relatives: %v", stalls)
+	}
+
+	alone, upgraded := sampleNight(), sampleNight()
+	alone.Viewers = alone.Viewers[:1]
+	upgraded.Server.ConversionPower *= 2
+	for _, scenario := range []fs.Scenario{alone, upgraded} {
+		if stalls := stallsInTheLivingRoom(t, scenario); len(stalls) != 0 {
+			t.Errorf("%d viewers on %+v: %v", len(scenario.Viewers), scenario.Server, stalls)
+		}
+	}
+}
+
+func TestSavedSettingsGiveTheSameGraph(t *testing.T) {
+	if got, want := output(t, saved(t, output(t, "-sample"))), output(t); got != want {
+		t.Errorf("got\n%s\nwant\n%s", got, want)
+	}
+}
+
+// The first segment arrives at 100 ms and the second at 620, and each column is 10 ms.
+func TestTheGraphOfOneStall(t *testing.T) {
+	got := output(t, saved(t, `{
+		"server": {"disk_bytes_per_second": 1000, "upload_bytes_per_second": 1, "conversion_power": 1},
+		"titles": [{"name": "film", "segment_ms": 90, "formats": [
+			{"name": "hd", "codec": "h264", "height": 1080, "segment_bytes": [100, 520]}]}],
+		"viewers": [{"name": "Ann", "title": "film", "is_at_home": true,
+			"device": {"codecs": ["h264"], "max_height": 1080, "start_ms": 1},
+			"actions": [{"at_ms": 0, "press": "play"}]}]}`))
+	gap := func(columns int) string { return strings.Repeat(" ", columns) }
+	for _, line := range []string{
+		"Ann  " + gap(10) + "▆▆▆▆▆▆▆▆▆" + gap(43) + "▆▆▆▆▆▆▆▆▆",
+		"     " + gap(19) + strings.Repeat("D", 43),
+		"Ann (finished): waited 100ms to start or seek, quality changes: 0",
+		"  disk stalls: 1, for 430ms",
+	} {
+		if !strings.Contains(got, "\n"+line+"\n") {
+			t.Errorf("no line %q in\n%s", line, got)
+		}
+	}
+}
+
+func TestBadSettingsAreExplained(t *testing.T) {
+	for settings, message := range map[string]string{
+		`{"sever": {}}`: `unknown field "sever"`,
+		`{} {}`:         "there's more after the settings",
+		`{}`:            "must be 1 to",
+	} {
+		err := run([]string{saved(t, settings)}, new(strings.Builder))
+		if err == nil || !strings.Contains(err.Error(), message) {
+			t.Errorf("%s gave %v", settings, err)
+		}
+	}
+}
+
+func TestACrowdFinishesALongFilm(t *testing.T) {
+	scenario := sampleNight()
+	scenario.Titles = []fs.Title{inventTitle("Epic", 180, 1)}
+	device := scenario.Viewers[0].Device
+	scenario.Viewers = nil
+	for i := range int64(50) {
+		scenario.Viewers = append(scenario.Viewers, fs.Viewer{
+			Name: fmt.Sprint("viewer ", i), Title: "Epic", Device: device,
+			Actions: []fs.Action{{AtMs: i * minute, Press: fs.Play}},
+		})
+	}
+	report, err := fs.Run(scenario)
+	if err != nil {
+		t.Fatal(err)
+	}
+	for _, viewer := range report.Viewers {
+		if viewer.Outcome != fs.Finished || len(viewer.Showings) != 2700 {
+			t.Errorf("%s is %s after %d showings", viewer.Name, viewer.Outcome, len(viewer.Showings))
+		}
+	}
+}
