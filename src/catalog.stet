@@ -27,6 +27,12 @@ pub data Source { encoding: Size, cost: Power }
 pub fn Film.length_ms(self) -> Int { @segment_count * @segment_ms }
 
 pub fn can_play(device: Device, encoding: Encoding) -> Bool {
+  claim if result {
+    any codec in device.codecs { codec == encoding.codec }
+  }
+
+  claim if result { encoding.height <= device.max_height }
+
   encoding.height <= device.max_height and device.codecs.has(encoding.codec)
 }
 

@@ -10,6 +10,14 @@ pub data Piece { film: Size, encoding: Size, segment: Size }
 pub data Conversion { started_ms: Millis, finished_ms: Int? = none, job: Job }
 
 pub type Conversions { pub readonly by_piece: Map<Piece, Conversion> }
+  // No conversion is ever dropped or started again.
+  claim every method {
+    every piece, before in old @by_piece {
+      @by_piece.get(piece) is some(after)
+        and after.started_ms == before.started_ms
+        and after.job.amount_done() >= before.job.amount_done()
+    }
+  }
 
 pub fn Conversions.new() -> Conversions { Conversions { by_piece: Map() } }
 

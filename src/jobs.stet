@@ -19,11 +19,15 @@ pub data Job { stages: List<Stage> }
 
 pub fn Job.is_done(self) -> Bool { @stages.all(stage => stage.done == stage.amount) }
 
+pub spec fn Job.amount_done(self) -> Int { @stages.sum(stage => stage.done) }
+
 // Returns the stage that the job is at, or none if it's done.
 pub fn Job.stage(self) -> Stage? { @stages.first_where(stage => stage.done < stage.amount) }
 
 // What's left of the millisecond in which a stage ends goes unused.
 pub fn Job.advance(edit self, share: Share, ms: Length) {
+  claim 0 <= @amount_done() - (old self).amount_done() <= share.rate * ms
+
   edit stage = @stages.first_where(each => each.done < each.amount) else panic("the job is done")
   stage.done += min(share.rate * ms, stage.amount - stage.done)
 }
@@ -45,12 +49,24 @@ table capacity(server: Server, resource: Resource) -> Size {
 // Divides each resource evenly among the stages that need it, and returns a share for each stage.
 // The earlier ones get any remainder.
 pub fn divide(server: Server, stages: [Stage]) -> List<Share> {
+  claim result.size == stages.size
+  claim every i in 0..stages.size { result[i].resource == stages[i].resource }
+  claim given(result, :disk) <= server.disk_bytes_per_second
+  claim given(result, :conversion) <= server.conversion_power
+  claim given(result, :upload) <= server.upload_bytes_per_second
+
   var pools = [Pool { left: 0 }; 3]
   for resource in Resource.all { pools[Int(resource)].left = capacity(server, resource) }
   for stage in stages { pools[Int(stage.resource)].jobs += 1 }
 
   var shares = List<Share>()
-  for stage in stages {
+  for at, stage in stages {
+    invariant shares.size == at
+    invariant every i in 0..at { shares[i].resource == stages[i].resource }
+    invariant every resource: Resource {
+      given(shares, resource) + pools[Int(resource)].left == capacity(server, resource)
+    }
+
     edit pool = pools[Int(stage.resource)]
     rate = pool.left.ceil_div(pool.jobs - pool.served)
     pool.left -= rate
@@ -59,6 +75,10 @@ pub fn divide(server: Server, stages: [Stage]) -> List<Share> {
   }
 
   shares
+}
+
+spec fn given(shares: [Share], resource: Resource) -> Int {
+  shares.sum(share => if share.resource == resource { Int(share.rate) } else { 0 })
 }
 
 type Pool { left: Size, jobs: Size = 0, served: Size = 0 }

@@ -23,6 +23,38 @@ pub type Playback {
   front: Size = 0,
   has_sought: Bool = false,  // Whether there was a seek since the last showing.
 }
+  claim @front <= @arrived.size
+  claim every i in @front..@arrived.size {
+    @arrived[i].segment == @position_ms / @segment_ms + i - @front
+  }
+
+  // Everything that's shown lies within a segment that has fully arrived.
+  claim every download in @arrived {
+    every stage in download.job.stages { stage.done == stage.amount }
+  }
+  claim every showing in @showings {
+    showing.download < @arrived.size
+      and @arrived[showing.download].segment * @segment_ms <= showing.from_ms
+      and showing.from_ms < showing.to_ms
+      and showing.to_ms <= (@arrived[showing.download].segment + 1) * @segment_ms
+  }
+
+  // Each showing starts where the one before it ended, unless there was a seek between them.
+  claim every i in 0..@showings.size {
+    @showings[i].follows_seek or @showings[i].from_ms == end_ms(@showings[..i])
+  }
+  claim @has_sought or @position_ms == end_ms(@showings)
+  claim every method except [seek] {
+    if not old @has_sought {
+      not @has_sought
+        and @showings.count(each => each.follows_seek)
+          == (old @showings).count(each => each.follows_seek)
+    }
+  }
+
+spec fn end_ms(showings: [Showing]) -> Int {
+  if showings.size == 0 { 0 } else { showings[showings.size - 1].to_ms }
+}
 
 pub fn Playback.new(segment_ms: Length) -> Playback { Playback { segment_ms } }
 
@@ -49,6 +81,7 @@ pub fn Playback.add(edit self, take download: Download) {
 pub fn Playback.show(edit self, now: Millis, ms: Length) {
   require not @is_empty(), ms <= @ms_left_in_segment()
 
+  ends_segment = ms == @ms_left_in_segment()
   showing = Showing {
     at_ms: now,
     from_ms: @position_ms,
@@ -64,7 +97,7 @@ pub fn Playback.show(edit self, now: Millis, ms: Length) {
   }
 
   @arrived[@front].was_shown = true
-  if ms == @ms_left_in_segment() { @front += 1 }
+  if ends_segment { @front += 1 }
   @position_ms += ms
   @has_sought = false
 }

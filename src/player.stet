@@ -1,6 +1,6 @@
 // One viewer's player: what it requests, when it shows video and when it has to wait.
 
-import ./catalog { Film }
+import ./catalog { Film, can_play }
 import ./conversions { Piece }
 import ./downloads { Download, Service }
 import ./pauses { Pause, Reason, record_wait }
@@ -24,6 +24,11 @@ pub type Player {
   pub readonly playback: Playback,
   pub readonly pauses: List<Pause> = [],
 }
+  // It never requests a format that it can't play.
+  claim if @download is some(download) {
+    download.encoding < @film.encodings.size
+      and can_play(@device, @film.encodings[download.encoding])
+  }
 
 pub fn Player.new(viewer: Viewer, film_id: Size, take film: Frozen<Film>) -> Player {
   Player {

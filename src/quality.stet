@@ -10,6 +10,8 @@ const safe_percent = 80  // How much of that speed a player counts on.
 // Returns the best format that recent downloads suggest will keep up. If there's none, or nothing
 // has arrived yet, returns the smallest.
 pub fn choose(film: Film, device: Device, arrived: [Download]) -> Size {
+  claim result < film.encodings.size and can_play(device, film.encodings[result])
+
   recent = arrived.last_items(recent_count)
   playable =
     List.filled_by(film.encodings.size, i => i).filter(i => can_play(device, film.encodings[i]))
