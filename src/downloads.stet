@@ -23,6 +23,11 @@ pub fn Download.new(
   is_at_home: Bool,
   now: Millis,
 ) -> Download {
+  // All of the segment has to be read, and all of it sent unless the viewer is at home.
+  spec whole = 1000 * film.encodings[encoding].segment_bytes[segment]
+  claim result.job.stages.size == if is_at_home { 1 } else { 2 }
+  claim every stage in result.job.stages { stage.amount == whole and stage.done == 0 }
+
   bytes = film.encodings[encoding].segment_bytes[segment]
   var job = Job { stages: [transfer(:disk, bytes)] }
   if not is_at_home { job.stages.push(transfer(:upload, bytes)) }

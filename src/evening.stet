@@ -105,6 +105,9 @@ fn Plan.add(edit self, stage: Stage) -> Size {
 
 // A conversion has one slot, however many viewers need it.
 fn Plan.add_conversion(edit self, piece: Piece, stage: Stage) -> Size {
+  claim @conversions.get(piece) == result
+  claim if (old @conversions).get(piece) is some(slot) { result == slot and @stages == old @stages }
+
   if @conversions.get(piece) is some(slot) { return slot }
   slot = @add(stage)
   @conversions[piece] = slot

@@ -72,7 +72,7 @@ pub fn Playback.buffered_ms(self) -> Int {
 pub fn Playback.ms_left_in_segment(self) -> Int { (@segment() + 1) * @segment_ms - @position_ms }
 
 pub fn Playback.add(edit self, take download: Download) {
-  require download.has_arrived(), download.segment == @next_segment()
+  proved require download.has_arrived(), download.segment == @next_segment()
 
   @arrived.push(download)
 }

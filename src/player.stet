@@ -24,6 +24,8 @@ pub type Player {
   pub readonly playback: Playback,
   pub readonly pauses: List<Pause> = [],
 }
+  claim if @download is some(download) { download.segment == @playback.next_segment() }
+
   // It never requests a format that it can't play.
   claim if @download is some(download) {
     download.encoding < @film.encodings.size
@@ -123,18 +125,18 @@ fn Player.press(edit self, button: Button) {
     :seek(to_ms) => {
       @playback.seek(to_ms)
       @waiting_for = :seek
-      if @download?.segment != @playback.next_segment() { @abandon_download() }
+      if @download?.segment != @playback.next_segment() { abandon(edit @download, edit @abandoned) }
     }
     :stop => {
       @mode = :stopped
       @playback.empty_buffer()
-      @abandon_download()
+      abandon(edit @download, edit @abandoned)
     }
   }
 }
 
-fn Player.abandon_download(edit self) {
-  if @download.take() is some(download) { @abandoned.push(download) }
+fn abandon(edit current: Download?, edit abandoned: List<Download>) {
+  if current.take() is some(download) { abandoned.push(download) }
 }
 
 // Returns every download that the player has requested, in the order of the requests.
