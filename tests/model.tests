@@ -1,10 +1,13 @@
 // A slow, plain simulator that follows NOTES.md one millisecond at a time, and shares no code with
-// the library. The two have to agree on what each screen does in every millisecond.
+// the library. The two have to agree on what each screen does in every millisecond, and on every
+// field of the report.
 
 import /fourscreens { run }
 import /src/jobs { Resource }
-import /src/pauses { Reason }
-import /src/report { ViewerReport }
+import /src/pauses { Delay, Delays, Reason }
+import /src/report {
+  Conversion, Outcome, Pause, QualityChange, Report, Request, Showing, ViewerReport,
+}
 import /src/scenario { Button, Format, Scenario, Title, Viewer }
 import /src/waste { Tally, Work }
 import ./nights { random_night }
@@ -17,12 +20,17 @@ type Task {
   format: Format,
   segment: Int,
   steps: List<Step>,
-  spent: List<Resource> = [],  // For a download, where it was in each millisecond.
+  started_ms: Int,
+  finished_ms: Int? = none,
+  spent: List<Place> = [],  // For a download, where it was in each millisecond.
   converting_ms: Int = 0,
   was_shown: Bool = false,
 }
 
 type Step { resource: Resource, needed: Int, done: Int = 0 }
+
+// A resource, and how many tasks were using it.
+type Place { resource: Resource, jobs: Size }
 
 type Screen {
   viewer: Viewer,
@@ -31,11 +39,13 @@ type Screen {
   is_held: Bool = false,
   reason: Reason? = none,
   position: Int = 0,
-  buffer: List<Int> = [],  // These and `download` are positions in the model's tasks.
+  buffer: List<Int> = [],  // These and the next three are positions in the model's tasks.
   download: Int? = none,
+  requests: List<Int> = [],
   arrivals: List<Int> = [],
   frames: List<Frame> = [],
-  blame: List<List<Resource>> = [],  // For each pause, where its downloads spent each millisecond.
+  // By each pause's start, where its downloads spent their time.
+  blame: Map<Int, List<Place>> = Map(),
 }
 
 type Model {
@@ -43,6 +53,7 @@ type Model {
   screens: List<Screen>,
   tasks: List<Task> = [],
   conversions: Map<(Text, Text, Int), Int> = Map(),
+  busy_until_ms: Int = 0,
 }
 
 fn Task.step(self) -> Int? { @steps.find_where(step => step.done < step.needed) }
@@ -106,12 +117,13 @@ fn Screen.decide(edit self, now: Int, edit tasks: List<Task>) {
     var steps: List<Step> = [Step { resource: :disk, needed }]
     if not @viewer.is_at_home { steps.push(Step { resource: :upload, needed }) }
     @download = tasks.size
-    tasks.push(Task { title: @title.name, format, segment: @next(), steps })
+    @requests.push(tasks.size)
+    tasks.push(Task { title: @title.name, format, segment: @next(), steps, started_ms: now })
   }
 }
 
 // Returns the segment's conversion, if it needs one that isn't finished.
-fn Model.unfinished(edit self, title: Title, format: Format, segment: Int) -> Int? {
+fn Model.unfinished(edit self, title: Title, format: Format, segment: Int, now: Int) -> Int? {
   recipe = try format.recipe
   id = copy @conversions.get_or_insert((title.name, format.name, segment), @tasks.size)
   if id == @tasks.size {
@@ -122,7 +134,7 @@ fn Model.unfinished(edit self, title: Title, format: Format, segment: Int) -> In
       Step { resource: :disk, needed: 1000 * format.segment_bytes[segment] },
     ]
 
-    @tasks.push(Task { title: title.name, format, segment, steps })
+    @tasks.push(Task { title: title.name, format, segment, steps, started_ms: now })
   }
 
   if @tasks[id].step() is none { none } else { id }
@@ -133,23 +145,23 @@ fn Model.step_of(self, id: Int) -> edit Step {
 }
 
 // Adds the tasks that a screen keeps running, and returns the one that it's waiting for.
-fn Model.demand(edit self, screen: Screen, edit running: List<Int>) -> Int? {
+fn Model.demand(edit self, screen: Screen, now: Int, edit running: List<Int>) -> Int? {
   download = try screen.download
   task = @tasks[download]
-  awaited = @unfinished(screen.title, task.format, task.segment) else download
+  awaited = @unfinished(screen.title, task.format, task.segment, now) else download
   running.push_unique(awaited)
   if awaited != download { return awaited }
 
   for segment in task.segment + 1..screen.count() {
     if segment > task.segment + @scenario.server.convert_ahead { break }
-    running.push_unique(@unfinished(screen.title, task.format, segment) else continue)
+    running.push_unique(@unfinished(screen.title, task.format, segment, now) else continue)
     break
   }
 
   awaited
 }
 
-fn Model.draw(edit self, i: Int, awaited: Int?) {
+fn Model.draw(edit self, i: Int, now: Int, awaited: Int?, groups: [List<Int>]) {
   edit screen = @screens[i]
   frame: Frame = if not screen.is_on or screen.is_held {
     :blank
@@ -161,18 +173,20 @@ fn Model.draw(edit self, i: Int, awaited: Int?) {
 
   if frame is :picture(_, _) {
     @tasks[screen.buffer[0]].was_shown = true
+    @busy_until_ms = now + 1
     screen.position += 1
     if screen.position % screen.title.segment_ms == 0 { _ = screen.buffer.remove(0) }
   }
 
   if screen.download is some(id) and awaited is some(other) {
     resource = @tasks[other].steps[@tasks[other].step() else panic("done")].resource
+    place = Place { resource, jobs: groups[Int(resource)].size }
     if frame is :frozen(_, _) {
-      if screen.frames.last() != frame { screen.blame.push(@tasks[id].spent) }
-      screen.blame[screen.blame.size - 1].push(resource)
+      if screen.frames.last() != frame { screen.blame[now] = @tasks[id].spent }
+      screen.blame[screen.blame.keys()[screen.blame.size - 1]].push(place)
     }
 
-    @tasks[id].spent.push(resource)
+    @tasks[id].spent.push(place)
     if other != id { @tasks[id].converting_ms += 1 }
   }
 
@@ -183,10 +197,13 @@ fn Model.tick(edit self, now: Int) {
   for edit screen in @screens { screen.decide(now, edit @tasks) }
 
   var running = List<Int>()
-  for i in 0..@screens.size { @draw(i, @demand(@screens[i], edit running)) }
+  var awaited = List<Int?>()
+  for i in 0..@screens.size { awaited.push(@demand(@screens[i], now, edit running)) }
+
+  groups = Resource.all.map(resource => running.filter(id => @step_of(id).resource == resource))
+  for i in 0..@screens.size { @draw(i, now, awaited[i], groups) }
 
   server = @scenario.server
-  groups = Resource.all.map(resource => running.filter(id => @step_of(id).resource == resource))
   for r, speed in [
     server.disk_bytes_per_second,
     server.conversion_power,
@@ -196,6 +213,8 @@ fn Model.tick(edit self, now: Int) {
       edit step = @step_of(id)
       share = speed / groups[r].size + if place < speed % groups[r].size { 1 } else { 0 }
       step.done = min(step.done + share, step.needed)
+      if @tasks[id].step() is none { @tasks[id].finished_ms = now + 1 }
+      @busy_until_ms = now + 1
     }
   }
 
@@ -217,7 +236,92 @@ fn work_of(tasks: [Task]) -> Work {
   }
 }
 
-fn Model.tally(self) -> Tally {
+fn tally(tasks: [Task]) -> Tally {
+  Tally { total: work_of(tasks), wasted: work_of(tasks.filter(task => not task.was_shown)) }
+}
+
+fn delay_at(resource: Resource, spent: [Place]) -> Delay {
+  jobs = spent.filter(place => place.resource == resource).map(place => place.jobs)
+  Delay { ms: jobs.size, most_jobs: jobs.max() else 0 }
+}
+
+fn Screen.pauses(self) -> List<Pause> {
+  @blame.map((at_ms, spent) => {
+    frame = @frames[at_ms]
+    :frozen(position_ms, reason) = frame else panic("a pause begins with a frozen frame")
+    Pause {
+      at_ms,
+      duration_ms: @frames[at_ms..].find_where(next => next != frame) else (@frames.size - at_ms),
+      position_ms,
+      reason,
+      bottleneck: Resource.all.sorted_by(resource => -delay_at(resource, spent).ms)[0],
+      delays: Delays {
+        disk: delay_at(:disk, spent),
+        conversion: delay_at(:conversion, spent),
+        upload: delay_at(:upload, spent),
+      },
+    }
+  })
+}
+
+fn Screen.quality_changes(self) -> List<QualityChange> {
+  var changes = List<QualityChange>(), last: Text? = none
+  for at_ms, frame in @frames {
+    :picture(position_ms, to) = frame else continue
+    if last is some(from) and from != to {
+      changes.push(QualityChange { at_ms, position_ms, from, to })
+    }
+
+    last = to
+  }
+
+  changes
+}
+
+// A showing is broken by the end of its segment, a gap in the picture, or a seek to anywhere.
+fn Screen.showings(self) -> List<Showing> {
+  var showings = List<Showing>()
+  for at_ms, frame in @frames {
+    :picture(position_ms, format) = frame else continue
+    has_sought = @viewer.actions.any(action => action.at_ms == at_ms and action.press is :seek(_))
+    if position_ms % @title.segment_ms == 0
+        or has_sought
+        or @frames[at_ms - 1] is not :picture(_, _) {
+      segment = position_ms / @title.segment_ms
+      showings.push(Showing { at_ms, duration_ms: 0, position_ms, segment, format })
+    }
+
+    showings[showings.size - 1].duration_ms += 1
+  }
+
+  showings
+}
+
+fn Screen.outcome(self) -> Outcome {
+  if @position == @count() * @title.segment_ms { return :finished }
+  if not @is_on { :stopped } else if @is_held { :on_hold } else { :watching }
+}
+
+fn Screen.report(self, tasks: [Task]) -> ViewerReport {
+  ViewerReport {
+    name: @viewer.name,
+    outcome: @outcome(),
+    pauses: @pauses(),
+    quality_changes: @quality_changes(),
+    work: tally(@requests.map(id => tasks[id])),
+    requests: @requests.map(id => Request {
+      at_ms: tasks[id].started_ms,
+      duration_ms: tasks[id].spent.size,
+      segment: tasks[id].segment,
+      format: tasks[id].format.name,
+      has_arrived: @arrivals.has(id),
+      was_shown: tasks[id].was_shown,
+    }),
+    showings: @showings(),
+  }
+}
+
+fn Model.report(self) -> Report {
   var tasks = copy @tasks
   for (title, format, segment), id in @conversions {
     tasks[id].was_shown = @tasks.any(task => {
@@ -228,7 +332,20 @@ fn Model.tally(self) -> Tally {
     })
   }
 
-  Tally { total: work_of(tasks), wasted: work_of(tasks.filter(task => not task.was_shown)) }
+  presses = @scenario.viewers.flat_map(viewer => viewer.actions.map(action => Int(action.at_ms)))
+  Report {
+    ended_ms: min(max(@busy_until_ms, presses.max() else 0), @scenario.until_ms),
+    viewers: @screens.map(screen => screen.report(tasks)),
+    conversions: @conversions.map(((title, format, segment), id) => Conversion {
+      title,
+      format,
+      segment,
+      started_ms: tasks[id].started_ms,
+      finished_ms: tasks[id].finished_ms,
+      was_shown: tasks[id].was_shown,
+    }),
+    work: tally(tasks),
+  }
 }
 
 fn ViewerReport.frames(self, until_ms: Int) -> List<Frame> {
@@ -262,12 +379,6 @@ test "the library agrees with the model" (seed: u64) {
   until_ms = min(report.ended_ms + 20, scenario.until_ms)
   for now in 0..until_ms { model.tick(now) }
 
-  expect report.work == model.tally()
-  for i, seen in report.viewers {
-    expect seen.frames(until_ms) == model.screens[i].frames
-    expect seen.pauses.map(pause => Resource.all.map(resource => Int(pause.delays.at(resource).ms)))
-      == model.screens[i].blame.map(
-        spent => Resource.all.map(resource => Int(spent.count(r => r == resource)))
-      )
-  }
+  for i, seen in report.viewers { expect seen.frames(until_ms) == model.screens[i].frames }
+  expect report == model.report()
 }

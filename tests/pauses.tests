@@ -50,3 +50,9 @@ test "a pause that lasts for several segments is one pause" {
   pauses = run(night([stored("hd", 1080, 1000)], [ann])).viewers[0].pauses
   expect pauses.map(pause => (pause.duration_ms, pause.delays.total_ms())) == [(330, 330)]
 }
+
+test "a pause keeps the most jobs that it met, even if the others have left by its end" {
+  bo = viewer("bo", [at(0, :play), at(320, :stop)])
+  start = run(night([stored("hd", 1080, 6000)], [viewer("ann"), bo])).viewers[0].pauses[0]
+  expect start.delays.upload == Delay { ms: 700, most_jobs: 2 }
+}

@@ -21,3 +21,10 @@ test "a format that's downloaded and never shown isn't a change" {
   ann = run(night(formats, [viewer("ann", [at(0, :play), at(1000, :stop)])])).viewers[0]
   expect ann.requests[1].format == "hd" and ann.quality_changes == []
 }
+
+test "a change across a seek is placed where the new format begins" {
+  // She has seen 390 ms of the first segment, and waits 660 ms for the one that she seeks to.
+  ann = viewer("ann", [at(0, :play), at(500, :seek(30_250))])
+  expect run(night(formats, [ann])).viewers[0].quality_changes
+    == [QualityChange { at_ms: 1160, position_ms: 30_250, from: "sd", to: "hd" }]
+}
