@@ -89,3 +89,8 @@ test "a server converts no further ahead than it's told to" {
   report = run(Scenario { ..night(formats(), [ann]), server: slow_upload })
   expect report.work.wasted.conversion_work == (1 + convert_ahead) * 50_000
 }
+
+test "a conversion reads the format that its recipe names" {
+  listed = [stored("8k", 4320, 9000)] + formats()
+  expect run(night(listed, [viewer("ann")])).conversions[0].finished_ms == 550
+}

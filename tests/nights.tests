@@ -29,19 +29,24 @@ pub fn random_night(seed: u64) -> Scenario {
 }
 
 fn random_title(edit rng: Rng, name: Str) -> Title {
-  count = 1 + rng.below(10)
-  formats = List.filled_by(2 + rng.below(3), i => Format {
-    name: "format {i}",
-    codec: ["h264", "hevc"][rng.below(2)],
-    height: 1 + rng.below(3),
-    segment_bytes: random_sizes(edit rng, count),
-    recipe: if i > 0 and rng.below(4) > 0 {
-      Recipe { from: "format 0", cost: 1 + rng.below(4) }
-    } else {
-      none
-    },
-  })
+  count = 1 + rng.below([10, 30][rng.below(2)])
+  var formats = List<Format>()
+  for i in 0..2 + rng.below(3) {
+    sources = formats.filter(format => format.recipe is none)
+    formats.push(Format {
+      name: "format {i}",
+      codec: ["h264", "hevc"][rng.below(2)],
+      height: 1 + rng.below(3),
+      segment_bytes: random_sizes(edit rng, count),
+      recipe: if rng.below(4) > 0 and rng.choice(sources) is some(source) {
+        Recipe { from: source.name, cost: 1 + rng.below(4) }
+      } else {
+        none
+      },
+    })
+  }
 
+  rng.shuffle(edit formats)
   Title { name, segment_ms: 1 + rng.below(15), formats }
 }
 
@@ -60,8 +65,10 @@ fn random_viewer(edit rng: Rng, name: Str, title: Title) -> Viewer {
     start_ms,
   }
 
+  // With a wide step, viewers often press buttons in the same millisecond.
+  step_ms = [1, 5, 25][rng.below(3)]
   var actions: List<Action> = [Action { at_ms: 5 * rng.below(4), press: :play }]
-  for _ in 0..rng.below(8) {
+  for _ in 0..rng.below([8, 24][rng.below(2)]) {
     press: Button = match rng.below(8) {
       0 => :stop
       1 => :hold
@@ -69,7 +76,7 @@ fn random_viewer(edit rng: Rng, name: Str, title: Title) -> Viewer {
       else => :seek(rng.below(playable.segment_bytes.size * title.segment_ms + 1))
     }
 
-    actions.push(Action { at_ms: 5 * rng.below(30), press })
+    actions.push(Action { at_ms: step_ms * rng.below(150 / step_ms), press })
   }
 
   Viewer { name, title: title.name, device, is_at_home: rng.below(3) == 0, actions }

@@ -2,7 +2,7 @@
 
 import /fourscreens { run }
 import /src/jobs { Resource }
-import /src/report { Report, Request, Showing, ViewerReport }
+import /src/report { Outcome, Report, Request, Showing, ViewerReport }
 import /src/scenario { Format, Scenario, Title, Viewer }
 import ./nights { random_night }
 
@@ -134,6 +134,13 @@ test "a conversion is wasted exactly when nobody saw its segment" (seed: u64) {
   }
 }
 
+fn ViewerReport.changes_format_across_a_seek(self) -> Bool {
+  any i in 1..@showings.size {
+    @showings[i].format != @showings[i - 1].format
+      and @showings[i].position_ms != @showings[i - 1].position_ms + @showings[i - 1].duration_ms
+  }
+}
+
 test "the made-up nights reach the cases that the rules are about" {
   reports = List.filled_by(100, seed => run(random_night(u64(seed))))
   viewers = reports.flat_map(report => report.viewers)
@@ -142,4 +149,6 @@ test "the made-up nights reach the cases that the rules are about" {
   expect viewers.count(viewer => not viewer.quality_changes.is_empty()) >= 20
   expect viewers.count(viewer => viewer.requests.any(request => not request.has_arrived)) >= 20
   expect reports.count(report => report.work.wasted.conversion_work > 0) >= 20
+  expect viewers.count(viewer => viewer.changes_format_across_a_seek()) >= 10
+  for outcome in Outcome.all { expect viewers.any(viewer => viewer.outcome == outcome) }
 }
