@@ -55,9 +55,27 @@ pub fn divide(server: Server, stages: [Stage]) -> List<Share> {
   claim given(result, :conversion) <= server.conversion_power
   claim given(result, :upload) <= server.upload_bytes_per_second
 
+  // Nothing is held back from a resource that's needed.
+  claim if needing(stages, :disk) > 0 { given(result, :disk) == server.disk_bytes_per_second }
+  claim if needing(stages, :conversion) > 0 {
+    given(result, :conversion) == server.conversion_power
+  }
+
+  claim if needing(stages, :upload) > 0 { given(result, :upload) == server.upload_bytes_per_second }
+
+  claim every i, share in result { share.is_fair(server, stages, i) }
+
   var pools = [Pool { left: 0 }; 3]
   for resource in Resource.all { pools[Int(resource)].left = capacity(server, resource) }
-  for stage in stages { pools[Int(stage.resource)].jobs += 1 }
+  for at, stage in stages {
+    invariant every resource: Resource {
+      pools[Int(resource)].left == capacity(server, resource)
+        and pools[Int(resource)].jobs == needing(stages[..at], resource)
+        and pools[Int(resource)].served == 0
+    }
+
+    pools[Int(stage.resource)].jobs += 1
+  }
 
   var shares = List<Share>()
   for at, stage in stages {
@@ -66,10 +84,16 @@ pub fn divide(server: Server, stages: [Stage]) -> List<Share> {
       given(shares, resource) + pools[Int(resource)].left == capacity(server, resource)
     }
 
+    invariant every resource: Resource {
+      pools[Int(resource)].jobs == needing(stages, resource)
+        and pools[Int(resource)].served == needing(stages[..at], resource)
+        and pools[Int(resource)].is_even(capacity(server, resource))
+    }
+
+    invariant every i, share in shares { share.is_fair(server, stages, i) }
+
     edit pool = pools[Int(stage.resource)]
-    rate = pool.left.ceil_div(pool.jobs - pool.served)
-    pool.left -= rate
-    pool.served += 1
+    rate = pool.serve(proof_only(capacity(server, stage.resource)))
     shares.push(Share { resource: stage.resource, rate, jobs: pool.jobs })
   }
 
@@ -80,4 +104,43 @@ spec fn given(shares: [Share], resource: Resource) -> Int {
   shares.sum(share => if share.resource == resource { Int(share.rate) } else { 0 })
 }
 
+spec fn needing(stages: [Stage], resource: Resource) -> Int {
+  stages.count(stage => stage.resource == resource)
+}
+
+// Says that this is the share that the stage at `at` is due.
+spec fn Share.is_fair(self, server: Server, stages: [Stage], at: Int) -> Bool {
+  0 <= at < stages.size
+    and @jobs == needing(stages, @resource)
+    and @rate == even_part(capacity(server, @resource), @jobs, needing(stages[..at], @resource))
+}
+
+// The part of `whole` that goes to one of `jobs` jobs, if `earlier` of them come before it.
+spec fn even_part(whole: Int, jobs: Int, earlier: Int) -> Int {
+  opaque
+  if jobs <= 0 {
+    0
+  } else {
+    whole / jobs + if earlier < whole % jobs { 1 } else { 0 }
+  }
+}
+
 type Pool { left: Size, jobs: Size = 0, served: Size = 0 }
+
+// Says that what's left is just the even parts of the jobs that are still to be served.
+spec fn Pool.is_even(self, whole: Int) -> Bool {
+  opaque
+  @jobs == 0 or @left == (@jobs - @served) * (whole / @jobs) + max(whole % @jobs - @served, 0)
+}
+
+fn Pool.serve(edit self, whole: ProofOnly<Size>) -> Size {
+  proved require @served < @jobs and @is_even(whole)
+  claim result == even_part(whole, @jobs, old @served) and @is_even(whole)
+  claim @left == old @left - result and @served == old @served + 1 and @jobs == old @jobs
+  claim if @served == @jobs { @left == 0 }
+
+  rate = @left.ceil_div(@jobs - @served)
+  @left -= rate
+  @served += 1
+  rate
+}
