@@ -5,10 +5,15 @@ import json
 import ./src/catalog { Refusal }
 import ./src/evening
 import ./src/report { Report }
+import ./src/rules
 import ./src/scenario { Scenario }
 
 // The same scenario always gives the same report.
-pub fn run(scenario: Scenario) -> Report fails Refusal { Report.of(evening.run(scenario)) }
+pub fn run(scenario: Scenario) -> Report fails Refusal {
+  claim if succeeds { rules.hold(scenario, result) }
+
+  Report.of(evening.run(scenario))
+}
 
 // Runs a Scenario that's written as JSON, and returns its Report as JSON. An unknown field is
 // refused, since a misspelled setting would otherwise silently take its default.

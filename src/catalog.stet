@@ -24,6 +24,46 @@ pub data Encoding {
 
 pub data Source { encoding: Size, cost: Power }
 
+// Says that checking the title lost and changed nothing.
+pub spec fn Film.is_from(self, title: Title) -> Bool {
+  @name == title.name
+    and @segment_ms == title.segment_ms
+    and @encodings.size == title.formats.size
+    and every i, encoding in @encodings {
+      encoding.is_from(title.formats[i], title) and encoding.segment_bytes.size == @segment_count
+    }
+}
+
+spec fn Encoding.is_from(self, format: Format, title: Title) -> Bool {
+  @name == format.name
+    and @codec == format.codec
+    and @height == format.height
+    and @segment_bytes == format.segment_bytes
+    and follows_recipe(@source, format, title)
+}
+
+spec fn follows_recipe(source: Source?, format: Format, title: Title) -> Bool {
+  opaque
+  recipe = format.recipe else return source is none
+  source is some(found)
+    and found.cost == recipe.cost
+    and found.encoding < title.formats.size
+    and title.formats[found.encoding].name == recipe.from
+    and title.formats[found.encoding].recipe is none
+}
+
+// So a name in a report stands for only one title, or one of its formats.
+pub spec fn has_distinct_names(titles: [Title]) -> Bool {
+  has_no_repeats(titles.map(title => title.name))
+    and every title in titles { has_no_repeats(title.formats.map(format => format.name)) }
+}
+
+spec fn has_no_repeats(names: [Text]) -> Bool {
+  every j in 0..names.size {
+    every i in 0..j { names[i] != names[j] }
+  }
+}
+
 pub fn Film.length_ms(self) -> Int { @segment_count * @segment_ms }
 
 pub fn can_play(device: Device, encoding: Encoding) -> Bool {
@@ -37,6 +77,12 @@ pub fn can_play(device: Device, encoding: Encoding) -> Bool {
 }
 
 pub fn check_titles(titles: [Title]) -> List<Film> {
+  claim if succeeds {
+    result.size == titles.size and every i, film in result { film.is_from(titles[i]) }
+  }
+
+  claim if succeeds { has_distinct_names(titles) }
+
   if first_repeat(titles.map(title => title.name)) is some(name) {
     refuse("two titles are named \"{name}\"")
   }
@@ -46,6 +92,11 @@ pub fn check_titles(titles: [Title]) -> List<Film> {
 
 // Returns the position of each viewer's film.
 pub fn check_viewers(viewers: [Viewer], films: [Film]) -> List<Size> {
+  claim if succeeds {
+    result.size == viewers.size
+      and every i, id in result { id < films.size and films[id].name == viewers[i].title }
+  }
+
   if first_repeat(viewers.map(viewer => viewer.name)) is some(name) {
     refuse("two viewers are named \"{name}\"")
   }
@@ -54,6 +105,10 @@ pub fn check_viewers(viewers: [Viewer], films: [Film]) -> List<Size> {
 }
 
 fn check_title(title: Title) -> Film {
+  claim if succeeds {
+    result.is_from(title) and has_no_repeats(title.formats.map(format => format.name))
+  }
+
   subject = "title \"{title.name}\""
   first = title.formats.first() else refuse("{subject} has no formats")
   segment_count = first.segment_bytes.size
@@ -80,6 +135,8 @@ fn check_title(title: Title) -> Film {
 }
 
 fn find_source(title: Title, format: Format) -> Source? {
+  claim if succeeds { follows_recipe(result, format, title) }
+
   recipe = try format.recipe
   encoding = title.formats.find_where(other => other.name == recipe.from and other.recipe is none)
     else refuse("title \"{title.name}\" has no stored format \"{recipe.from}\" to convert from")
@@ -112,8 +169,13 @@ fn check_viewer(viewer: Viewer, films: [Film]) -> Size {
 }
 
 fn first_repeat(names: [Text]) -> Text? {
+  claim (result is none) == has_no_repeats(names)
+
   var seen = Set<Text>()
-  for name in names {
+  for at, name in names {
+    invariant has_no_repeats(names[..at])
+    invariant every other: Text { seen.has(other) == names[..at].has(other) }
+
     if seen.has(name) { return name }
     seen.add(name)
   }

@@ -1,9 +1,9 @@
 // A player's request for one segment in one format.
 
-import ./catalog { Film }
+import ./catalog { Film, can_play }
 import ./jobs { Job, Share, transfer }
 import ./pauses { Delays }
-import ./scenario { ByteCount, Length, Millis }
+import ./scenario { ByteCount, Length, Millis, Viewer }
 
 pub data Download {
   segment: Size,
@@ -32,6 +32,10 @@ pub fn Download.new(
   var job = Job { stages: [transfer(:disk, bytes)] }
   if not is_at_home { job.stages.push(transfer(:upload, bytes)) }
   Download { segment, encoding, bytes, requested_ms: now, job }
+}
+
+pub spec fn Download.suits(self, viewer: Viewer, film: Film) -> Bool {
+  @encoding < film.encodings.size and can_play(viewer.device, film.encodings[@encoding])
 }
 
 pub fn Download.has_arrived(self) -> Bool { @job.is_done() }

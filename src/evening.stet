@@ -1,7 +1,7 @@
 // Runs a scenario. Speeds only change when a stage ends or a player decides something, so the
 // clock jumps straight from one such event to the next.
 
-import ./catalog { Film, check_titles, check_viewers }
+import ./catalog { Film, check_titles, check_viewers, has_distinct_names }
 import ./conversions { Conversions, Piece }
 import ./downloads { Service }
 import ./jobs { Stage, divide }
@@ -9,14 +9,30 @@ import ./player { Player, sooner }
 import ./scenario { Length, Millis, Scenario, Server }
 
 pub type Evening {
+  pub readonly scenario: ProofOnly<Scenario>,
   server: Server,
   pub readonly films: List<Frozen<Film>>,
   pub readonly players: List<Player>,
   pub readonly conversions: Conversions,
   pub readonly now: Millis = 0,
 }
+  // It runs the scenario that it was given.
+  claim @server == @scenario.server
+  claim @films.size == @scenario.titles.size
+  claim every i, film in @films { film.is_from(@scenario.titles[i]) }
+  claim @players.size == @scenario.viewers.size
+  claim every i, player in @players {
+    player.viewer == @scenario.viewers[i]
+      and player.film_id < @films.size
+      and player.film == @films[player.film_id]
+      and player.film.name == player.viewer.title
+  }
+  claim has_distinct_names(@scenario.titles)
+  claim every method { @scenario == old @scenario }
 
 pub fn run(scenario: Scenario) -> Evening {
+  claim if succeeds { result.scenario == scenario }
+
   var evening = Evening(scenario)
   while evening.now < scenario.until_ms {
     if not evening.step(scenario.until_ms - evening.now) { break }
@@ -31,7 +47,13 @@ fn Evening.new(scenario: Scenario) -> Evening {
   films = checked.map(film => Frozen.of(film))
   players =
     List.filled_by(film_ids.size, i => Player(scenario.viewers[i], film_ids[i], films[film_ids[i]]))
-  Evening { server: scenario.server, films, players, conversions: Conversions() }
+  Evening {
+    scenario: proof_only(scenario),
+    server: scenario.server,
+    films,
+    players,
+    conversions: Conversions(),
+  }
 }
 
 // Runs until the next event, or for `limit_ms` if that's sooner. Returns false if no event is left.

@@ -1,21 +1,19 @@
 // One viewer's player: what it requests, when it shows video and when it has to wait.
 
-import ./catalog { Film, can_play }
+import ./catalog { Film }
 import ./conversions { Piece }
 import ./downloads { Download, Service }
 import ./pauses { Pause, Reason, record_wait }
 import ./playback { Playback }
 import ./quality
-import ./scenario { Action, Button, Device, Length, Millis, Viewer }
+import ./scenario { Action, Button, Length, Millis, Viewer }
 
 pub type Mode = stopped | playing | on_hold
 
 pub type Player {
-  pub readonly name: Text,
+  pub readonly viewer: Viewer,
   pub readonly film_id: Size,
   pub readonly film: Frozen<Film>,
-  device: Device,
-  is_at_home: Bool,
   actions: Deque<Action>,  // The ones still to come, in order.
   pub readonly mode: Mode = :stopped,
   waiting_for: Reason? = none,              // Why it can't show video yet, if it can't.
@@ -27,16 +25,17 @@ pub type Player {
   claim if @download is some(download) { download.segment == @playback.next_segment() }
 
   // It never requests a format that it can't play.
-  claim if @download is some(download) {
-    download.encoding < @film.encodings.size
-      and can_play(@device, @film.encodings[download.encoding])
+  claim if @download is some(download) { download.suits(@viewer, @film) }
+  claim every download in @playback.arrived { download.suits(@viewer, @film) }
+  claim every download in @abandoned { download.suits(@viewer, @film) }
+
+  claim every method {
+    @viewer == old @viewer and @film_id == old @film_id and @film == old @film
   }
 
 pub fn Player.new(viewer: Viewer, film_id: Size, take film: Frozen<Film>) -> Player {
   Player {
-    name: viewer.name,
-    device: viewer.device,
-    is_at_home: viewer.is_at_home,
+    viewer,
     actions: Deque.of(viewer.actions.sorted_by(action => action.at_ms)),
     playback: Playback(film.segment_ms),
     film_id,
@@ -101,18 +100,18 @@ fn Player.is_showing(self) -> Bool { @mode is :playing and @waiting_for is none 
 fn Player.has_the_rest(self) -> Bool { @playback.next_segment() == @film.segment_count }
 
 fn Player.has_enough_to_start(self) -> Bool {
-  @playback.buffered_ms() >= @device.start_ms or @has_the_rest()
+  @playback.buffered_ms() >= @viewer.device.start_ms or @has_the_rest()
 }
 
 // Returns how much video has to be shown before the next request, or none if none is coming.
 fn Player.ms_until_request(self) -> Int? {
   if @download is not none or @has_the_rest() { return none }
-  max(@playback.buffered_ms() - @device.buffer_ms + 1, 0)
+  max(@playback.buffered_ms() - @viewer.device.buffer_ms + 1, 0)
 }
 
 fn Player.request(edit self, now: Millis) {
-  encoding = quality.choose(@film, @device, @playback.arrived)
-  @download = Download(@film, @playback.next_segment(), encoding, @is_at_home, now)
+  encoding = quality.choose(@film, @viewer.device, @playback.arrived)
+  @download = Download(@film, @playback.next_segment(), encoding, @viewer.is_at_home, now)
 }
 
 fn Player.press(edit self, button: Button) {
@@ -141,6 +140,8 @@ fn abandon(edit current: Download?, edit abandoned: List<Download>) {
 
 // Returns every download that the player has requested, in the order of the requests.
 pub fn Player.downloads(self) -> List<Download> {
+  claim every download in result { download.suits(@viewer, @film) }
+
   var downloads = @playback.arrived + @abandoned
   if @download is some(download) { downloads.push(download) }
   downloads.sort_by_int(download => download.requested_ms)

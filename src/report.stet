@@ -7,6 +7,8 @@ import ./evening { Evening }
 import ./jobs { Resource }
 import ./pauses { Delays, Reason }
 import ./player { Player }
+import ./rules
+import ./scenario { Title }
 import ./waste { Tally, shown_pieces }
 
 pub data Report {
@@ -67,6 +69,8 @@ pub data Conversion {
 }
 
 pub fn Report.of(evening: Evening) -> Report {
+  claim rules.hold(evening.scenario, result)
+
   shown = shown_pieces(evening.players)
   var work = Tally {}
   for player in evening.players { work.add_downloads(player) }
@@ -97,11 +101,15 @@ fn conversions(evening: Evening, shown: Set<Piece>) -> List<Conversion> {
 }
 
 fn viewer_report(player: Player) -> ViewerReport {
+  claim every title: Title {
+    if player.film.is_from(title) { rules.hold_for_viewer(player.viewer, title, result) }
+  }
+
   var work = Tally {}
   work.add_downloads(player)
   shown = showings(player)
   ViewerReport {
-    name: player.name,
+    name: player.viewer.name,
     outcome: outcome(player),
     pauses: pauses(player),
     quality_changes: quality_changes(shown),
