@@ -4,7 +4,7 @@
 import ./catalog { Film, check_titles, check_viewers, has_distinct_names }
 import ./conversions { Conversions, Piece }
 import ./downloads { Service }
-import ./jobs { Stage, divide }
+import ./jobs { Share, Stage, divide }
 import ./player { Player, sooner }
 import ./scenario { Length, Millis, Scenario, Server }
 
@@ -28,6 +28,7 @@ pub type Evening {
       and player.film.name == player.viewer.title
   }
   claim has_distinct_names(@scenario.titles)
+  claim every player in @players { player.clock_ms == @now }
   claim every method { @scenario == old @scenario }
 
 pub fn run(scenario: Scenario) -> Evening {
@@ -63,13 +64,7 @@ fn Evening.step(edit self, limit_ms: Length) -> Bool {
   plan = @plan()
   shares = divide(@server, plan.stages)
 
-  var until_event: Int? = none
-  for player in @players {
-    until_event = sooner(until_event, player.ms_until_decision(@now))
-  }
-
-  for i, stage in plan.stages { until_event = sooner(until_event, stage.ms_left(shares[i])) }
-  ms = min(until_event else return false, limit_ms)
+  ms = min(@ms_until_event(plan, shares) else return false, limit_ms)
 
   for piece, slot in plan.conversions { @conversions.advance(piece, shares[slot], @now, ms) }
   for i, edit player in @players {
@@ -83,6 +78,22 @@ fn Evening.step(edit self, limit_ms: Length) -> Bool {
 
   @now += ms
   true
+}
+
+fn Evening.ms_until_event(self, plan: Plan, shares: [Share]) -> Int? {
+  claim every player in @players {
+    every ms: Length {
+      if ms <= (result else ms) { player.has_no_action_before(@now + ms) }
+    }
+  }
+
+  var until_event: Int? = none
+  for player in @players {
+    until_event = sooner(until_event, player.ms_until_decision(@now))
+  }
+
+  for i, stage in plan.stages { until_event = sooner(until_event, stage.ms_left(shares[i])) }
+  until_event
 }
 
 // What the server has to work on now. A slot is a position in `stages`.

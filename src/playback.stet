@@ -21,7 +21,7 @@ pub type Playback {
   // the segment that the position is in.
   pub readonly arrived: List<Download> = [],
   front: Size = 0,
-  has_sought: Bool = false,  // Whether there was a seek since the last showing.
+  pub readonly has_sought: Bool = false,  // Whether there was a seek since the last showing.
 }
   claim @front <= @arrived.size
   claim every i in @front..@arrived.size {
@@ -52,7 +52,7 @@ pub type Playback {
     }
   }
 
-spec fn end_ms(showings: [Showing]) -> Int {
+pub spec fn end_ms(showings: [Showing]) -> Int {
   if showings.size == 0 { 0 } else { showings[showings.size - 1].to_ms }
 }
 

@@ -1,12 +1,13 @@
 // One viewer's player: what it requests, when it shows video and when it has to wait.
 
+import ./actions { follow_seeks, in_order, is_between, is_cued, no_seek_until, off_screen_ms }
 import ./catalog { Film }
 import ./conversions { Piece }
 import ./downloads { Download, Service }
 import ./pauses { Pause, Reason, record_wait }
 import ./playback { Playback }
 import ./quality
-import ./scenario { Action, Button, Length, Millis, Viewer }
+import ./scenario { Action, Length, Millis, Viewer }
 
 pub type Mode = stopped | playing | on_hold
 
@@ -14,7 +15,9 @@ pub type Player {
   pub readonly viewer: Viewer,
   pub readonly film_id: Size,
   pub readonly film: Frozen<Film>,
-  actions: Deque<Action>,  // The ones still to come, in order.
+  actions: List<Action>,
+  taken: Size = 0,  // How many of those have been taken.
+  pub readonly clock_ms: ProofOnly<Int> = proof_only(0),
   pub readonly mode: Mode = :stopped,
   waiting_for: Reason? = none,              // Why it can't show video yet, if it can't.
   pub readonly download: Download? = none,  // The one that's on its way.
@@ -29,26 +32,26 @@ pub type Player {
   claim every download in @playback.arrived { download.suits(@viewer, @film) }
   claim every download in @abandoned { download.suits(@viewer, @film) }
 
+  // Each action is taken at its time, and only showing video and seeking move the position.
+  claim @actions == in_order(@viewer) and is_between(@actions, @taken, @clock_ms, @clock_ms)
+  claim @playback.segment_ms == @film.segment_ms
+  claim follow_seeks(@playback.showings, @actions)
+  claim is_cued(@playback, @actions[..@taken], @clock_ms)
+
   claim every method {
     @viewer == old @viewer and @film_id == old @film_id and @film == old @film
   }
 
 pub fn Player.new(viewer: Viewer, film_id: Size, take film: Frozen<Film>) -> Player {
-  Player {
-    viewer,
-    actions: Deque.of(viewer.actions.sorted_by(action => action.at_ms)),
-    playback: Playback(film.segment_ms),
-    film_id,
-    film,
-  }
+  Player { viewer, actions: in_order(viewer), playback: Playback(film.segment_ms), film_id, film }
 }
 
 // Makes the decisions that are due at this instant.
 pub fn Player.react(edit self, now: Millis) {
-  while @actions.first() is some(action) and action.at_ms <= now {
-    @press(action.press)
-    @actions.pop_front()
-  }
+  proved require now == @clock_ms
+  claim @clock_ms == old @clock_ms
+
+  while @actions.get(@taken) is some(action) and action.at_ms <= now { @take_action() }
 
   if @is_at_end() { @mode = :stopped }
   if @mode is :stopped { return }
@@ -61,16 +64,31 @@ pub fn Player.react(edit self, now: Millis) {
 // Returns how long the player can go before it has to react again, unless its download arrives
 // first. Returns none if it never will.
 pub fn Player.ms_until_decision(self, now: Millis) -> Int? {
-  until_action = @actions.first().map(action => action.at_ms - now)
+  claim every ms: Length {
+    if ms <= (result else ms) { @has_no_action_before(now + ms) }
+  }
+
+  until_action = @actions.get(@taken).map(action => action.at_ms - now)
   if not @is_showing() { return until_action }
   sooner(until_action, sooner(@playback.ms_left_in_segment(), @ms_until_request()))
+}
+
+pub spec fn Player.has_no_action_before(self, at_ms: Int) -> Bool {
+  @taken >= @actions.size or @actions[@taken].at_ms >= at_ms
 }
 
 pub fn sooner(a: Int?, b: Int?) -> Int? { min(a else return b, b else return a) }
 
 // Lets time pass. The download, if there is one, gets `service`.
 pub fn Player.advance(edit self, now: Millis, ms: Length, service: Service?) {
+  proved require now == @clock_ms and @has_no_action_before(now + ms)
+  claim @clock_ms == now + ms
+
+  proof no_seek_until(@actions, @taken, off_screen_ms(@playback.showings), now, now + ms)
   if @is_showing() { @playback.show(now, ms) }
+  @clock_ms = proof_only(now + ms)
+  prove follow_seeks(@playback.showings, @actions)
+  prove is_cued(@playback, @actions[..@taken], @clock_ms)
 
   var download = @download.take() else return
   given = service else panic("every download is served")
@@ -114,8 +132,12 @@ fn Player.request(edit self, now: Millis) {
   @download = Download(@film, @playback.next_segment(), encoding, @viewer.is_at_home, now)
 }
 
-fn Player.press(edit self, button: Button) {
-  match button {
+fn Player.take_action(edit self) {
+  proved require @taken < @actions.size and @actions[@taken].at_ms <= @clock_ms
+  claim @clock_ms == old @clock_ms
+
+  @taken += 1
+  match @actions[@taken - 1].press {
     :play => {
       if @mode is :stopped { @waiting_for = :start }
       @mode = :playing

@@ -2,6 +2,7 @@
 
 import json { Json }
 
+import ./actions { in_order }
 import ./conversions { Piece }
 import ./evening { Evening }
 import ./jobs { Resource }
@@ -168,6 +169,8 @@ fn requests(player: Player) -> List<Request> {
 }
 
 fn showings(player: Player) -> List<Showing> {
+  claim rules.goes_in_order_except_after_a_seek(in_order(player.viewer), result)
+
   player.playback.showings.map(showing => {
     download = player.playback.arrived[showing.download]
     Showing {

@@ -1,9 +1,10 @@
 // What's proved of every report. These rules read only a scenario and its report, as a caller
 // could, and call none of the code that they judge.
 
+import ./actions { in_order, last_seek }
 import ./catalog { has_distinct_names }
-import ./report { Report, ViewerReport }
-import ./scenario { Scenario, Title, Viewer }
+import ./report { Report, Showing, ViewerReport }
+import ./scenario { Action, Scenario, Title, Viewer }
 
 pub spec fn hold(scenario: Scenario, report: Report) -> Bool {
   has_distinct_names(scenario.titles)
@@ -16,7 +17,9 @@ pub spec fn hold(scenario: Scenario, report: Report) -> Bool {
 }
 
 pub spec fn hold_for_viewer(viewer: Viewer, title: Title, seen: ViewerReport) -> Bool {
-  seen.name == viewer.name and requests_only_what_it_can_play(viewer, title, seen)
+  seen.name == viewer.name
+    and requests_only_what_it_can_play(viewer, title, seen)
+    and goes_in_order_except_after_a_seek(in_order(viewer), seen.showings)
 }
 
 spec fn requests_only_what_it_can_play(viewer: Viewer, title: Title, seen: ViewerReport) -> Bool {
@@ -26,5 +29,17 @@ spec fn requests_only_what_it_can_play(viewer: Viewer, title: Title, seen: Viewe
         and format.height <= viewer.device.max_height
         and viewer.device.codecs.has(format.codec)
     }
+  }
+}
+
+// Each showing starts at the target of the last seek since the one before it, or else where that
+// one ended. None goes on past a seek.
+pub spec fn goes_in_order_except_after_a_seek(actions: [Action], showings: [Showing]) -> Bool {
+  every i, showing in showings {
+    since_ms = if i == 0 { 0 } else { showings[i - 1].at_ms + showings[i - 1].duration_ms }
+    reached_ms = if i == 0 { 0 } else { showings[i - 1].position_ms + showings[i - 1].duration_ms }
+    since_ms <= showing.at_ms
+      and showing.position_ms == (last_seek(actions, since_ms, showing.at_ms) else reached_ms)
+      and last_seek(actions, showing.at_ms + 1, showing.at_ms + showing.duration_ms - 1) is none
   }
 }
