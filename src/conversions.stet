@@ -21,9 +21,24 @@ pub type Conversions { pub readonly by_piece: Map<Piece, Conversion> }
 
 pub fn Conversions.new() -> Conversions { Conversions { by_piece: Map() } }
 
+pub spec fn Conversions.is_on_disk(self, piece: Piece, film: Film) -> Bool {
+  piece.encoding < film.encodings.size
+    and (film.encodings[piece.encoding].source is none
+      or (@by_piece.get(piece) is some(conversion) and conversion.job.is_done()))
+}
+
+// Says that all of an earlier one's conversions are still here, just as they were.
+pub spec fn Conversions.keeps(self, earlier: Conversions) -> Bool {
+  every piece, conversion in earlier.by_piece { @by_piece.get(piece) == conversion }
+}
+
 // Returns the stage that the piece's conversion is at, after starting one if there's none yet.
 // Returns none if the piece is on the disk.
 pub fn Conversions.need(edit self, piece: Piece, film: Film, now: Millis) -> Stage? {
+  claim @keeps(old self)
+  claim (result is none) == @is_on_disk(piece, film)
+  claim if result is not none { result == @by_piece.get(piece)?.job.stage() }
+
   target = film.encodings[piece.encoding]
   source = try target.source
   if not @by_piece.has(piece) {
@@ -47,6 +62,9 @@ pub fn Conversions.need_ahead(
   film: Film,
   now: Millis,
 ) -> (Piece, Stage)? {
+  claim @keeps(old self)
+  claim if result is some((next, stage)) { @by_piece.get(next)?.job.stage() == stage }
+
   if film.encodings[piece.encoding].source is none { return none }
 
   for segment in piece.segment + 1..min(piece.segment + 1 + count, film.segment_count) {

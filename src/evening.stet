@@ -4,7 +4,8 @@
 import ./catalog { Film, check_titles, check_viewers, has_distinct_names }
 import ./conversions { Conversions, Piece }
 import ./downloads { Service }
-import ./jobs { Share, Stage, divide }
+import ./jobs { Share, divide }
+import ./plan { Awaited, Plan }
 import ./player { Player, sooner }
 import ./scenario { Length, Millis, Scenario, Server }
 
@@ -63,7 +64,6 @@ fn Evening.step(edit self, limit_ms: Length) -> Bool {
 
   plan = @plan()
   shares = divide(@server, plan.stages)
-
   ms = min(@ms_until_event(plan, shares) else return false, limit_ms)
 
   for piece, slot in plan.conversions { @conversions.advance(piece, shares[slot], @now, ms) }
@@ -96,31 +96,28 @@ fn Evening.ms_until_event(self, plan: Plan, shares: [Share]) -> Int? {
   until_event
 }
 
-// What the server has to work on now. A slot is a position in `stages`.
-type Plan {
-  stages: List<Stage> = [],
-  conversions: Map<Piece, Size> = Map(),  // The slot of each one that's running.
-  awaited: List<Awaited?> = [],           // For each player, what its download is waiting for.
-}
-
-type Awaited { slot: Size, is_converting: Bool }
-
 // A conversion that nobody needs any more is left out, and so rests until somebody does.
 fn Evening.plan(edit self) -> Plan {
-  var plan = Plan {}
-  for player in @players {
+  claim result.awaited.size == @players.size
+  claim every i, player in @players { serves(result, result.awaited[i], player, @conversions) }
+  claim runs_what_is_next(result, @conversions)
+
+  var plan = Plan()
+  for at, player in @players {
+    invariant plan.awaited.size == at
+    invariant every i in 0..at { serves(plan, plan.awaited[i], @players[i], @conversions) }
+    invariant runs_what_is_next(plan, @conversions)
+
     download = player.download else {
-      plan.awaited.push(none)
+      plan.await_nothing()
       continue
     }
 
     piece = player.piece(download)
     if @conversions.need(piece, player.film, @now) is some(stage) {
-      slot = plan.add_conversion(piece, stage)
-      plan.awaited.push(Awaited { slot, is_converting: true })
+      plan.await_conversion(piece, stage)
     } else {
-      slot = plan.add(download.job.stage() else panic("a download that's done has arrived"))
-      plan.awaited.push(Awaited { slot, is_converting: false })
+      plan.await_download(download.job.stage() else panic("a download that's done has arrived"))
       if @conversions.need_ahead(piece, @server.convert_ahead, player.film, @now)
           is some((next, stage)) {
         _ = plan.add_conversion(next, stage)
@@ -131,18 +128,24 @@ fn Evening.plan(edit self) -> Plan {
   plan
 }
 
-fn Plan.add(edit self, stage: Stage) -> Size {
-  @stages.push(stage)
-  @stages.size - 1
+// A player whose segment isn't on the disk has no job of its own. It waits for the one slot that
+// the segment's conversion has, as does everyone else who needs that.
+spec fn serves(plan: Plan, awaited: Awaited?, player: Player, conversions: Conversions) -> Bool {
+  download = player.download else return awaited is none
+  Awaited { slot, is_converting } = awaited else return false
+  piece = Piece { film: player.film_id, encoding: download.encoding, segment: download.segment }
+  if is_converting { return plan.conversions.get(piece) == slot }
+  conversions.is_on_disk(piece, player.film)
+    and slot < plan.stages.size
+    and download.job.stage() == plan.stages[slot]
 }
 
-// A conversion has one slot, however many viewers need it.
-fn Plan.add_conversion(edit self, piece: Piece, stage: Stage) -> Size {
-  claim @conversions.get(piece) == result
-  claim if (old @conversions).get(piece) is some(slot) { result == slot and @stages == old @stages }
-
-  if @conversions.get(piece) is some(slot) { return slot }
-  slot = @add(stage)
-  @conversions[piece] = slot
-  slot
+// Says that each conversion in the plan is unfinished, and that its slot holds the stage that it's
+// at.
+spec fn runs_what_is_next(plan: Plan, conversions: Conversions) -> Bool {
+  every piece, slot in plan.conversions {
+    slot < plan.stages.size
+      and conversions.by_piece.get(piece) is some(conversion)
+      and conversion.job.stage() == plan.stages[slot]
+  }
 }
