@@ -34,8 +34,21 @@ pub fn Download.new(
   Download { segment, encoding, bytes, requested_ms: now, job }
 }
 
+// Says that the viewer can play it, and that its job is to read the whole segment, and to send all
+// of it unless they're at home.
 pub spec fn Download.suits(self, viewer: Viewer, film: Film) -> Bool {
-  @encoding < film.encodings.size and can_play(viewer.device, film.encodings[@encoding])
+  encoding = film.encodings.get(@encoding) else return false
+  stages = @job.stages
+  can_play(viewer.device, encoding)
+    and encoding.segment_bytes.get(@segment) == @bytes
+    and stages.size == (if viewer.is_at_home { 1 } else { 2 })
+    and stages[0].is_transfer(:disk, @bytes)
+    and (viewer.is_at_home or stages[1].is_transfer(:upload, @bytes))
+}
+
+// Returns when it arrived or was abandoned, or else the present time.
+pub spec fn Download.ended_ms(self) -> Int {
+  @requested_ms + @delays.disk.ms + @delays.conversion.ms + @delays.upload.ms
 }
 
 pub fn Download.has_arrived(self) -> Bool { @job.is_done() }
@@ -45,6 +58,10 @@ pub fn Download.has_arrived(self) -> Bool { @job.is_done() }
 pub data Service { share: Share, is_converting: Bool }
 
 pub fn Download.advance(edit self, service: Service, ms: Length) {
+  claim @ended_ms() == (old self).ended_ms() + ms
+  claim @job.is_same_work_as(old @job) and (not service.is_converting or @job == old @job)
+  claim self == Download { ..old self, job: @job, delays: @delays, converting_ms: @converting_ms }
+
   @delays.add(service.share, ms)
   if service.is_converting { @converting_ms += ms } else { @job.advance(service.share, ms) }
 }

@@ -21,12 +21,23 @@ pub fn Job.is_done(self) -> Bool { @stages.all(stage => stage.done == stage.amou
 
 pub spec fn Job.amount_done(self) -> Int { @stages.sum(stage => stage.done) }
 
+pub spec fn Job.is_same_work_as(self, other: Job) -> Bool {
+  @stages.size == other.stages.size and every i, stage in @stages {
+    stage.resource == other.stages[i].resource and stage.amount == other.stages[i].amount
+  }
+}
+
+pub spec fn Stage.is_transfer(self, resource: Resource, bytes: Int) -> Bool {
+  @resource == resource and @amount == 1000 * bytes
+}
+
 // Returns the stage that the job is at, or none if it's done.
 pub fn Job.stage(self) -> Stage? { @stages.first_where(stage => stage.done < stage.amount) }
 
 // What's left of the millisecond in which a stage ends goes unused.
 pub fn Job.advance(edit self, share: Share, ms: Length) {
   claim 0 <= @amount_done() - (old self).amount_done() <= share.rate * ms
+  claim @is_same_work_as(old self)
 
   edit stage = @stages.first_where(each => each.done < each.amount) else panic("the job is done")
   stage.done += min(share.rate * ms, stage.amount - stage.done)

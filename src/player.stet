@@ -27,10 +27,18 @@ pub type Player {
 }
   claim if @download is some(download) { download.segment == @playback.next_segment() }
 
-  // It never requests a format that it can't play.
+  // It never requests a format that it can't play, or less than a whole segment.
   claim if @download is some(download) { download.suits(@viewer, @film) }
   claim every download in @playback.arrived { download.suits(@viewer, @film) }
   claim every download in @abandoned { download.suits(@viewer, @film) }
+
+  // A download's time is all accounted for, and nothing is shown before it has arrived.
+  claim if @download is some(download) { download.ended_ms() == @clock_ms }
+  claim every download in @playback.arrived { download.ended_ms() <= @clock_ms }
+  claim every showing in @playback.showings {
+    showing.download < @playback.arrived.size
+      and @playback.arrived[showing.download].ended_ms() <= showing.at_ms
+  }
 
   // Each action is taken at its time, and only showing video and seeking move the position.
   claim @actions == in_order(@viewer) and is_between(@actions, @taken, @clock_ms, @clock_ms)
@@ -128,6 +136,8 @@ fn Player.ms_until_request(self) -> Int? {
 }
 
 fn Player.request(edit self, now: Millis) {
+  proved require now == @clock_ms
+
   encoding = quality.choose(@film, @viewer.device, @playback.arrived)
   @download = Download(@film, @playback.next_segment(), encoding, @viewer.is_at_home, now)
 }
@@ -163,6 +173,7 @@ fn abandon(edit current: Download?, edit abandoned: List<Download>) {
 // Returns every download that the player has requested, in the order of the requests.
 pub fn Player.downloads(self) -> List<Download> {
   claim every download in result { download.suits(@viewer, @film) }
+  claim every download in @playback.arrived { result.has(download) }
 
   var downloads = @playback.arrived + @abandoned
   if @download is some(download) { downloads.push(download) }

@@ -19,6 +19,7 @@ pub spec fn hold(scenario: Scenario, report: Report) -> Bool {
 pub spec fn hold_for_viewer(viewer: Viewer, title: Title, seen: ViewerReport) -> Bool {
   seen.name == viewer.name
     and requests_only_what_it_can_play(viewer, title, seen)
+    and shows_only_what_has_arrived(title, seen)
     and goes_in_order_except_after_a_seek(in_order(viewer), seen.showings)
 }
 
@@ -29,6 +30,20 @@ spec fn requests_only_what_it_can_play(viewer: Viewer, title: Title, seen: Viewe
         and format.height <= viewer.device.max_height
         and viewer.device.codecs.has(format.codec)
     }
+  }
+}
+
+pub spec fn shows_only_what_has_arrived(title: Title, seen: ViewerReport) -> Bool {
+  every showing in seen.showings {
+    showing.segment * title.segment_ms <= showing.position_ms
+      and showing.duration_ms > 0
+      and showing.position_ms + showing.duration_ms <= (showing.segment + 1) * title.segment_ms
+      and any request in seen.requests {
+        request.segment == showing.segment
+          and request.format == showing.format
+          and request.has_arrived
+          and request.at_ms + request.duration_ms <= showing.at_ms
+      }
   }
 }
 
