@@ -10,6 +10,10 @@ pub data Piece { film: Size, encoding: Size, segment: Size }
 pub data Conversion { started_ms: Millis, finished_ms: Int? = none, job: Job }
 
 pub type Conversions { pub readonly by_piece: Map<Piece, Conversion> }
+  claim every _, conversion in @by_piece {
+    (conversion.finished_ms is not none) == conversion.job.is_done()
+  }
+
   // No conversion is ever dropped or started again.
   claim every method {
     every piece, before in old @by_piece {
@@ -27,15 +31,68 @@ pub spec fn Conversions.is_on_disk(self, piece: Piece, film: Film) -> Bool {
       or (@by_piece.get(piece) is some(conversion) and conversion.job.is_done()))
 }
 
+pub spec fn Conversions.was_on_disk_before(self, piece: Piece, film: Film, at_ms: Int) -> Bool {
+  piece.encoding < film.encodings.size
+    and (film.encodings[piece.encoding].source is none
+      or (@by_piece.get(piece)?.finished_ms is some(ms) and ms < at_ms))
+}
+
+// Says that each one's job is to read, convert and write the whole of its piece.
+pub spec fn Conversions.follow_recipes(self, films: [Frozen<Film>]) -> Bool {
+  every piece, conversion in @by_piece {
+    piece.film < films.size and is_recipe(conversion.job, piece, films[piece.film])
+  }
+}
+
+pub spec fn Conversions.none_finished_after(self, now: Int) -> Bool {
+  every _, conversion in @by_piece {
+    if conversion.finished_ms is some(ms) { ms <= now }
+  }
+}
+
+spec fn is_recipe(job: Job, piece: Piece, film: Film) -> Bool {
+  target = film.encodings.get(piece.encoding) else return false
+  source = target.source else return false
+  read_bytes =
+    film.encodings.get(source.encoding)?.segment_bytes.get(piece.segment) else return false
+  written_bytes = target.segment_bytes.get(piece.segment) else return false
+  job.stages.size == 3
+    and job.stages[0].is_transfer(:disk, read_bytes)
+    and job.stages[1].resource is :conversion
+    and job.stages[1].amount == source.cost * film.segment_ms
+    and job.stages[2].is_transfer(:disk, written_bytes)
+}
+
+// Says that all that was finished in an earlier one is still finished, at the same time.
+pub spec fn Conversions.keeps_finished(self, earlier: Conversions) -> Bool {
+  every piece, conversion in earlier.by_piece {
+    conversion.finished_ms is none or @by_piece.get(piece) == conversion
+  }
+}
+
 // Says that all of an earlier one's conversions are still here, just as they were.
 pub spec fn Conversions.keeps(self, earlier: Conversions) -> Bool {
   every piece, conversion in earlier.by_piece { @by_piece.get(piece) == conversion }
 }
 
+spec fn Conversions.adds_only_recipes_to(
+  self,
+  earlier: Conversions,
+  film_id: Size,
+  film: Film,
+) -> Bool {
+  every piece, conversion in @by_piece {
+    earlier.by_piece.has(piece)
+      or (piece.film == film_id
+        and is_recipe(conversion.job, piece, film)
+        and conversion.finished_ms is none)
+  }
+}
+
 // Returns the stage that the piece's conversion is at, after starting one if there's none yet.
 // Returns none if the piece is on the disk.
 pub fn Conversions.need(edit self, piece: Piece, film: Film, now: Millis) -> Stage? {
-  claim @keeps(old self)
+  claim @keeps(old self) and @adds_only_recipes_to(old self, piece.film, film)
   claim (result is none) == @is_on_disk(piece, film)
   claim if result is not none { result == @by_piece.get(piece)?.job.stage() }
 
@@ -62,7 +119,7 @@ pub fn Conversions.need_ahead(
   film: Film,
   now: Millis,
 ) -> (Piece, Stage)? {
-  claim @keeps(old self)
+  claim @keeps(old self) and @adds_only_recipes_to(old self, piece.film, film)
   claim if result is some((next, stage)) { @by_piece.get(next)?.job.stage() == stage }
 
   if film.encodings[piece.encoding].source is none { return none }

@@ -32,6 +32,10 @@ pub type Evening {
   claim every player in @players { player.clock_ms == @now }
   claim every method { @scenario == old @scenario }
 
+  // A segment is converted in full before any of it is read or sent.
+  claim @conversions.follow_recipes(@films) and @conversions.none_finished_after(@now)
+  claim every player in @players { player.has_waited_for(@conversions) }
+
 pub fn run(scenario: Scenario) -> Evening {
   claim if succeeds { result.scenario == scenario }
 
@@ -64,15 +68,28 @@ fn Evening.step(edit self, limit_ms: Length) -> Bool {
 
   plan = @plan()
   shares = divide(@server, plan.stages)
-  ms = min(@ms_until_event(plan, shares) else return false, limit_ms)
+  ms: Length = min(@ms_until_event(plan, shares) else return false, limit_ms)
 
-  for piece, slot in plan.conversions { @conversions.advance(piece, shares[slot], @now, ms) }
+  spec planned = @conversions
+  spec players = @players
+  for piece, slot in plan.conversions {
+    invariant @conversions.keeps_finished(planned) and @conversions.follow_recipes(@films)
+    invariant @conversions.none_finished_after(@now + ms)
+
+    @conversions.advance(piece, shares[slot], @now, ms)
+  }
+
+  prove every player in @players { player.has_waited_for(@conversions) }
   for i, edit player in @players {
+    invariant every j in 0..@players.size { @players[j].has_waited_for(@conversions) }
+    invariant every j in i..@players.size { @players[j] == players[j] }
+
     service = plan.awaited[i].map(awaited => Service {
       share: shares[awaited.slot],
       is_converting: awaited.is_converting,
     })
 
+    prove player.may_get(service, @conversions)
     player.advance(@now, ms, service)
   }
 
@@ -107,6 +124,9 @@ fn Evening.plan(edit self) -> Plan {
     invariant plan.awaited.size == at
     invariant every i in 0..at { serves(plan, plan.awaited[i], @players[i], @conversions) }
     invariant runs_what_is_next(plan, @conversions)
+    invariant @conversions.keeps(old @conversions)
+      and @conversions.follow_recipes(@films)
+      and @conversions.none_finished_after(@now)
 
     download = player.download else {
       plan.await_nothing()

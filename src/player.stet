@@ -2,7 +2,7 @@
 
 import ./actions { follow_seeks, in_order, is_between, is_cued, no_seek_until, off_screen_ms }
 import ./catalog { Film }
-import ./conversions { Piece }
+import ./conversions { Conversions, Piece }
 import ./downloads { Download, Service }
 import ./pauses { Pause, Reason, record_wait }
 import ./playback { Playback }
@@ -54,12 +54,40 @@ pub fn Player.new(viewer: Viewer, film_id: Size, take film: Frozen<Film>) -> Pla
   Player { viewer, actions: in_order(viewer), playback: Playback(film.segment_ms), film_id, film }
 }
 
+// Says that no part of any download was read or sent until its segment had been converted.
+pub spec fn Player.has_waited_for(self, conversions: Conversions) -> Bool {
+  (@download is not some(_)
+      or (@download is some(download) and has_waited(download, @film_id, @film, conversions)))
+    and (every download in @playback.arrived { has_waited(download, @film_id, @film, conversions) })
+    and (every download in @abandoned { has_waited(download, @film_id, @film, conversions) })
+}
+
+pub spec fn has_waited(
+  download: Download,
+  film_id: Size,
+  film: Film,
+  conversions: Conversions,
+) -> Bool {
+  piece = Piece { film: film_id, encoding: download.encoding, segment: download.segment }
+  download.job.stages.all(stage => stage.done == 0)
+    or conversions.was_on_disk_before(piece, film, download.ended_ms())
+}
+
 // Makes the decisions that are due at this instant.
 pub fn Player.react(edit self, now: Millis) {
   proved require now == @clock_ms
   claim @clock_ms == old @clock_ms
+  claim every conversions: Conversions {
+    if (old self).has_waited_for(conversions) { @has_waited_for(conversions) }
+  }
 
-  while @actions.get(@taken) is some(action) and action.at_ms <= now { @take_action() }
+  while @actions.get(@taken) is some(action) and action.at_ms <= now {
+    invariant every conversions: Conversions {
+      if (old self).has_waited_for(conversions) { @has_waited_for(conversions) }
+    }
+
+    @take_action()
+  }
 
   if @is_at_end() { @mode = :stopped }
   if @mode is :stopped { return }
@@ -87,10 +115,22 @@ pub spec fn Player.has_no_action_before(self, at_ms: Int) -> Bool {
 
 pub fn sooner(a: Int?, b: Int?) -> Int? { min(a else return b, b else return a) }
 
+// Says that the download's own job only gets a share if its segment is on the disk by now.
+pub spec fn Player.may_get(self, service: Service?, conversions: Conversions) -> Bool {
+  download = @download else return true
+  piece = Piece { film: @film_id, encoding: download.encoding, segment: download.segment }
+  service?.is_converting == true or conversions.was_on_disk_before(piece, @film, @clock_ms + 1)
+}
+
 // Lets time pass. The download, if there is one, gets `service`.
 pub fn Player.advance(edit self, now: Millis, ms: Length, service: Service?) {
   proved require now == @clock_ms and @has_no_action_before(now + ms)
   claim @clock_ms == now + ms
+  claim every conversions: Conversions {
+    if (old self).has_waited_for(conversions) and (old self).may_get(service, conversions) {
+      @has_waited_for(conversions)
+    }
+  }
 
   proof no_seek_until(@actions, @taken, off_screen_ms(@playback.showings), now, now + ms)
   if @is_showing() { @playback.show(now, ms) }
@@ -174,6 +214,11 @@ fn abandon(edit current: Download?, edit abandoned: List<Download>) {
 pub fn Player.downloads(self) -> List<Download> {
   claim every download in result { download.suits(@viewer, @film) }
   claim every download in @playback.arrived { result.has(download) }
+  claim every conversions: Conversions {
+    if @has_waited_for(conversions) {
+      every download in result { has_waited(download, @film_id, @film, conversions) }
+    }
+  }
 
   var downloads = @playback.arrived + @abandoned
   if @download is some(download) { downloads.push(download) }

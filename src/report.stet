@@ -3,7 +3,7 @@
 import json { Json }
 
 import ./actions { in_order }
-import ./conversions { Piece }
+import ./conversions { Conversions, Piece }
 import ./evening { Evening }
 import ./jobs { Resource }
 import ./pauses { Delays, Reason }
@@ -79,15 +79,25 @@ pub fn Report.of(evening: Evening) -> Report {
     work.add(conversion.job, shown.has(piece))
   }
 
-  Report {
-    ended_ms: evening.now,
-    viewers: evening.players.map(viewer_report),
-    conversions: conversions(evening, shown),
-    work,
+  viewers = evening.players.map(viewer_report)
+  listed = conversions(evening, shown)
+  prove every i, player in evening.players {
+    rules.hold_for_viewer(
+      evening.scenario.viewers[i],
+      evening.scenario.titles[player.film_id],
+      viewers[i],
+      listed,
+    )
+  } by {
+    converted_first(evening, i, viewers[i].requests, listed)
   }
+
+  Report { ended_ms: evening.now, viewers, conversions: listed, work }
 }
 
 fn conversions(evening: Evening, shown: Set<Piece>) -> List<Conversion> {
+  claim rules.converts_nothing_twice(result) and lists(result, evening)
+
   evening.conversions.by_piece.map((piece, conversion) => {
     film = evening.films[piece.film]
     Conversion {
@@ -101,9 +111,51 @@ fn conversions(evening: Evening, shown: Set<Piece>) -> List<Conversion> {
   })
 }
 
+spec fn came_from_the_disk(requests: [Request], player: Player, converted: Conversions) -> Bool {
+  every request in requests {
+    not request.has_arrived or any piece: Piece {
+      piece.film == player.film_id
+        and piece.segment == request.segment
+        and converted.was_on_disk_before(piece, player.film, request.at_ms + request.duration_ms)
+        and player.film.encodings[piece.encoding].name == request.format
+    }
+  }
+}
+
+proof fn converted_first(evening: Evening, i: Int, requests: [Request], listed: [Conversion]) {
+  require 0 <= i < evening.players.size, lists(listed, evening)
+  require came_from_the_disk(requests, evening.players[i], evening.conversions)
+  claim rules.is_converted_before_it_arrives(
+    evening.scenario.titles[evening.players[i].film_id],
+    requests,
+    listed,
+  )
+}
+
+// Says that each of the evening's conversions is in the list.
+spec fn lists(listed: [Conversion], evening: Evening) -> Bool {
+  every piece, conversion in evening.conversions.by_piece {
+    any each in listed {
+      each.title == evening.films[piece.film].name
+        and each.format == evening.films[piece.film].encodings[piece.encoding].name
+        and each.segment == piece.segment
+        and each.finished_ms == conversion.finished_ms
+    }
+  }
+}
+
 fn viewer_report(player: Player) -> ViewerReport {
+  claim result.name == player.viewer.name
+  claim rules.goes_in_order_except_after_a_seek(in_order(player.viewer), result.showings)
   claim every title: Title {
-    if player.film.is_from(title) { rules.hold_for_viewer(player.viewer, title, result) }
+    if player.film.is_from(title) {
+      rules.requests_only_what_it_can_play(player.viewer, title, result.requests)
+        and rules.shows_only_what_has_arrived(title, result)
+    }
+  }
+
+  claim every converted: Conversions {
+    if player.has_waited_for(converted) { came_from_the_disk(result.requests, player, converted) }
   }
 
   var work = Tally {}

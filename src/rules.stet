@@ -3,28 +3,51 @@
 
 import ./actions { in_order, last_seek }
 import ./catalog { has_distinct_names }
-import ./report { Report, Showing, ViewerReport }
+import ./report { Conversion, Report, Request, Showing, ViewerReport }
 import ./scenario { Action, Scenario, Title, Viewer }
 
 pub spec fn hold(scenario: Scenario, report: Report) -> Bool {
   has_distinct_names(scenario.titles)
+    and converts_nothing_twice(report.conversions)
     and report.viewers.size == scenario.viewers.size
     and every i, viewer in scenario.viewers {
       any title in scenario.titles {
-        title.name == viewer.title and hold_for_viewer(viewer, title, report.viewers[i])
+        title.name == viewer.title
+          and hold_for_viewer(viewer, title, report.viewers[i], report.conversions)
       }
     }
 }
 
-pub spec fn hold_for_viewer(viewer: Viewer, title: Title, seen: ViewerReport) -> Bool {
+pub spec fn hold_for_viewer(
+  viewer: Viewer,
+  title: Title,
+  seen: ViewerReport,
+  conversions: [Conversion],
+) -> Bool {
+  opaque
   seen.name == viewer.name
-    and requests_only_what_it_can_play(viewer, title, seen)
+    and requests_only_what_it_can_play(viewer, title, seen.requests)
+    and is_converted_before_it_arrives(title, seen.requests, conversions)
     and shows_only_what_has_arrived(title, seen)
     and goes_in_order_except_after_a_seek(in_order(viewer), seen.showings)
 }
 
-spec fn requests_only_what_it_can_play(viewer: Viewer, title: Title, seen: ViewerReport) -> Bool {
-  every request in seen.requests {
+pub spec fn converts_nothing_twice(conversions: [Conversion]) -> Bool {
+  every j, later in conversions {
+    every earlier in conversions[..j] {
+      earlier.title != later.title
+        or earlier.format != later.format
+        or earlier.segment != later.segment
+    }
+  }
+}
+
+pub spec fn requests_only_what_it_can_play(
+  viewer: Viewer,
+  title: Title,
+  requests: [Request],
+) -> Bool {
+  every request in requests {
     any format in title.formats {
       format.name == request.format
         and format.height <= viewer.device.max_height
@@ -43,6 +66,24 @@ pub spec fn shows_only_what_has_arrived(title: Title, seen: ViewerReport) -> Boo
           and request.format == showing.format
           and request.has_arrived
           and request.at_ms + request.duration_ms <= showing.at_ms
+      }
+  }
+}
+
+pub spec fn is_converted_before_it_arrives(
+  title: Title,
+  requests: [Request],
+  conversions: [Conversion],
+) -> Bool {
+  every request in requests {
+    not request.has_arrived
+      or (any format in title.formats { format.name == request.format and format.recipe is none })
+      or any conversion in conversions {
+        conversion.title == title.name
+          and conversion.format == request.format
+          and conversion.segment == request.segment
+          and conversion.finished_ms is some(ms)
+          and ms < request.at_ms + request.duration_ms
       }
   }
 }
