@@ -1,7 +1,7 @@
 // The server's conversions. Each is kept for the whole run, finished or not, so none is done twice.
 
 import ./catalog { Film }
-import ./jobs { Job, Share, Stage, transfer }
+import ./jobs { Job, Resource, Share, Stage, transfer }
 import ./scenario { Length, Millis }
 
 // One segment of one title in one format.
@@ -24,6 +24,10 @@ pub type Conversions { pub readonly by_piece: Map<Piece, Conversion> }
   }
 
 pub fn Conversions.new() -> Conversions { Conversions { by_piece: Map() } }
+
+pub spec fn Conversions.used(self, resource: Resource) -> Int {
+  @by_piece.values().sum(conversion => conversion.job.used(resource))
+}
 
 pub spec fn Conversions.is_on_disk(self, piece: Piece, film: Film) -> Bool {
   piece.encoding < film.encodings.size
@@ -51,6 +55,7 @@ pub spec fn Conversions.none_finished_after(self, now: Int) -> Bool {
 }
 
 spec fn is_recipe(job: Job, piece: Piece, film: Film) -> Bool {
+  opaque
   target = film.encodings.get(piece.encoding) else return false
   source = target.source else return false
   read_bytes =
@@ -93,6 +98,7 @@ spec fn Conversions.adds_only_recipes_to(
 // Returns none if the piece is on the disk.
 pub fn Conversions.need(edit self, piece: Piece, film: Film, now: Millis) -> Stage? {
   claim @keeps(old self) and @adds_only_recipes_to(old self, piece.film, film)
+  claim every resource: Resource { @used(resource) == (old self).used(resource) }
   claim (result is none) == @is_on_disk(piece, film)
   claim if result is not none { result == @by_piece.get(piece)?.job.stage() }
 
@@ -120,11 +126,14 @@ pub fn Conversions.need_ahead(
   now: Millis,
 ) -> (Piece, Stage)? {
   claim @keeps(old self) and @adds_only_recipes_to(old self, piece.film, film)
+  claim every resource: Resource { @used(resource) == (old self).used(resource) }
   claim if result is some((next, stage)) { @by_piece.get(next)?.job.stage() == stage }
 
   if film.encodings[piece.encoding].source is none { return none }
 
   for segment in piece.segment + 1..min(piece.segment + 1 + count, film.segment_count) {
+    invariant every resource: Resource { @used(resource) == (old self).used(resource) }
+
     next = Piece { ..piece, segment }
     if @need(next, film, now) is some(stage) { return (next, stage) }
   }
@@ -133,6 +142,15 @@ pub fn Conversions.need_ahead(
 }
 
 pub fn Conversions.advance(edit self, piece: Piece, share: Share, now: Millis, ms: Length) {
+  proved require @by_piece.get(piece) is some(conversion) and conversion.job.can_use(share)
+  claim every resource: Resource {
+    @used(resource) <= (old self).used(resource) + share.rate_of(resource) * ms
+  }
+
+  claim every other: Piece {
+    other == piece or @by_piece.get(other) == (old @by_piece).get(other)
+  }
+
   edit conversion = @by_piece.get(piece) else panic("only a conversion that was needed runs")
   conversion.job.advance(share, ms)
   if conversion.job.is_done() { conversion.finished_ms = now + ms }

@@ -1,7 +1,7 @@
 // A player's request for one segment in one format.
 
 import ./catalog { Film, can_play }
-import ./jobs { Job, Share, transfer }
+import ./jobs { Job, Resource, Share, transfer }
 import ./pauses { Delays }
 import ./scenario { ByteCount, Length, Millis, Viewer }
 
@@ -57,7 +57,17 @@ pub fn Download.has_arrived(self) -> Bool { @job.is_done() }
 // conversion's, and the download's own job has to wait.
 pub data Service { share: Share, is_converting: Bool }
 
+// Returns how much of a resource goes to the download's own job.
+pub spec fn own_rate(service: Service?, resource: Resource) -> Int {
+  if service is some(given) and not given.is_converting { given.share.rate_of(resource) } else { 0 }
+}
+
 pub fn Download.advance(edit self, service: Service, ms: Length) {
+  proved require service.is_converting or @job.can_use(service.share)
+  claim every resource: Resource {
+    @job.used(resource) <= (old @job).used(resource) + own_rate(service, resource) * ms
+  }
+
   claim @ended_ms() == (old self).ended_ms() + ms
   claim @job.is_same_work_as(old @job) and (not service.is_converting or @job == old @job)
   claim self == Download { ..old self, job: @job, delays: @delays, converting_ms: @converting_ms }

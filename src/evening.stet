@@ -4,8 +4,8 @@
 import ./catalog { Film, check_titles, check_viewers, has_distinct_names }
 import ./conversions { Conversions, Piece }
 import ./downloads { Service }
-import ./jobs { Share, divide }
-import ./plan { Awaited, Plan }
+import ./jobs { Resource, Share, capacity, divide }
+import ./plan { Awaited, Plan, rate_at, to_conversions, to_downloads }
 import ./player { Player, sooner }
 import ./scenario { Length, Millis, Scenario, Server }
 
@@ -36,6 +36,11 @@ pub type Evening {
   claim @conversions.follow_recipes(@films) and @conversions.none_finished_after(@now)
   claim every player in @players { player.has_waited_for(@conversions) }
 
+  // The server has never done more than it had time for.
+  claim every resource: Resource {
+    @conversions.used(resource) + used_by(@players, resource) <= capacity(@server, resource) * @now
+  }
+
 pub fn run(scenario: Scenario) -> Evening {
   claim if succeeds { result.scenario == scenario }
 
@@ -64,37 +69,119 @@ fn Evening.new(scenario: Scenario) -> Evening {
 
 // Runs until the next event, or for `limit_ms` if that's sooner. Returns false if no event is left.
 fn Evening.step(edit self, limit_ms: Length) -> Bool {
-  for edit player in @players { player.react(@now) }
+  for edit player in @players {
+    invariant every resource: Resource {
+      used_by(@players, resource) == used_by(old @players, resource)
+    }
+
+    player.react(@now)
+  }
 
   plan = @plan()
   shares = divide(@server, plan.stages)
   ms: Length = min(@ms_until_event(plan, shares) else return false, limit_ms)
 
-  spec planned = @conversions
-  spec players = @players
-  for piece, slot in plan.conversions {
-    invariant @conversions.keeps_finished(planned) and @conversions.follow_recipes(@films)
-    invariant @conversions.none_finished_after(@now + ms)
-
-    @conversions.advance(piece, shares[slot], @now, ms)
-  }
-
+  advance_conversions(edit @conversions, plan, shares, @now, ms, @films)
   prove every player in @players { player.has_waited_for(@conversions) }
-  for i, edit player in @players {
-    invariant every j in 0..@players.size { @players[j].has_waited_for(@conversions) }
-    invariant every j in i..@players.size { @players[j] == players[j] }
-
-    service = plan.awaited[i].map(awaited => Service {
-      share: shares[awaited.slot],
-      is_converting: awaited.is_converting,
-    })
-
-    prove player.may_get(service, @conversions)
-    player.advance(@now, ms, service)
+  advance_players(edit @players, plan, shares, @now, ms, @conversions)
+  prove every resource: Resource {
+    to_conversions(plan.conversions, shares, resource)
+        + to_downloads(plan.awaited, shares, resource)
+      <= capacity(@server, resource)
   }
 
   @now += ms
   true
+}
+
+spec fn fits(shares: [Share], plan: Plan) -> Bool {
+  shares.size == plan.stages.size
+    and every slot, share in shares { share.resource == plan.stages[slot].resource }
+}
+
+fn advance_conversions(
+  edit conversions: Conversions,
+  plan: Plan,
+  shares: [Share],
+  now: Millis,
+  ms: Length,
+  films: [Frozen<Film>],
+) {
+  proved require fits(shares, plan) and runs_what_is_next(plan, conversions)
+  proved require conversions.follow_recipes(films) and conversions.none_finished_after(now)
+  claim conversions.keeps_finished(old conversions) and conversions.follow_recipes(films)
+  claim conversions.none_finished_after(now + ms)
+  claim every resource: Resource {
+    conversions.used(resource)
+      <= (old conversions).used(resource) + to_conversions(plan.conversions, shares, resource) * ms
+  }
+
+  for piece, slot in plan.conversions {
+    invariant conversions.keeps_finished(old conversions) and conversions.follow_recipes(films)
+    invariant conversions.none_finished_after(now + ms)
+    invariant every other: Piece {
+      if _rest.has(other) {
+        conversions.by_piece.get(other) == (old conversions).by_piece.get(other)
+      }
+    }
+
+    invariant every resource: Resource {
+      conversions.used(resource)
+          + _rest.entry_list().sum(entry => rate_at(entry.value, shares, resource)) * ms
+        <= (old conversions).used(resource)
+          + to_conversions(plan.conversions, shares, resource) * ms
+    }
+
+    conversions.advance(piece, shares[slot], now, ms)
+  }
+}
+
+spec fn used_by(players: [Player], resource: Resource) -> Int {
+  players.sum(player => player.used(resource))
+}
+
+fn advance_players(
+  edit players: List<Player>,
+  plan: Plan,
+  shares: [Share],
+  now: Millis,
+  ms: Length,
+  conversions: Conversions,
+) {
+  proved require plan.awaited.size == players.size
+  proved require every i, player in players {
+    player.clock_ms == now
+      and player.has_no_action_before(now + ms)
+      and player.has_waited_for(conversions)
+      and player.may_get(service(plan.awaited[i], shares), conversions)
+      and player.can_use(service(plan.awaited[i], shares))
+  }
+
+  claim players.size == (old players).size
+  claim every i, player in players {
+    player.is_same_viewing_as((old players)[i])
+      and player.clock_ms == now + ms
+      and player.has_waited_for(conversions)
+  }
+
+  claim every resource: Resource {
+    used_by(players, resource)
+      <= used_by(old players, resource) + to_downloads(plan.awaited, shares, resource) * ms
+  }
+
+  for i, edit player in players {
+    invariant every resource: Resource {
+      used_by(players, resource)
+        <= used_by(old players, resource) + to_downloads(plan.awaited[..i], shares, resource) * ms
+    }
+
+    player.advance(now, ms, service(plan.awaited[i], shares))
+  }
+}
+
+fn service(awaited: Awaited?, shares: [Share]) -> Service? {
+  Awaited { slot, is_converting } = try awaited
+  Service { share: try shares.get(slot), is_converting }
 }
 
 fn Evening.ms_until_event(self, plan: Plan, shares: [Share]) -> Int? {
@@ -124,9 +211,12 @@ fn Evening.plan(edit self) -> Plan {
     invariant plan.awaited.size == at
     invariant every i in 0..at { serves(plan, plan.awaited[i], @players[i], @conversions) }
     invariant runs_what_is_next(plan, @conversions)
-    invariant @conversions.keeps(old @conversions)
-      and @conversions.follow_recipes(@films)
-      and @conversions.none_finished_after(@now)
+    invariant every resource: Resource {
+      @conversions.used(resource) == (old @conversions).used(resource)
+    }
+
+    invariant @conversions.keeps(old @conversions) and @conversions.none_finished_after(@now)
+    invariant @conversions.follow_recipes(@films)
 
     download = player.download else {
       plan.await_nothing()
@@ -134,6 +224,7 @@ fn Evening.plan(edit self) -> Plan {
     }
 
     piece = player.piece(download)
+    prove piece.film < @films.size and player.film == @films[piece.film]
     if @conversions.need(piece, player.film, @now) is some(stage) {
       plan.await_conversion(piece, stage)
     } else {

@@ -21,6 +21,12 @@ pub fn Job.is_done(self) -> Bool { @stages.all(stage => stage.done == stage.amou
 
 pub spec fn Job.amount_done(self) -> Int { @stages.sum(stage => stage.done) }
 
+pub spec fn Job.used(self, resource: Resource) -> Int {
+  @stages.sum(stage => if stage.resource == resource { stage.done } else { 0 })
+}
+
+pub spec fn Job.can_use(self, share: Share) -> Bool { @stage()?.resource == share.resource }
+
 pub spec fn Job.is_same_work_as(self, other: Job) -> Bool {
   @stages.size == other.stages.size and every i, stage in @stages {
     stage.resource == other.stages[i].resource and stage.amount == other.stages[i].amount
@@ -36,8 +42,12 @@ pub fn Job.stage(self) -> Stage? { @stages.first_where(stage => stage.done < sta
 
 // What's left of the millisecond in which a stage ends goes unused.
 pub fn Job.advance(edit self, share: Share, ms: Length) {
+  proved require @can_use(share)
   claim 0 <= @amount_done() - (old self).amount_done() <= share.rate * ms
   claim @is_same_work_as(old self)
+  claim every resource: Resource {
+    @used(resource) <= (old self).used(resource) + share.rate_of(resource) * ms
+  }
 
   edit stage = @stages.first_where(each => each.done < each.amount) else panic("the job is done")
   stage.done += min(share.rate * ms, stage.amount - stage.done)
@@ -46,12 +56,16 @@ pub fn Job.advance(edit self, share: Share, ms: Length) {
 // One job's part of a resource, which `jobs` jobs are using in all.
 pub data Share { resource: Resource, rate: Size, jobs: Size }
 
+pub spec fn Share.rate_of(self, resource: Resource) -> Int {
+  if @resource == resource { @rate } else { 0 }
+}
+
 // Returns how long the stage will take with this share, or none if the share is nothing.
 pub fn Stage.ms_left(self, share: Share) -> Int? {
   if share.rate == 0 { none } else { (@amount - @done).ceil_div(share.rate) }
 }
 
-table capacity(server: Server, resource: Resource) -> Size {
+pub table capacity(server: Server, resource: Resource) -> Size {
   _ | :disk       => server.disk_bytes_per_second
   _ | :conversion => server.conversion_power
   _ | :upload     => server.upload_bytes_per_second
@@ -111,8 +125,8 @@ pub fn divide(server: Server, stages: [Stage]) -> List<Share> {
   shares
 }
 
-spec fn given(shares: [Share], resource: Resource) -> Int {
-  shares.sum(share => if share.resource == resource { Int(share.rate) } else { 0 })
+pub spec fn given(shares: [Share], resource: Resource) -> Int {
+  shares.sum(share => share.rate_of(resource))
 }
 
 spec fn needing(stages: [Stage], resource: Resource) -> Int {

@@ -1,7 +1,7 @@
 // What the server has to work on now.
 
 import ./conversions { Piece }
-import ./jobs { Stage }
+import ./jobs { Resource, Share, Stage, given }
 
 // A slot is a position in `stages`.
 pub type Plan {
@@ -15,6 +15,15 @@ pub type Plan {
   claim every slot, owner in @owners { @slot_of(owner) == slot }
   claim every owner: Owner {
     if @slot_of(owner) is some(slot) { slot < @owners.size and @owners[slot] == owner }
+  }
+
+  // So however the slots' shares are set, each is handed out once.
+  claim every shares: List<Share> {
+    every resource: Resource {
+      shares.size < @stages.size
+        or to_conversions(@conversions, shares, resource) + to_downloads(@awaited, shares, resource)
+          == given(shares[..@stages.size], resource)
+    }
   }
 
 pub data Awaited { slot: Size, is_converting: Bool }
@@ -32,6 +41,24 @@ pub spec fn Plan.slot_of(self, owner: Owner) -> Size? {
       none
     }
   }
+}
+
+pub spec fn to_conversions(slots: Map<Piece, Size>, shares: [Share], resource: Resource) -> Int {
+  slots.entry_list().sum(entry => rate_at(entry.value, shares, resource))
+}
+
+pub spec fn to_downloads(awaited: [Awaited?], shares: [Share], resource: Resource) -> Int {
+  awaited.sum(each => {
+    if each is some(own) and not own.is_converting {
+      rate_at(own.slot, shares, resource)
+    } else {
+      0
+    }
+  })
+}
+
+pub spec fn rate_at(slot: Size, shares: [Share], resource: Resource) -> Int {
+  if slot < shares.size { shares[slot].rate_of(resource) } else { 0 }
 }
 
 pub fn Plan.new() -> Plan { Plan {} }

@@ -3,7 +3,8 @@
 import ./actions { follow_seeks, in_order, is_between, is_cued, no_seek_until, off_screen_ms }
 import ./catalog { Film }
 import ./conversions { Conversions, Piece }
-import ./downloads { Download, Service }
+import ./downloads { Download, Service, own_rate }
+import ./jobs { Resource }
 import ./pauses { Pause, Reason, record_wait }
 import ./playback { Playback }
 import ./quality
@@ -46,12 +47,24 @@ pub type Player {
   claim follow_seeks(@playback.showings, @actions)
   claim is_cued(@playback, @actions[..@taken], @clock_ms)
 
-  claim every method {
-    @viewer == old @viewer and @film_id == old @film_id and @film == old @film
+  claim every method except [advance] {
+    every resource: Resource { @used(resource) == (old self).used(resource) }
   }
+
+  claim every method { @is_same_viewing_as(old self) }
 
 pub fn Player.new(viewer: Viewer, film_id: Size, take film: Frozen<Film>) -> Player {
   Player { viewer, actions: in_order(viewer), playback: Playback(film.segment_ms), film_id, film }
+}
+
+pub spec fn Player.is_same_viewing_as(self, other: Player) -> Bool {
+  @viewer == other.viewer and @film_id == other.film_id and @film == other.film
+}
+
+pub spec fn Player.used(self, resource: Resource) -> Int {
+  @playback.arrived.sum(download => download.job.used(resource))
+    + @abandoned.sum(download => download.job.used(resource))
+    + if @download is some(download) { download.job.used(resource) } else { 0 }
 }
 
 // Says that no part of any download was read or sent until its segment had been converted.
@@ -85,6 +98,8 @@ pub fn Player.react(edit self, now: Millis) {
     invariant every conversions: Conversions {
       if (old self).has_waited_for(conversions) { @has_waited_for(conversions) }
     }
+
+    invariant every resource: Resource { @used(resource) == (old self).used(resource) }
 
     @take_action()
   }
@@ -122,10 +137,20 @@ pub spec fn Player.may_get(self, service: Service?, conversions: Conversions) ->
   service?.is_converting == true or conversions.was_on_disk_before(piece, @film, @clock_ms + 1)
 }
 
+pub spec fn Player.can_use(self, service: Service?) -> Bool {
+  download = @download else return true
+  service is some(given) and (given.is_converting or download.job.can_use(given.share))
+}
+
 // Lets time pass. The download, if there is one, gets `service`.
 pub fn Player.advance(edit self, now: Millis, ms: Length, service: Service?) {
   proved require now == @clock_ms and @has_no_action_before(now + ms)
+  proved require @can_use(service)
   claim @clock_ms == now + ms
+  claim every resource: Resource {
+    @used(resource) <= (old self).used(resource) + own_rate(service, resource) * ms
+  }
+
   claim every conversions: Conversions {
     if (old self).has_waited_for(conversions) and (old self).may_get(service, conversions) {
       @has_waited_for(conversions)
@@ -176,7 +201,7 @@ fn Player.ms_until_request(self) -> Int? {
 }
 
 fn Player.request(edit self, now: Millis) {
-  proved require now == @clock_ms
+  proved require now == @clock_ms and @download is none
 
   encoding = quality.choose(@film, @viewer.device, @playback.arrived)
   @download = Download(@film, @playback.next_segment(), encoding, @viewer.is_at_home, now)
