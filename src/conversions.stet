@@ -26,7 +26,7 @@ pub type Conversions { pub readonly by_piece: Map<Piece, Conversion> }
 pub fn Conversions.new() -> Conversions { Conversions { by_piece: Map() } }
 
 pub spec fn Conversions.used(self, resource: Resource) -> Int {
-  @by_piece.values().sum(conversion => conversion.job.used(resource))
+  @by_piece.entry_list().sum(entry => entry.value.job.used(resource))
 }
 
 pub spec fn Conversions.is_on_disk(self, piece: Piece, film: Film) -> Bool {

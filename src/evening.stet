@@ -136,7 +136,7 @@ fn advance_conversions(
   }
 }
 
-spec fn used_by(players: [Player], resource: Resource) -> Int {
+pub spec fn used_by(players: [Player], resource: Resource) -> Int {
   players.sum(player => player.used(resource))
 }
 

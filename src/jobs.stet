@@ -14,6 +14,10 @@ pub fn transfer(resource: Resource, bytes: ByteCount) -> Stage {
 
 pub fn Stage.bytes_done(self) -> Int { @done / 1000 }
 
+pub spec fn Stage.used(self, resource: Resource) -> Int {
+  if @resource == resource { @done } else { 0 }
+}
+
 // A job goes through its stages one at a time.
 pub data Job { stages: List<Stage> }
 
@@ -21,9 +25,7 @@ pub fn Job.is_done(self) -> Bool { @stages.all(stage => stage.done == stage.amou
 
 pub spec fn Job.amount_done(self) -> Int { @stages.sum(stage => stage.done) }
 
-pub spec fn Job.used(self, resource: Resource) -> Int {
-  @stages.sum(stage => if stage.resource == resource { stage.done } else { 0 })
-}
+pub spec fn Job.used(self, resource: Resource) -> Int { @stages.sum(stage => stage.used(resource)) }
 
 pub spec fn Job.can_use(self, share: Share) -> Bool { @stage()?.resource == share.resource }
 

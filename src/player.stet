@@ -239,6 +239,10 @@ fn abandon(edit current: Download?, edit abandoned: List<Download>) {
 pub fn Player.downloads(self) -> List<Download> {
   claim every download in result { download.suits(@viewer, @film) }
   claim every download in @playback.arrived { result.has(download) }
+  claim every resource: Resource {
+    result.sum(download => download.job.used(resource)) == @used(resource)
+  }
+
   claim every conversions: Conversions {
     if @has_waited_for(conversions) {
       every download in result { has_waited(download, @film_id, @film, conversions) }

@@ -4,8 +4,8 @@ import json { Json }
 
 import ./actions { in_order }
 import ./conversions { Conversions, Piece }
-import ./evening { Evening }
-import ./jobs { Resource }
+import ./evening { Evening, used_by }
+import ./jobs { Resource, capacity }
 import ./pauses { Delays, Reason }
 import ./player { Player }
 import ./rules
@@ -73,12 +73,6 @@ pub fn Report.of(evening: Evening) -> Report {
   claim rules.hold(evening.scenario, result)
 
   shown = shown_pieces(evening.players)
-  var work = Tally {}
-  for player in evening.players { work.add_downloads(player) }
-  for piece, conversion in evening.conversions.by_piece {
-    work.add(conversion.job, shown.has(piece))
-  }
-
   viewers = evening.players.map(viewer_report)
   listed = conversions(evening, shown)
   prove every i, player in evening.players {
@@ -92,7 +86,38 @@ pub fn Report.of(evening: Evening) -> Report {
     converted_first(evening, i, viewers[i].requests, listed)
   }
 
-  Report { ended_ms: evening.now, viewers, conversions: listed, work }
+  Report { ended_ms: evening.now, viewers, conversions: listed, work: all_work(evening, shown) }
+}
+
+fn all_work(evening: Evening, shown: Set<Piece>) -> Tally {
+  claim rules.fits_the_server(result.total, evening.scenario.server, evening.now)
+
+  var work = Tally {}
+  for at, player in evening.players {
+    invariant every resource: Resource {
+      work.total.used(resource) <= used_by(evening.players[..at], resource)
+    }
+
+    work.add_downloads(player)
+  }
+
+  for piece, conversion in evening.conversions.by_piece {
+    invariant every resource: Resource {
+      work.total.used(resource) + _rest.entry_list().sum(entry => entry.value.job.used(resource))
+        <= used_by(evening.players, resource) + evening.conversions.used(resource)
+    }
+
+    work.add(conversion.job, shown.has(piece))
+  }
+
+  prove every resource: Resource {
+    work.total.used(resource) <= capacity(evening.scenario.server, resource) * evening.now
+  }
+
+  prove work.total.used(:disk) <= capacity(evening.scenario.server, :disk) * evening.now
+  prove work.total.used(:conversion) <= capacity(evening.scenario.server, :conversion) * evening.now
+  prove work.total.used(:upload) <= capacity(evening.scenario.server, :upload) * evening.now
+  work
 }
 
 fn conversions(evening: Evening, shown: Set<Piece>) -> List<Conversion> {

@@ -4,11 +4,13 @@
 import ./actions { in_order, last_seek }
 import ./catalog { has_distinct_names }
 import ./report { Conversion, Report, Request, Showing, ViewerReport }
-import ./scenario { Action, Scenario, Title, Viewer }
+import ./scenario { Action, Scenario, Server, Title, Viewer }
+import ./waste { Work }
 
 pub spec fn hold(scenario: Scenario, report: Report) -> Bool {
   has_distinct_names(scenario.titles)
     and converts_nothing_twice(report.conversions)
+    and fits_the_server(report.work.total, scenario.server, report.ended_ms)
     and report.viewers.size == scenario.viewers.size
     and every i, viewer in scenario.viewers {
       any title in scenario.titles {
@@ -30,6 +32,12 @@ pub spec fn hold_for_viewer(
     and is_converted_before_it_arrives(title, seen.requests, conversions)
     and shows_only_what_has_arrived(title, seen)
     and goes_in_order_except_after_a_seek(in_order(viewer), seen.showings)
+}
+
+pub spec fn fits_the_server(work: Work, server: Server, ms: Int) -> Bool {
+  work.disk_bytes * 1000 <= server.disk_bytes_per_second * ms
+    and work.upload_bytes * 1000 <= server.upload_bytes_per_second * ms
+    and work.conversion_work <= server.conversion_power * ms
 }
 
 pub spec fn converts_nothing_twice(conversions: [Conversion]) -> Bool {
