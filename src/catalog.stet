@@ -97,6 +97,10 @@ pub fn check_viewers(viewers: [Viewer], films: [Film]) -> List<Size> {
       and every i, id in result { id < films.size and films[id].name == viewers[i].title }
   }
 
+  claim if succeeds {
+    every viewer in viewers { viewer.device.start_ms <= viewer.device.buffer_ms }
+  }
+
   if first_repeat(viewers.map(viewer => viewer.name)) is some(name) {
     refuse("two viewers are named \"{name}\"")
   }

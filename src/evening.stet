@@ -152,6 +152,7 @@ fn advance_players(
   proved require every i, player in players {
     player.clock_ms == now
       and player.has_no_action_before(now + ms)
+      and player.has_something_to_do()
       and player.has_waited_for(conversions)
       and player.may_get(service(plan.awaited[i], shares), conversions)
       and player.can_use(service(plan.awaited[i], shares))

@@ -45,14 +45,34 @@ pub data Pause {
   delays: Delays,
 }
 
+// Says that every moment of it is put down to some resource.
+pub spec fn Pause.is_explained(self) -> Bool {
+  0 < @duration_ms <= @delays.disk.ms + @delays.conversion.ms + @delays.upload.ms
+}
+
+pub spec fn is_paused_at(pauses: [Pause], at_ms: Int) -> Bool {
+  any pause in pauses { pause.at_ms <= at_ms < pause.at_ms + pause.duration_ms }
+}
+
 // Records that the viewer waited `ms` for a download that had `share`. `start` is the pause that
 // begins now, unless the last one is still going on.
 pub fn record_wait(edit pauses: List<Pause>, take start: Pause, share: Share, ms: Length) {
+  proved require start.duration_ms == 0 and every pause in pauses { pause.is_explained() }
+  claim every pause in pauses { pause.is_explained() }
+  claim every at_ms: Int {
+    is_paused_at(pauses, at_ms)
+      == (is_paused_at(old pauses, at_ms) or start.at_ms <= at_ms < start.at_ms + ms)
+  }
+
   if not (pauses.last() is some(last) and last.runs_into(start)) { pauses.push(start) }
 
   edit pause = pauses[pauses.size - 1]
   pause.duration_ms += ms
   pause.delays.add(share, ms)
+  prove every i in 0..(old pauses).size {
+    pauses[i].at_ms == (old pauses)[i].at_ms
+      and pauses[i].duration_ms >= (old pauses)[i].duration_ms
+  }
 }
 
 fn Pause.runs_into(self, next: Pause) -> Bool {

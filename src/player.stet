@@ -5,7 +5,7 @@ import ./catalog { Film }
 import ./conversions { Conversions, Piece }
 import ./downloads { Download, Service, own_rate }
 import ./jobs { Resource }
-import ./pauses { Pause, Reason, record_wait }
+import ./pauses { Pause, Reason, is_paused_at, record_wait }
 import ./playback { Playback }
 import ./quality
 import ./scenario { Action, Length, Millis, Viewer }
@@ -47,6 +47,15 @@ pub type Player {
   claim follow_seeks(@playback.showings, @actions)
   claim is_cued(@playback, @actions[..@taken], @clock_ms)
 
+  claim @viewer.device.start_ms <= @viewer.device.buffer_ms
+  claim every pause in @pauses { pause.is_explained() }
+
+  // Time only passes in `advance`.
+  claim every method except [advance] {
+    @clock_ms == old @clock_ms
+      and @pauses == old @pauses
+      and @playback.showings == old @playback.showings
+  }
   claim every method except [advance] {
     every resource: Resource { @used(resource) == (old self).used(resource) }
   }
@@ -54,6 +63,8 @@ pub type Player {
   claim every method { @is_same_viewing_as(old self) }
 
 pub fn Player.new(viewer: Viewer, film_id: Size, take film: Frozen<Film>) -> Player {
+  proved require viewer.device.start_ms <= viewer.device.buffer_ms
+
   Player { viewer, actions: in_order(viewer), playback: Playback(film.segment_ms), film_id, film }
 }
 
@@ -89,7 +100,7 @@ pub spec fn has_waited(
 // Makes the decisions that are due at this instant.
 pub fn Player.react(edit self, now: Millis) {
   proved require now == @clock_ms
-  claim @clock_ms == old @clock_ms
+  claim @has_something_to_do()
   claim every conversions: Conversions {
     if (old self).has_waited_for(conversions) { @has_waited_for(conversions) }
   }
@@ -142,10 +153,33 @@ pub spec fn Player.can_use(self, service: Service?) -> Bool {
   service is some(given) and (given.is_converting or download.job.can_use(given.share))
 }
 
+// Says that it isn't kept waiting with no download on its way, which no pause would record.
+pub spec fn Player.has_something_to_do(self) -> Bool {
+  @mode is not :playing or @waiting_for is none or @download is not none
+}
+
 // Lets time pass. The download, if there is one, gets `service`.
 pub fn Player.advance(edit self, now: Millis, ms: Length, service: Service?) {
   proved require now == @clock_ms and @has_no_action_before(now + ms)
-  proved require @can_use(service)
+  proved require @can_use(service) and @has_something_to_do()
+
+  // A player that's playing either shows video for all of this time, or is in a pause for all of
+  // it. No other time is added to its pauses, and none is taken away.
+  spec is_shown = (old @mode) is :playing and (old @waiting_for) is none
+  spec is_waiting = (old @mode) is :playing and not is_shown
+  claim if is_shown {
+    @playback.showings.last() is some(last)
+      and last.at_ms <= now
+      and off_screen_ms(@playback.showings) == now + ms
+  } else {
+    @playback.showings == old @playback.showings
+  }
+
+  claim every at_ms: Int {
+    is_paused_at(@pauses, at_ms)
+      == (is_paused_at(old @pauses, at_ms) or (is_waiting and now <= at_ms < now + ms))
+  }
+
   claim @clock_ms == now + ms
   claim every resource: Resource {
     @used(resource) <= (old self).used(resource) + own_rate(service, resource) * ms
@@ -209,7 +243,6 @@ fn Player.request(edit self, now: Millis) {
 
 fn Player.take_action(edit self) {
   proved require @taken < @actions.size and @actions[@taken].at_ms <= @clock_ms
-  claim @clock_ms == old @clock_ms
 
   @taken += 1
   match @actions[@taken - 1].press {

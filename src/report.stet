@@ -171,6 +171,11 @@ spec fn lists(listed: [Conversion], evening: Evening) -> Bool {
 
 fn viewer_report(player: Player) -> ViewerReport {
   claim result.name == player.viewer.name
+  claim rules.name_their_bottlenecks(result.pauses)
+  claim result.pauses.size == player.pauses.size and every i, pause in result.pauses {
+    pause.at_ms == player.pauses[i].at_ms and pause.duration_ms == player.pauses[i].duration_ms
+  }
+
   claim rules.goes_in_order_except_after_a_seek(in_order(player.viewer), result.showings)
   claim every title: Title {
     if player.film.is_from(title) {

@@ -3,7 +3,7 @@
 
 import ./actions { in_order, last_seek }
 import ./catalog { has_distinct_names }
-import ./report { Conversion, Report, Request, Showing, ViewerReport }
+import ./report { Conversion, Pause, Report, Request, Showing, ViewerReport }
 import ./scenario { Action, Scenario, Server, Title, Viewer }
 import ./waste { Work }
 
@@ -30,6 +30,7 @@ pub spec fn hold_for_viewer(
   seen.name == viewer.name
     and requests_only_what_it_can_play(viewer, title, seen.requests)
     and is_converted_before_it_arrives(title, seen.requests, conversions)
+    and name_their_bottlenecks(seen.pauses)
     and shows_only_what_has_arrived(title, seen)
     and goes_in_order_except_after_a_seek(in_order(viewer), seen.showings)
 }
@@ -105,5 +106,21 @@ pub spec fn goes_in_order_except_after_a_seek(actions: [Action], showings: [Show
     since_ms <= showing.at_ms
       and showing.position_ms == (last_seek(actions, since_ms, showing.at_ms) else reached_ms)
       and last_seek(actions, showing.at_ms + 1, showing.at_ms + showing.duration_ms - 1) is none
+  }
+}
+
+// Each pause's delays cover all of it, and none of them is longer than its bottleneck's.
+pub spec fn name_their_bottlenecks(pauses: [Pause]) -> Bool {
+  every pause in pauses {
+    (disk, conversion, upload) =
+      (pause.delays.disk.ms, pause.delays.conversion.ms, pause.delays.upload.ms)
+    blamed = match pause.bottleneck {
+      :disk => disk
+      :conversion => conversion
+      :upload => upload
+    }
+
+    0 < pause.duration_ms <= disk + conversion + upload
+      and blamed == max(disk, max(conversion, upload))
   }
 }
