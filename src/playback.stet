@@ -39,6 +39,11 @@ pub type Playback {
       and showing.to_ms <= (@arrived[showing.download].segment + 1) * @segment_ms
   }
 
+  // A download is marked as shown exactly when some of it was.
+  claim every i, download in @arrived {
+    download.was_shown == any showing in @showings { showing.download == i }
+  }
+
   // Each showing starts where the one before it ended, unless there was a seek between them.
   claim every i in 0..@showings.size {
     @showings[i].follows_seek or @showings[i].from_ms == end_ms(@showings[..i])
@@ -72,7 +77,7 @@ pub fn Playback.buffered_ms(self) -> Int {
 pub fn Playback.ms_left_in_segment(self) -> Int { (@segment() + 1) * @segment_ms - @position_ms }
 
 pub fn Playback.add(edit self, take download: Download) {
-  proved require download.has_arrived(), download.segment == @next_segment()
+  proved require download.has_arrived(), download.segment == @next_segment(), not download.was_shown
 
   @arrived.push(download)
 }

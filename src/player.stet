@@ -33,6 +33,10 @@ pub type Player {
   claim every download in @playback.arrived { download.suits(@viewer, @film) }
   claim every download in @abandoned { download.suits(@viewer, @film) }
 
+  // Nobody has seen a download that hasn't arrived.
+  claim if @download is some(download) { not download.was_shown }
+  claim every download in @abandoned { not download.was_shown }
+
   // A download's time is all accounted for, and nothing is shown before it has arrived.
   claim if @download is some(download) { download.ended_ms() == @clock_ms }
   claim every download in @playback.arrived { download.ended_ms() <= @clock_ms }
@@ -272,6 +276,7 @@ fn abandon(edit current: Download?, edit abandoned: List<Download>) {
 pub fn Player.downloads(self) -> List<Download> {
   claim every download in result { download.suits(@viewer, @film) }
   claim every download in @playback.arrived { result.has(download) }
+  claim every download in result { not download.was_shown or @playback.arrived.has(download) }
   claim every resource: Resource {
     result.sum(download => download.job.used(resource)) == @used(resource)
   }

@@ -10,7 +10,7 @@ import ./pauses { Delays, Reason }
 import ./player { Player }
 import ./rules
 import ./scenario { Title }
-import ./waste { Tally, shown_pieces }
+import ./waste { Tally, has_shown, shown_pieces }
 
 pub data Report {
   ended_ms: Int,
@@ -86,6 +86,16 @@ pub fn Report.of(evening: Evening) -> Report {
     converted_first(evening, i, viewers[i].requests, listed)
   }
 
+  prove every conversion in listed {
+    every piece: Piece {
+      if conversion.is_of(piece, evening) {
+        shown.has(piece) == rules.was_seen(conversion, evening.scenario.viewers, viewers)
+      }
+    }
+  } by {
+    seen_by_anyone(evening, viewers, conversion, piece)
+  }
+
   Report { ended_ms: evening.now, viewers, conversions: listed, work: all_work(evening, shown) }
 }
 
@@ -122,6 +132,11 @@ fn all_work(evening: Evening, shown: Set<Piece>) -> Tally {
 
 fn conversions(evening: Evening, shown: Set<Piece>) -> List<Conversion> {
   claim rules.converts_nothing_twice(result) and lists(result, evening)
+  claim every each in result {
+    any piece, _ in evening.conversions.by_piece {
+      each.is_of(piece, evening) and each.was_shown == shown.has(piece)
+    }
+  }
 
   evening.conversions.by_piece.map((piece, conversion) => {
     film = evening.films[piece.film]
@@ -157,21 +172,63 @@ proof fn converted_first(evening: Evening, i: Int, requests: [Request], listed: 
   )
 }
 
+spec fn Conversion.is_of(self, piece: Piece, evening: Evening) -> Bool {
+  film = evening.films.get(piece.film) else return false
+  @title == film.name
+    and film.encodings.get(piece.encoding)?.name == @format
+    and @segment == piece.segment
+}
+
+spec fn are_of(shown: [Showing], player: Player) -> Bool {
+  shown.size == player.playback.showings.size and every i, showing in shown {
+    download = player.playback.arrived[player.playback.showings[i].download]
+    showing.segment == download.segment
+      and showing.format == player.film.encodings[download.encoding].name
+  }
+}
+
+proof fn seen_by(evening: Evening, i: Int, shown: [Showing], conversion: Conversion, piece: Piece) {
+  require 0 <= i < evening.players.size,
+    are_of(shown, evening.players[i]),
+    conversion.is_of(piece, evening)
+  claim has_shown(evening.players[i], piece)
+    == (evening.scenario.viewers[i].title == conversion.title
+      and rules.has_showing(shown, conversion.format, conversion.segment))
+}
+
+proof fn seen_by_anyone(
+  evening: Evening,
+  viewers: [ViewerReport],
+  conversion: Conversion,
+  piece: Piece,
+) {
+  require viewers.size == evening.players.size, conversion.is_of(piece, evening)
+  require every i, seen in viewers { are_of(seen.showings, evening.players[i]) }
+  claim rules.was_seen(conversion, evening.scenario.viewers, viewers)
+    == any player in evening.players { has_shown(player, piece) }
+
+  prove every i, seen in viewers {
+    has_shown(evening.players[i], piece)
+      == (evening.scenario.viewers[i].title == conversion.title
+        and rules.has_showing(seen.showings, conversion.format, conversion.segment))
+  } by {
+    seen_by(evening, i, seen.showings, conversion, piece)
+  }
+}
+
 // Says that each of the evening's conversions is in the list.
 spec fn lists(listed: [Conversion], evening: Evening) -> Bool {
   every piece, conversion in evening.conversions.by_piece {
     any each in listed {
-      each.title == evening.films[piece.film].name
-        and each.format == evening.films[piece.film].encodings[piece.encoding].name
-        and each.segment == piece.segment
-        and each.finished_ms == conversion.finished_ms
+      each.is_of(piece, evening) and each.finished_ms == conversion.finished_ms
     }
   }
 }
 
 fn viewer_report(player: Player) -> ViewerReport {
   claim result.name == player.viewer.name
-  claim rules.name_their_bottlenecks(result.pauses)
+  claim rules.name_their_bottlenecks(result.pauses) and rules.marks_only_what_was_shown(result)
+  claim are_of(result.showings, player)
   claim result.pauses.size == player.pauses.size and every i, pause in result.pauses {
     pause.at_ms == player.pauses[i].at_ms and pause.duration_ms == player.pauses[i].duration_ms
   }

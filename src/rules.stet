@@ -12,6 +12,9 @@ pub spec fn hold(scenario: Scenario, report: Report) -> Bool {
     and converts_nothing_twice(report.conversions)
     and fits_the_server(report.work.total, scenario.server, report.ended_ms)
     and report.viewers.size == scenario.viewers.size
+    and (every conversion in report.conversions {
+      conversion.was_shown == was_seen(conversion, scenario.viewers, report.viewers)
+    })
     and every i, viewer in scenario.viewers {
       any title in scenario.titles {
         title.name == viewer.title
@@ -30,6 +33,7 @@ pub spec fn hold_for_viewer(
   seen.name == viewer.name
     and requests_only_what_it_can_play(viewer, title, seen.requests)
     and is_converted_before_it_arrives(title, seen.requests, conversions)
+    and marks_only_what_was_shown(seen)
     and name_their_bottlenecks(seen.pauses)
     and shows_only_what_has_arrived(title, seen)
     and goes_in_order_except_after_a_seek(in_order(viewer), seen.showings)
@@ -74,6 +78,7 @@ pub spec fn shows_only_what_has_arrived(title: Title, seen: ViewerReport) -> Boo
         request.segment == showing.segment
           and request.format == showing.format
           and request.has_arrived
+          and request.was_shown
           and request.at_ms + request.duration_ms <= showing.at_ms
       }
   }
@@ -123,4 +128,21 @@ pub spec fn name_their_bottlenecks(pauses: [Pause]) -> Bool {
     0 < pause.duration_ms <= disk + conversion + upload
       and blamed == max(disk, max(conversion, upload))
   }
+}
+
+pub spec fn marks_only_what_was_shown(seen: ViewerReport) -> Bool {
+  every request in seen.requests {
+    not request.was_shown or has_showing(seen.showings, request.format, request.segment)
+  }
+}
+
+pub spec fn was_seen(conversion: Conversion, viewers: [Viewer], seen: [ViewerReport]) -> Bool {
+  any i in 0..min(viewers.size, seen.size) {
+    viewers[i].title == conversion.title
+      and has_showing(seen[i].showings, conversion.format, conversion.segment)
+  }
+}
+
+pub spec fn has_showing(showings: [Showing], format: Str, segment: Int) -> Bool {
+  any showing in showings { showing.format == format and showing.segment == segment }
 }

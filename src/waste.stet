@@ -1,6 +1,7 @@
 // Adds up the server's work, and the part of it that nobody saw.
 
 import ./conversions { Piece }
+import ./downloads { Download }
 import ./jobs { Job, Resource }
 import ./player { Player }
 
@@ -63,11 +64,36 @@ fn Work.add(edit self, job: Job) {
   }
 }
 
+pub spec fn has_shown(player: Player, piece: Piece) -> Bool {
+  piece.film == player.film_id and is_among(piece, player.playback.arrived)
+}
+
+spec fn is_among(piece: Piece, downloads: [Download]) -> Bool {
+  any download in downloads {
+    download.was_shown and download.encoding == piece.encoding and download.segment == piece.segment
+  }
+}
+
 // Returns the pieces that anyone saw any part of.
 pub fn shown_pieces(players: [Player]) -> Set<Piece> {
+  claim every piece: Piece {
+    result.has(piece) == any player in players { has_shown(player, piece) }
+  }
+
   var pieces = Set<Piece>()
-  for player in players {
-    for download in player.playback.arrived {
+  for at, player in players {
+    invariant every piece: Piece {
+      pieces.has(piece) == any earlier in players[..at] { has_shown(earlier, piece) }
+    }
+
+    spec before = pieces
+    for i, download in player.playback.arrived {
+      invariant every piece: Piece {
+        pieces.has(piece)
+          == (before.has(piece)
+            or (piece.film == player.film_id and is_among(piece, player.playback.arrived[..i])))
+      }
+
       if download.was_shown { pieces.add(player.piece(download)) }
     }
   }
