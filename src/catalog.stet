@@ -1,5 +1,6 @@
 // Checks a scenario's titles and viewers, and resolves the names that link them.
 
+import ./rules { can_watch, has_source, is_watchable }
 import ./scenario { ByteCount, Device, Format, Height, Length, Power, Title, Viewer, max_ms }
 
 // Why a scenario can't be run, in words for whoever wrote it.
@@ -58,7 +59,7 @@ pub spec fn has_distinct_names(titles: [Title]) -> Bool {
     and every title in titles { has_no_repeats(title.formats.map(format => format.name)) }
 }
 
-spec fn has_no_repeats(names: [Text]) -> Bool {
+pub spec fn has_no_repeats(names: [Text]) -> Bool {
   every j in 0..names.size {
     every i in 0..j { names[i] != names[j] }
   }
@@ -82,6 +83,9 @@ pub fn check_titles(titles: [Title]) -> List<Film> {
   }
 
   claim if succeeds { has_distinct_names(titles) }
+  claim succeeds
+    == (has_no_repeats(titles.map(title => title.name))
+      and every title in titles { is_watchable(title) })
 
   if first_repeat(titles.map(title => title.name)) is some(name) {
     refuse("two titles are named \"{name}\"")
@@ -92,6 +96,9 @@ pub fn check_titles(titles: [Title]) -> List<Film> {
 
 // Returns the position of each viewer's film.
 pub fn check_viewers(viewers: [Viewer], films: [Film]) -> List<Size> {
+  claim succeeds
+    == (has_no_repeats(viewers.map(viewer => viewer.name))
+      and every viewer in viewers { has_film(viewer, films) })
   claim if succeeds {
     result.size == viewers.size
       and every i, id in result { id < films.size and films[id].name == viewers[i].title }
@@ -109,6 +116,7 @@ pub fn check_viewers(viewers: [Viewer], films: [Film]) -> List<Size> {
 }
 
 fn check_title(title: Title) -> Film {
+  claim succeeds == is_watchable(title)
   claim if succeeds {
     result.is_from(title) and has_no_repeats(title.formats.map(format => format.name))
   }
@@ -139,6 +147,7 @@ fn check_title(title: Title) -> Film {
 }
 
 fn find_source(title: Title, format: Format) -> Source? {
+  claim succeeds == has_source(format, title)
   claim if succeeds { follows_recipe(result, format, title) }
 
   recipe = try format.recipe
@@ -149,6 +158,8 @@ fn find_source(title: Title, format: Format) -> Source? {
 }
 
 fn check_viewer(viewer: Viewer, films: [Film]) -> Size {
+  claim succeeds == has_film(viewer, films)
+
   subject = "viewer \"{viewer.name}\""
   film_id = films.find_where(film => film.name == viewer.title)
     else refuse("{subject} watches \"{viewer.title}\", which isn't a title")
@@ -170,6 +181,23 @@ fn check_viewer(viewer: Viewer, films: [Film]) -> Size {
   }
 
   film_id
+}
+
+pub spec fn has_film(viewer: Viewer, films: [Film]) -> Bool {
+  opaque
+  film = films.first_where(each => each.name == viewer.title) else return false
+  (any encoding in film.encodings { can_play(viewer.device, encoding) })
+    and viewer.device.start_ms <= viewer.device.buffer_ms
+    and every action in viewer.actions {
+      if action.press is :seek(to_ms) { to_ms <= film.segment_count * film.segment_ms }
+    }
+}
+
+pub proof fn films_stand_for_titles(viewer: Viewer, titles: [Title], films: [Film]) {
+  require films.size == titles.size, has_no_repeats(titles.map(title => title.name))
+  require every i, film in films { film.is_from(titles[i]) }
+  claim has_film(viewer, films)
+    == any title in titles { title.name == viewer.title and can_watch(viewer, title) }
 }
 
 fn first_repeat(names: [Text]) -> Text? {

@@ -1,12 +1,15 @@
 // Runs a scenario. Speeds only change when a stage ends or a player decides something, so the
 // clock jumps straight from one such event to the next.
 
-import ./catalog { Film, check_titles, check_viewers, has_distinct_names }
+import ./catalog {
+  Film, check_titles, check_viewers, films_stand_for_titles, has_distinct_names, has_film,
+}
 import ./conversions { Conversions, Piece }
 import ./downloads { Service }
 import ./jobs { Resource, Share, capacity, divide }
 import ./plan { Awaited, Plan, rate_at, to_conversions, to_downloads }
 import ./player { Player, sooner }
+import ./rules { can_watch, makes_sense }
 import ./scenario { Length, Millis, Scenario, Server }
 
 pub type Evening {
@@ -42,6 +45,7 @@ pub type Evening {
   }
 
 pub fn run(scenario: Scenario) -> Evening {
+  claim succeeds == makes_sense(scenario)
   claim if succeeds { result.scenario == scenario }
 
   var evening = Evening(scenario)
@@ -53,7 +57,16 @@ pub fn run(scenario: Scenario) -> Evening {
 }
 
 fn Evening.new(scenario: Scenario) -> Evening {
+  claim succeeds == makes_sense(scenario)
+
   checked = check_titles(scenario.titles)
+  prove every viewer in scenario.viewers {
+    has_film(viewer, checked)
+      == any title in scenario.titles { title.name == viewer.title and can_watch(viewer, title) }
+  } by {
+    films_stand_for_titles(viewer, scenario.titles, checked)
+  }
+
   film_ids = check_viewers(scenario.viewers, checked)
   films = checked.map(film => Frozen.of(film))
   players =

@@ -2,10 +2,50 @@
 // could, and call none of the code that they judge.
 
 import ./actions { in_order, last_seek }
-import ./catalog { has_distinct_names }
+import ./catalog { has_distinct_names, has_no_repeats }
 import ./report { Conversion, Pause, Report, Request, Showing, ViewerReport }
-import ./scenario { Action, Scenario, Server, Title, Viewer }
+import ./scenario { Action, Device, Format, Scenario, Server, Title, Viewer, max_ms }
 import ./waste { Work }
+
+// These are the scenarios that aren't refused.
+pub spec fn makes_sense(scenario: Scenario) -> Bool {
+  has_no_repeats(scenario.titles.map(title => title.name))
+    and has_no_repeats(scenario.viewers.map(viewer => viewer.name))
+    and (every title in scenario.titles { is_watchable(title) })
+    and every viewer in scenario.viewers {
+      any title in scenario.titles { title.name == viewer.title and can_watch(viewer, title) }
+    }
+}
+
+pub spec fn is_watchable(title: Title) -> Bool {
+  has_no_repeats(title.formats.map(format => format.name))
+    and 0 < length_ms(title) <= max_ms
+    and every format in title.formats {
+      format.segment_bytes.size == title.formats[0].segment_bytes.size and has_source(format, title)
+    }
+}
+
+pub spec fn has_source(format: Format, title: Title) -> Bool {
+  recipe = format.recipe else return true
+  any source in title.formats { source.name == recipe.from and source.recipe is none }
+}
+
+pub spec fn can_watch(viewer: Viewer, title: Title) -> Bool {
+  (any format in title.formats { is_playable(format, viewer.device) })
+    and viewer.device.start_ms <= viewer.device.buffer_ms
+    and every action in viewer.actions {
+      if action.press is :seek(to_ms) { to_ms <= length_ms(title) }
+    }
+}
+
+spec fn length_ms(title: Title) -> Int {
+  first = title.formats.first() else return 0
+  first.segment_bytes.size * title.segment_ms
+}
+
+spec fn is_playable(format: Format, device: Device) -> Bool {
+  format.height <= device.max_height and device.codecs.has(format.codec)
+}
 
 pub spec fn hold(scenario: Scenario, report: Report) -> Bool {
   has_distinct_names(scenario.titles)
@@ -62,9 +102,7 @@ pub spec fn requests_only_what_it_can_play(
 ) -> Bool {
   every request in requests {
     any format in title.formats {
-      format.name == request.format
-        and format.height <= viewer.device.max_height
-        and viewer.device.codecs.has(format.codec)
+      format.name == request.format and is_playable(format, viewer.device)
     }
   }
 }
