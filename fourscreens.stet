@@ -10,6 +10,7 @@ import ./src/scenario { Scenario }
 
 // The same scenario always gives the same report.
 pub fn run(scenario: Scenario) -> Report fails Refusal {
+  claim terminates
   claim succeeds == rules.makes_sense(scenario)
   claim if succeeds { rules.hold(scenario, result) }
 

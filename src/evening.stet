@@ -46,14 +46,23 @@ pub type Evening {
 
 pub fn run(scenario: Scenario) -> Evening {
   claim succeeds == makes_sense(scenario)
-  claim if succeeds { result.scenario == scenario }
+  claim if succeeds { result.scenario == scenario and result.is_over() }
 
   var evening = Evening(scenario)
   while evening.now < scenario.until_ms {
+    invariant evening.scenario == scenario and evening.now <= scenario.until_ms
+    decreases scenario.until_ms - evening.now
+
     if not evening.step(scenario.until_ms - evening.now) { break }
   }
 
   evening
+}
+
+// A run only ends before `until_ms` if nobody is playing, and nobody has anything left to press.
+pub spec fn Evening.is_over(self) -> Bool {
+  @now == @scenario.until_ms
+    or (@now < @scenario.until_ms and every player in @players { player.is_idle() })
 }
 
 fn Evening.new(scenario: Scenario) -> Evening {
@@ -82,6 +91,12 @@ fn Evening.new(scenario: Scenario) -> Evening {
 
 // Runs until the next event, or for `limit_ms` if that's sooner. Returns false if no event is left.
 fn Evening.step(edit self, limit_ms: Length) -> Bool {
+  claim if result {
+    old @now < @now <= old @now + limit_ms
+  } else {
+    @now == old @now and every player in @players { player.is_idle() }
+  }
+
   for edit player in @players {
     invariant every resource: Resource {
       used_by(@players, resource) == used_by(old @players, resource)
@@ -92,6 +107,7 @@ fn Evening.step(edit self, limit_ms: Length) -> Bool {
 
   plan = @plan()
   shares = divide(@server, plan.stages)
+  prove if plan.stages.size > 0 { shares[0].rate > 0 }
   ms: Length = min(@ms_until_event(plan, shares) else return false, limit_ms)
 
   advance_conversions(edit @conversions, plan, shares, @now, ms, @films)
@@ -199,6 +215,11 @@ fn service(awaited: Awaited?, shares: [Share]) -> Service? {
 }
 
 fn Evening.ms_until_event(self, plan: Plan, shares: [Share]) -> Int? {
+  claim if result is none {
+    (every player in @players { player.awaits_only_its_download() })
+      and every i in 0..plan.stages.size { shares.get(i)?.rate == 0 }
+  }
+
   claim every player in @players {
     every ms: Length {
       if ms <= (result else ms) { player.has_no_action_before(@now + ms) }

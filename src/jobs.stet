@@ -92,6 +92,9 @@ pub fn divide(server: Server, stages: [Stage]) -> List<Share> {
 
   claim every i, share in result { share.is_fair(server, stages, i) }
 
+  // So some job can always go on.
+  claim if stages.size > 0 { result[0].rate > 0 }
+
   var pools = [Pool { left: 0 }; 3]
   for resource in Resource.all { pools[Int(resource)].left = capacity(server, resource) }
   for at, stage in stages {

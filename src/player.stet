@@ -130,6 +130,7 @@ pub fn Player.react(edit self, now: Millis) {
 // Returns how long the player can go before it has to react again, unless its download arrives
 // first. Returns none if it never will.
 pub fn Player.ms_until_decision(self, now: Millis) -> Int? {
+  claim if result is none { @awaits_only_its_download() }
   claim every ms: Length {
     if ms <= (result else ms) { @has_no_action_before(now + ms) }
   }
@@ -141,6 +142,16 @@ pub fn Player.ms_until_decision(self, now: Millis) -> Int? {
 
 pub spec fn Player.has_no_action_before(self, at_ms: Int) -> Bool {
   @taken >= @actions.size or @actions[@taken].at_ms >= at_ms
+}
+
+pub spec fn Player.awaits_only_its_download(self) -> Bool {
+  @taken == @actions.size and (@mode is not :playing or @waiting_for is not none)
+}
+
+pub spec fn Player.is_idle(self) -> Bool {
+  @mode is not :playing
+    and @download is none
+    and every action in @viewer.actions { action.at_ms <= @clock_ms }
 }
 
 pub fn sooner(a: Int?, b: Int?) -> Int? { min(a else return b, b else return a) }

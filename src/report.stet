@@ -70,6 +70,7 @@ pub data Conversion {
 }
 
 pub fn Report.of(evening: Evening) -> Report {
+  proved require evening.is_over()
   claim rules.hold(evening.scenario, result)
 
   shown = shown_pieces(evening.players)
@@ -228,6 +229,7 @@ spec fn lists(listed: [Conversion], evening: Evening) -> Bool {
 fn viewer_report(player: Player) -> ViewerReport {
   claim result.name == player.viewer.name
   claim rules.name_their_bottlenecks(result.pauses) and rules.marks_only_what_was_shown(result)
+  claim result.outcome is not :watching or player.mode is :playing
   claim are_of(result.showings, player)
   claim result.pauses.size == player.pauses.size and every i, pause in result.pauses {
     pause.at_ms == player.pauses[i].at_ms and pause.duration_ms == player.pauses[i].duration_ms

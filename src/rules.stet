@@ -51,6 +51,7 @@ pub spec fn hold(scenario: Scenario, report: Report) -> Bool {
   has_distinct_names(scenario.titles)
     and converts_nothing_twice(report.conversions)
     and fits_the_server(report.work.total, scenario.server, report.ended_ms)
+    and cuts_nobody_off(scenario, report)
     and report.viewers.size == scenario.viewers.size
     and (every conversion in report.conversions {
       conversion.was_shown == was_seen(conversion, scenario.viewers, report.viewers)
@@ -77,6 +78,15 @@ pub spec fn hold_for_viewer(
     and name_their_bottlenecks(seen.pauses)
     and shows_only_what_has_arrived(title, seen)
     and goes_in_order_except_after_a_seek(in_order(viewer), seen.showings)
+}
+
+// A run ends at `until_ms`, or else after every action, with nobody still watching.
+pub spec fn cuts_nobody_off(scenario: Scenario, report: Report) -> Bool {
+  if report.ended_ms >= scenario.until_ms { return report.ended_ms == scenario.until_ms }
+  (every seen in report.viewers { seen.outcome is not :watching })
+    and every viewer in scenario.viewers {
+      every action in viewer.actions { action.at_ms <= report.ended_ms }
+    }
 }
 
 pub spec fn fits_the_server(work: Work, server: Server, ms: Int) -> Bool {
