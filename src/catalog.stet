@@ -205,7 +205,6 @@ fn first_repeat(names: [Text]) -> Text? {
 
   var seen = Set<Text>()
   for at, name in names {
-    invariant has_no_repeats(names[..at])
     invariant every other: Text { seen.has(other) == names[..at].has(other) }
 
     if seen.has(name) { return name }

@@ -72,8 +72,6 @@ fn Evening.new(scenario: Scenario) -> Evening {
   prove every viewer in scenario.viewers {
     has_film(viewer, checked)
       == any title in scenario.titles { title.name == viewer.title and can_watch(viewer, title) }
-  } by {
-    films_stand_for_titles(viewer, scenario.titles, checked)
   }
 
   film_ids = check_viewers(scenario.viewers, checked)

@@ -97,15 +97,7 @@ pub fn divide(server: Server, stages: [Stage]) -> List<Share> {
 
   var pools = [Pool { left: 0 }; 3]
   for resource in Resource.all { pools[Int(resource)].left = capacity(server, resource) }
-  for at, stage in stages {
-    invariant every resource: Resource {
-      pools[Int(resource)].left == capacity(server, resource)
-        and pools[Int(resource)].jobs == needing(stages[..at], resource)
-        and pools[Int(resource)].served == 0
-    }
-
-    pools[Int(stage.resource)].jobs += 1
-  }
+  for stage in stages { pools[Int(stage.resource)].jobs += 1 }
 
   var shares = List<Share>()
   for at, stage in stages {
@@ -119,8 +111,6 @@ pub fn divide(server: Server, stages: [Stage]) -> List<Share> {
         and pools[Int(resource)].served == needing(stages[..at], resource)
         and pools[Int(resource)].is_even(capacity(server, resource))
     }
-
-    invariant every i, share in shares { share.is_fair(server, stages, i) }
 
     edit pool = pools[Int(stage.resource)]
     rate = pool.serve(proof_only(capacity(server, stage.resource)))

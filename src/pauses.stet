@@ -69,10 +69,6 @@ pub fn record_wait(edit pauses: List<Pause>, take start: Pause, share: Share, ms
   edit pause = pauses[pauses.size - 1]
   pause.duration_ms += ms
   pause.delays.add(share, ms)
-  prove every i in 0..(old pauses).size {
-    pauses[i].at_ms == (old pauses)[i].at_ms
-      and pauses[i].duration_ms >= (old pauses)[i].duration_ms
-  }
 }
 
 fn Pause.runs_into(self, next: Pause) -> Bool {

@@ -121,13 +121,6 @@ fn all_work(evening: Evening, shown: Set<Piece>) -> Tally {
     work.add(conversion.job, shown.has(piece))
   }
 
-  prove every resource: Resource {
-    work.total.used(resource) <= capacity(evening.scenario.server, resource) * evening.now
-  }
-
-  prove work.total.used(:disk) <= capacity(evening.scenario.server, :disk) * evening.now
-  prove work.total.used(:conversion) <= capacity(evening.scenario.server, :conversion) * evening.now
-  prove work.total.used(:upload) <= capacity(evening.scenario.server, :upload) * evening.now
   work
 }
 

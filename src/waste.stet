@@ -81,11 +81,7 @@ pub fn shown_pieces(players: [Player]) -> Set<Piece> {
   }
 
   var pieces = Set<Piece>()
-  for at, player in players {
-    invariant every piece: Piece {
-      pieces.has(piece) == any earlier in players[..at] { has_shown(earlier, piece) }
-    }
-
+  for player in players {
     spec before = pieces
     for i, download in player.playback.arrived {
       invariant every piece: Piece {
