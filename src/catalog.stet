@@ -25,46 +25,6 @@ pub data Encoding {
 
 pub data Source { encoding: Size, cost: Power }
 
-// Says that checking the title lost and changed nothing.
-pub spec fn Film.is_from(self, title: Title) -> Bool {
-  @name == title.name
-    and @segment_ms == title.segment_ms
-    and @encodings.size == title.formats.size
-    and every i, encoding in @encodings {
-      encoding.is_from(title.formats[i], title) and encoding.segment_bytes.size == @segment_count
-    }
-}
-
-spec fn Encoding.is_from(self, format: Format, title: Title) -> Bool {
-  @name == format.name
-    and @codec == format.codec
-    and @height == format.height
-    and @segment_bytes == format.segment_bytes
-    and follows_recipe(@source, format, title)
-}
-
-spec fn follows_recipe(source: Source?, format: Format, title: Title) -> Bool {
-  opaque
-  recipe = format.recipe else return source is none
-  source is some(found)
-    and found.cost == recipe.cost
-    and found.encoding < title.formats.size
-    and title.formats[found.encoding].name == recipe.from
-    and title.formats[found.encoding].recipe is none
-}
-
-// So a name in a report stands for only one title, or one of its formats.
-pub spec fn has_distinct_names(titles: [Title]) -> Bool {
-  has_no_repeats(titles.map(title => title.name))
-    and every title in titles { has_no_repeats(title.formats.map(format => format.name)) }
-}
-
-pub spec fn has_no_repeats(names: [Text]) -> Bool {
-  every j in 0..names.size {
-    every i in 0..j { names[i] != names[j] }
-  }
-}
-
 pub fn Film.length_ms(self) -> Int { @segment_count * @segment_ms }
 
 pub fn can_play(device: Device, encoding: Encoding) -> Bool {
@@ -183,23 +143,6 @@ fn check_viewer(viewer: Viewer, films: [Film]) -> Size {
   film_id
 }
 
-pub spec fn has_film(viewer: Viewer, films: [Film]) -> Bool {
-  opaque
-  film = films.first_where(each => each.name == viewer.title) else return false
-  (any encoding in film.encodings { can_play(viewer.device, encoding) })
-    and viewer.device.start_ms <= viewer.device.buffer_ms
-    and every action in viewer.actions {
-      if action.press is :seek(to_ms) { to_ms <= film.segment_count * film.segment_ms }
-    }
-}
-
-pub proof fn films_stand_for_titles(viewer: Viewer, titles: [Title], films: [Film]) {
-  require films.size == titles.size, has_no_repeats(titles.map(title => title.name))
-  require every i, film in films { film.is_from(titles[i]) }
-  claim has_film(viewer, films)
-    == any title in titles { title.name == viewer.title and can_watch(viewer, title) }
-}
-
 fn first_repeat(names: [Text]) -> Text? {
   claim (result is none) == has_no_repeats(names)
 
@@ -215,3 +158,55 @@ fn first_repeat(names: [Text]) -> Text? {
 }
 
 fn refuse(take message: Text) -> never { fail Refusal { message } }
+
+// The rest of this file defines the terms that its claims use.
+
+// Says that checking the title lost and changed nothing.
+pub spec fn Film.is_from(self, title: Title) -> Bool {
+  @name == title.name
+    and @segment_ms == title.segment_ms
+    and @encodings.size == title.formats.size
+    and every i, encoding in @encodings {
+      encoding.is_from(title.formats[i], title) and encoding.segment_bytes.size == @segment_count
+    }
+}
+
+spec fn Encoding.is_from(self, format: Format, title: Title) -> Bool {
+  @name == format.name
+    and @codec == format.codec
+    and @height == format.height
+    and @segment_bytes == format.segment_bytes
+    and follows_recipe(@source, format, title)
+}
+
+spec fn follows_recipe(source: Source?, format: Format, title: Title) -> Bool {
+  opaque
+  recipe = format.recipe else return source is none
+  source is some(found)
+    and found.cost == recipe.cost
+    and found.encoding < title.formats.size
+    and title.formats[found.encoding].name == recipe.from
+    and title.formats[found.encoding].recipe is none
+}
+
+// So a name in a report stands for only one title, or one of its formats.
+pub spec fn has_distinct_names(titles: [Title]) -> Bool {
+  has_no_repeats(titles.map(title => title.name))
+    and every title in titles { has_no_repeats(title.formats.map(format => format.name)) }
+}
+
+pub spec fn has_no_repeats(names: [Text]) -> Bool {
+  every j in 0..names.size {
+    every i in 0..j { names[i] != names[j] }
+  }
+}
+
+pub spec fn has_film(viewer: Viewer, films: [Film]) -> Bool {
+  opaque
+  film = films.first_where(each => each.name == viewer.title) else return false
+  (any encoding in film.encodings { can_play(viewer.device, encoding) })
+    and viewer.device.start_ms <= viewer.device.buffer_ms
+    and every action in viewer.actions {
+      if action.press is :seek(to_ms) { to_ms <= film.segment_count * film.segment_ms }
+    }
+}

@@ -25,6 +25,74 @@ pub type Conversions { pub readonly by_piece: Map<Piece, Conversion> }
 
 pub fn Conversions.new() -> Conversions { Conversions { by_piece: Map() } }
 
+// Returns the stage that the piece's conversion is at, after starting one if there's none yet.
+// Returns none if the piece is on the disk.
+pub fn Conversions.need(edit self, piece: Piece, film: Film, now: Millis) -> Stage? {
+  claim @keeps(old self) and @adds_only_recipes_to(old self, piece.film, film)
+  claim every resource: Resource { @used(resource) == (old self).used(resource) }
+  claim (result is none) == @is_on_disk(piece, film)
+  claim if result is not none { result == @by_piece.get(piece)?.job.stage() }
+
+  target = film.encodings[piece.encoding]
+  source = try target.source
+  if not @by_piece.has(piece) {
+    stages: List<Stage> = [
+      transfer(:disk, film.encodings[source.encoding].segment_bytes[piece.segment]),
+      Stage { resource: :conversion, amount: source.cost * film.segment_ms },
+      transfer(:disk, target.segment_bytes[piece.segment]),
+    ]
+
+    @by_piece[piece] = Conversion { started_ms: now, job: Job { stages } }
+  }
+
+  @by_piece.get(piece)?.job.stage()
+}
+
+// Does the same for the first of the `count` segments after a piece that isn't on the disk yet.
+pub fn Conversions.need_ahead(
+  edit self,
+  piece: Piece,
+  count: Size,
+  film: Film,
+  now: Millis,
+) -> (Piece, Stage)? {
+  claim @keeps(old self) and @adds_only_recipes_to(old self, piece.film, film)
+  claim every resource: Resource { @used(resource) == (old self).used(resource) }
+  claim if result is some((next, stage)) { @by_piece.get(next)?.job.stage() == stage }
+
+  if film.encodings[piece.encoding].source is none { return none }
+
+  for segment in piece.segment + 1..min(piece.segment + 1 + count, film.segment_count) {
+    invariant every resource: Resource { @used(resource) == (old self).used(resource) }
+
+    next = Piece { ..piece, segment }
+    if @need(next, film, now) is some(stage) { return (next, stage) }
+  }
+
+  none
+}
+
+pub fn Conversions.advance(edit self, piece: Piece, share: Share, now: Millis, ms: Length) {
+  proved require @by_piece.get(piece) is some(conversion) and conversion.job.can_use(share)
+  claim every resource: Resource {
+    @used(resource) <= (old self).used(resource) + share.rate_of(resource) * ms
+  }
+
+  claim every other: Piece {
+    other == piece or @by_piece.get(other) == (old @by_piece).get(other)
+  }
+
+  claim every films: List<Frozen<Film>> {
+    if (old self).follow_recipes(films) { @follow_recipes(films) }
+  }
+
+  edit conversion = @by_piece.get(piece) else panic("only a conversion that was needed runs")
+  conversion.job.advance(share, ms)
+  if conversion.job.is_done() { conversion.finished_ms = now + ms }
+}
+
+// The rest of this file defines the terms that its claims use.
+
 pub spec fn Conversions.used(self, resource: Resource) -> Int {
   @by_piece.entry_list().sum(entry => entry.value.job.used(resource))
 }
@@ -92,66 +160,4 @@ spec fn Conversions.adds_only_recipes_to(
         and is_recipe(conversion.job, piece, film)
         and conversion.finished_ms is none)
   }
-}
-
-// Returns the stage that the piece's conversion is at, after starting one if there's none yet.
-// Returns none if the piece is on the disk.
-pub fn Conversions.need(edit self, piece: Piece, film: Film, now: Millis) -> Stage? {
-  claim @keeps(old self) and @adds_only_recipes_to(old self, piece.film, film)
-  claim every resource: Resource { @used(resource) == (old self).used(resource) }
-  claim (result is none) == @is_on_disk(piece, film)
-  claim if result is not none { result == @by_piece.get(piece)?.job.stage() }
-
-  target = film.encodings[piece.encoding]
-  source = try target.source
-  if not @by_piece.has(piece) {
-    stages: List<Stage> = [
-      transfer(:disk, film.encodings[source.encoding].segment_bytes[piece.segment]),
-      Stage { resource: :conversion, amount: source.cost * film.segment_ms },
-      transfer(:disk, target.segment_bytes[piece.segment]),
-    ]
-
-    @by_piece[piece] = Conversion { started_ms: now, job: Job { stages } }
-  }
-
-  @by_piece.get(piece)?.job.stage()
-}
-
-// Does the same for the first of the `count` segments after a piece that isn't on the disk yet.
-pub fn Conversions.need_ahead(
-  edit self,
-  piece: Piece,
-  count: Size,
-  film: Film,
-  now: Millis,
-) -> (Piece, Stage)? {
-  claim @keeps(old self) and @adds_only_recipes_to(old self, piece.film, film)
-  claim every resource: Resource { @used(resource) == (old self).used(resource) }
-  claim if result is some((next, stage)) { @by_piece.get(next)?.job.stage() == stage }
-
-  if film.encodings[piece.encoding].source is none { return none }
-
-  for segment in piece.segment + 1..min(piece.segment + 1 + count, film.segment_count) {
-    invariant every resource: Resource { @used(resource) == (old self).used(resource) }
-
-    next = Piece { ..piece, segment }
-    if @need(next, film, now) is some(stage) { return (next, stage) }
-  }
-
-  none
-}
-
-pub fn Conversions.advance(edit self, piece: Piece, share: Share, now: Millis, ms: Length) {
-  proved require @by_piece.get(piece) is some(conversion) and conversion.job.can_use(share)
-  claim every resource: Resource {
-    @used(resource) <= (old self).used(resource) + share.rate_of(resource) * ms
-  }
-
-  claim every other: Piece {
-    other == piece or @by_piece.get(other) == (old @by_piece).get(other)
-  }
-
-  edit conversion = @by_piece.get(piece) else panic("only a conversion that was needed runs")
-  conversion.job.advance(share, ms)
-  if conversion.job.is_done() { conversion.finished_ms = now + ms }
 }

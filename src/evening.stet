@@ -1,9 +1,7 @@
 // Runs a scenario. Speeds only change when a stage ends or a player decides something, so the
 // clock jumps straight from one such event to the next.
 
-import ./catalog {
-  Film, check_titles, check_viewers, films_stand_for_titles, has_distinct_names, has_film,
-}
+import ./catalog { Film, check_titles, check_viewers, has_distinct_names, has_film }
 import ./conversions { Conversions, Piece }
 import ./downloads { Service }
 import ./jobs { Resource, Share, capacity, divide }
@@ -57,12 +55,6 @@ pub fn run(scenario: Scenario) -> Evening {
   }
 
   evening
-}
-
-// A run only ends before `until_ms` if nobody is playing, and nobody has anything left to press.
-pub spec fn Evening.is_over(self) -> Bool {
-  @now == @scenario.until_ms
-    or (@now < @scenario.until_ms and every player in @players { player.is_idle() })
 }
 
 fn Evening.new(scenario: Scenario) -> Evening {
@@ -121,11 +113,6 @@ fn Evening.step(edit self, limit_ms: Length) -> Bool {
   true
 }
 
-spec fn fits(shares: [Share], plan: Plan) -> Bool {
-  shares.size == plan.stages.size
-    and every slot, share in shares { share.resource == plan.stages[slot].resource }
-}
-
 fn advance_conversions(
   edit conversions: Conversions,
   plan: Plan,
@@ -161,10 +148,6 @@ fn advance_conversions(
 
     conversions.advance(piece, shares[slot], now, ms)
   }
-}
-
-pub spec fn used_by(players: [Player], resource: Resource) -> Int {
-  players.sum(player => player.used(resource))
 }
 
 fn advance_players(
@@ -270,6 +253,23 @@ fn Evening.plan(edit self) -> Plan {
   }
 
   plan
+}
+
+// The rest of this file defines the terms that its claims use.
+
+// A run only ends before `until_ms` if nobody is playing, and nobody has anything left to press.
+pub spec fn Evening.is_over(self) -> Bool {
+  @now == @scenario.until_ms
+    or (@now < @scenario.until_ms and every player in @players { player.is_idle() })
+}
+
+spec fn fits(shares: [Share], plan: Plan) -> Bool {
+  shares.size == plan.stages.size
+    and every slot, share in shares { share.resource == plan.stages[slot].resource }
+}
+
+pub spec fn used_by(players: [Player], resource: Resource) -> Int {
+  players.sum(player => player.used(resource))
 }
 
 // A player whose segment isn't on the disk has no job of its own. It waits for the one slot that

@@ -21,7 +21,11 @@ pub spec fn Stage.used(self, resource: Resource) -> Int {
 // A job goes through its stages one at a time.
 pub data Job { stages: List<Stage> }
 
-pub fn Job.is_done(self) -> Bool { @stages.all(stage => stage.done == stage.amount) }
+pub fn Job.is_done(self) -> Bool {
+  claim result == every stage in @stages { stage.done == stage.amount }
+
+  @stages.all(stage => stage.done == stage.amount)
+}
 
 pub spec fn Job.amount_done(self) -> Int { @stages.sum(stage => stage.done) }
 

@@ -72,35 +72,6 @@ pub fn Player.new(viewer: Viewer, film_id: Size, take film: Frozen<Film>) -> Pla
   Player { viewer, actions: in_order(viewer), playback: Playback(film.segment_ms), film_id, film }
 }
 
-pub spec fn Player.is_same_viewing_as(self, other: Player) -> Bool {
-  @viewer == other.viewer and @film_id == other.film_id and @film == other.film
-}
-
-pub spec fn Player.used(self, resource: Resource) -> Int {
-  @playback.arrived.sum(download => download.job.used(resource))
-    + @abandoned.sum(download => download.job.used(resource))
-    + if @download is some(download) { download.job.used(resource) } else { 0 }
-}
-
-// Says that no part of any download was read or sent until its segment had been converted.
-pub spec fn Player.has_waited_for(self, conversions: Conversions) -> Bool {
-  (@download is not some(_)
-      or (@download is some(download) and has_waited(download, @film_id, @film, conversions)))
-    and (every download in @playback.arrived { has_waited(download, @film_id, @film, conversions) })
-    and (every download in @abandoned { has_waited(download, @film_id, @film, conversions) })
-}
-
-pub spec fn has_waited(
-  download: Download,
-  film_id: Size,
-  film: Film,
-  conversions: Conversions,
-) -> Bool {
-  piece = Piece { film: film_id, encoding: download.encoding, segment: download.segment }
-  download.job.stages.all(stage => stage.done == 0)
-    or conversions.was_on_disk_before(piece, film, download.ended_ms())
-}
-
 // Makes the decisions that are due at this instant.
 pub fn Player.react(edit self, now: Millis) {
   proved require now == @clock_ms
@@ -140,38 +111,7 @@ pub fn Player.ms_until_decision(self, now: Millis) -> Int? {
   sooner(until_action, sooner(@playback.ms_left_in_segment(), @ms_until_request()))
 }
 
-pub spec fn Player.has_no_action_before(self, at_ms: Int) -> Bool {
-  @taken >= @actions.size or @actions[@taken].at_ms >= at_ms
-}
-
-pub spec fn Player.awaits_only_its_download(self) -> Bool {
-  @taken == @actions.size and (@mode is not :playing or @waiting_for is not none)
-}
-
-pub spec fn Player.is_idle(self) -> Bool {
-  @mode is not :playing
-    and @download is none
-    and every action in @viewer.actions { action.at_ms <= @clock_ms }
-}
-
 pub fn sooner(a: Int?, b: Int?) -> Int? { min(a else return b, b else return a) }
-
-// Says that the download's own job only gets a share if its segment is on the disk by now.
-pub spec fn Player.may_get(self, service: Service?, conversions: Conversions) -> Bool {
-  download = @download else return true
-  piece = Piece { film: @film_id, encoding: download.encoding, segment: download.segment }
-  service?.is_converting == true or conversions.was_on_disk_before(piece, @film, @clock_ms + 1)
-}
-
-pub spec fn Player.can_use(self, service: Service?) -> Bool {
-  download = @download else return true
-  service is some(given) and (given.is_converting or download.job.can_use(given.share))
-}
-
-// Says that it isn't kept waiting with no download on its way, which no pause would record.
-pub spec fn Player.has_something_to_do(self) -> Bool {
-  @mode is not :playing or @waiting_for is none or @download is not none
-}
 
 // Lets time pass. The download, if there is one, gets `service`.
 pub fn Player.advance(edit self, now: Millis, ms: Length, service: Service?) {
@@ -302,4 +242,69 @@ pub fn Player.downloads(self) -> List<Download> {
   if @download is some(download) { downloads.push(download) }
   downloads.sort_by_int(download => download.requested_ms)
   downloads
+}
+
+// The rest of this file defines the terms that its claims use.
+
+pub spec fn Player.is_same_viewing_as(self, other: Player) -> Bool {
+  @viewer == other.viewer and @film_id == other.film_id and @film == other.film
+}
+
+// Returns how much of a resource all of its downloads have had.
+pub spec fn Player.used(self, resource: Resource) -> Int {
+  @playback.arrived.sum(download => download.job.used(resource))
+    + @abandoned.sum(download => download.job.used(resource))
+    + if @download is some(download) { download.job.used(resource) } else { 0 }
+}
+
+// Says that no part of any download was read or sent until its segment had been converted.
+pub spec fn Player.has_waited_for(self, conversions: Conversions) -> Bool {
+  if @download is some(current) and not has_waited(current, @film_id, @film, conversions) {
+    return false
+  }
+
+  (every download in @playback.arrived { has_waited(download, @film_id, @film, conversions) })
+    and (every download in @abandoned { has_waited(download, @film_id, @film, conversions) })
+}
+
+pub spec fn has_waited(
+  download: Download,
+  film_id: Size,
+  film: Film,
+  conversions: Conversions,
+) -> Bool {
+  piece = Piece { film: film_id, encoding: download.encoding, segment: download.segment }
+  download.job.stages.all(stage => stage.done == 0)
+    or conversions.was_on_disk_before(piece, film, download.ended_ms())
+}
+
+pub spec fn Player.has_no_action_before(self, at_ms: Int) -> Bool {
+  @taken >= @actions.size or @actions[@taken].at_ms >= at_ms
+}
+
+pub spec fn Player.awaits_only_its_download(self) -> Bool {
+  @taken == @actions.size and (@mode is not :playing or @waiting_for is not none)
+}
+
+pub spec fn Player.is_idle(self) -> Bool {
+  @mode is not :playing
+    and @download is none
+    and every action in @viewer.actions { action.at_ms <= @clock_ms }
+}
+
+// Says that the download's own job only gets a share if its segment is on the disk by now.
+pub spec fn Player.may_get(self, service: Service?, conversions: Conversions) -> Bool {
+  download = @download else return true
+  piece = Piece { film: @film_id, encoding: download.encoding, segment: download.segment }
+  service?.is_converting == true or conversions.was_on_disk_before(piece, @film, @clock_ms + 1)
+}
+
+pub spec fn Player.can_use(self, service: Service?) -> Bool {
+  download = @download else return true
+  service is some(given) and (given.is_converting or download.job.can_use(given.share))
+}
+
+// Says that it isn't kept waiting with no download on its way, which no pause would record.
+pub spec fn Player.has_something_to_do(self) -> Bool {
+  @mode is not :playing or @waiting_for is none or @download is not none
 }

@@ -5,12 +5,14 @@ import json { Json }
 import ./actions { in_order }
 import ./conversions { Conversions, Piece }
 import ./evening { Evening, used_by }
-import ./jobs { Resource, capacity }
+import ./jobs { Resource }
 import ./pauses { Delays, Reason }
 import ./player { Player }
 import ./rules
 import ./scenario { Title }
 import ./waste { Tally, has_shown, shown_pieces }
+
+part proofs/report
 
 pub data Report {
   ended_ms: Int,
@@ -143,80 +145,6 @@ fn conversions(evening: Evening, shown: Set<Piece>) -> List<Conversion> {
       was_shown: shown.has(piece),
     }
   })
-}
-
-spec fn came_from_the_disk(requests: [Request], player: Player, converted: Conversions) -> Bool {
-  every request in requests {
-    not request.has_arrived or any piece: Piece {
-      piece.film == player.film_id
-        and piece.segment == request.segment
-        and converted.was_on_disk_before(piece, player.film, request.at_ms + request.duration_ms)
-        and player.film.encodings[piece.encoding].name == request.format
-    }
-  }
-}
-
-proof fn converted_first(evening: Evening, i: Int, requests: [Request], listed: [Conversion]) {
-  require 0 <= i < evening.players.size, lists(listed, evening)
-  require came_from_the_disk(requests, evening.players[i], evening.conversions)
-  claim rules.is_converted_before_it_arrives(
-    evening.scenario.titles[evening.players[i].film_id],
-    requests,
-    listed,
-  )
-}
-
-spec fn Conversion.is_of(self, piece: Piece, evening: Evening) -> Bool {
-  film = evening.films.get(piece.film) else return false
-  @title == film.name
-    and film.encodings.get(piece.encoding)?.name == @format
-    and @segment == piece.segment
-}
-
-spec fn are_of(shown: [Showing], player: Player) -> Bool {
-  shown.size == player.playback.showings.size and every i, showing in shown {
-    download = player.playback.arrived[player.playback.showings[i].download]
-    showing.segment == download.segment
-      and showing.format == player.film.encodings[download.encoding].name
-  }
-}
-
-proof fn seen_by(evening: Evening, i: Int, shown: [Showing], conversion: Conversion, piece: Piece) {
-  require 0 <= i < evening.players.size,
-    are_of(shown, evening.players[i]),
-    conversion.is_of(piece, evening)
-  claim has_shown(evening.players[i], piece)
-    == (evening.scenario.viewers[i].title == conversion.title
-      and rules.has_showing(shown, conversion.format, conversion.segment))
-}
-
-proof fn seen_by_anyone(
-  evening: Evening,
-  viewers: [ViewerReport],
-  conversion: Conversion,
-  piece: Piece,
-) {
-  require viewers.size == evening.players.size, conversion.is_of(piece, evening)
-  require every i, seen in viewers { are_of(seen.showings, evening.players[i]) }
-  claim rules.was_seen(conversion, evening.scenario.viewers, viewers)
-    == any player in evening.players { has_shown(player, piece) }
-
-  prove every i, seen in viewers {
-    has_shown(evening.players[i], piece)
-      == (evening.scenario.viewers[i].title == conversion.title
-        and rules.has_showing(seen.showings, conversion.format, conversion.segment))
-  } by {
-    seen_by(evening, i, seen.showings, conversion, piece)
-  }
-}
-
-// Says that each of the evening's conversions is in the list.
-spec fn lists(listed: [Conversion], evening: Evening) -> Bool {
-  every piece, conversion in evening.conversions.by_piece {
-    any each in listed {
-      each.is_of(piece, evening) and each.finished_ms == conversion.finished_ms
-    }
-  }
 }
 
 fn viewer_report(player: Player) -> ViewerReport {
