@@ -41,7 +41,8 @@
 - At the end of the title it stops, so watching again takes a seek and a `play`.
 
 **The report**
-- Time on hold or stopped isn't a pause. A hold splits a pause in two, and so does a seek elsewhere.
+- Time on hold or stopped isn't a pause, so it splits one in two. So does a press that changes the
+  pause's position or reason. A hold that's undone in the same millisecond doesn't.
 - A tie for the bottleneck goes to the disk, and then to conversion. A conversion's reading and
   writing count as the disk.
 - A segment that was shown in part isn't wasted. One that's still unseen at `until_ms` is.

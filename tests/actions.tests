@@ -84,3 +84,20 @@ test "actions are taken by their time, and then in the order given" {
   expect ann_after([at(200, :hold), at(200, :play)]).outcome == :finished
   expect ann_after([at(200, :play), at(200, :hold)]).outcome == :on_hold
 }
+
+test "a pause is split by time on hold, or by a change in its position or reason" {
+  expect ann_after([at(50, :hold), at(51, :play)]).waits() == [(:start, 0, 50), (:start, 51, 59)]
+  expect ann_after([at(50, :seek(0))]).waits() == [(:start, 0, 50), (:seek, 50, 60)]
+  expect ann_after([at(0, :seek(0)), at(50, :seek(1))]).waits() == [(:seek, 0, 50), (:seek, 50, 60)]
+}
+
+test "a pause goes on through presses that leave its position and reason as they were" {
+  expect ann_after([at(50, :hold), at(50, :play)]).waits() == [(:start, 0, 110)]
+  expect ann_after([at(50, :stop), at(50, :play)]).waits() == [(:start, 0, 160)]
+  expect ann_after([at(0, :seek(0)), at(50, :seek(0))]).waits() == [(:seek, 0, 110)]
+}
+
+test "of two seeks in one millisecond, the one that's listed last wins" {
+  // The first one drops the segment that the second one wants, so that's downloaded again.
+  expect ann_after([at(500, :seek(3000)), at(500, :seek(2000))]).seen()[1] == (610, 2000, 1000)
+}
