@@ -74,6 +74,8 @@ pub data Conversion {
 pub fn Report.of(evening: Evening) -> Report {
   proved require evening.is_over()
   claim rules.hold(evening.scenario, result)
+  claim result.viewers.size == evening.players.size
+    and every i, seen in result.viewers { has_the_pauses_of(seen, evening.players[i]) }
 
   shown = shown_pieces(evening.players)
   viewers = evening.players.map(viewer_report)
@@ -152,10 +154,7 @@ fn viewer_report(player: Player) -> ViewerReport {
   claim rules.name_their_bottlenecks(result.pauses) and rules.marks_only_what_was_shown(result)
   claim result.outcome is not :watching or player.mode is :playing
   claim are_of(result.showings, player)
-  claim result.pauses.size == player.pauses.size and every i, pause in result.pauses {
-    pause.at_ms == player.pauses[i].at_ms and pause.duration_ms == player.pauses[i].duration_ms
-  }
-
+  claim has_the_pauses_of(result, player)
   claim rules.goes_in_order_except_after_a_seek(in_order(player.viewer), result.showings)
   claim every title: Title {
     if player.film.is_from(title) {
@@ -243,4 +242,10 @@ fn showings(player: Player) -> List<Showing> {
       format: player.film.encodings[download.encoding].name,
     }
   })
+}
+
+spec fn has_the_pauses_of(seen: ViewerReport, player: Player) -> Bool {
+  seen.pauses.size == player.pauses.size and every i, pause in seen.pauses {
+    pause.at_ms == player.pauses[i].at_ms and pause.duration_ms == player.pauses[i].duration_ms
+  }
 }
