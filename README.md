@@ -64,16 +64,29 @@ stall at 7060 for 2120 ms: upload
 A scenario that makes no sense is refused with the reason, as when a viewer can't play any format of their title. So that totals fit in 64 bits, times go up to 10^9 ms (11 days), sizes and speeds up to 10^12 bytes, and conversion power up to 10^9. Four viewers of a film take under a tenth of a second. The time grows with the square of the number of viewers, and 50 who watch for three hours take about six seconds.
 
 ## What's proved
-- A player shows only segments whose download has done all of its reading and sending, and a download starts with the whole segment to do.
-- It shows a title from the start and in order, with nothing skipped or repeated, except after a seek.
-- It never requests a format whose codec it lacks, or that's too tall for it.
-- A segment's conversion to a format is never dropped, set back or started again, and a second viewer who needs it adds no job to the server's.
-- The shares of the disk, the conversion power and the upload never add up to more than the server has, and a job advances by no more than the share that it's given.
-- Of the delays recorded for a pause, none is longer than its bottleneck's.
+These hold for every scenario. [rules.stet](src/rules.stet) states those that can be read from a scenario and its report, and `run` claims them. The rest are claims on the players, the conversions and the server's plan.
+- **Only what has arrived is shown.** Each showing lies within one segment, which had by then been read in full, and sent in full unless the viewer is at home. If the segment needed converting, none of it was read or sent until the whole conversion was done.
+- **A title is shown in order.** The first showing starts at 0, and each later one where the last one ended, unless the viewer pressed seek in between. Then it starts at the target of their last seek. No showing goes on past a seek.
+- **No unplayable format is requested.** Each request names a format of the viewer's title whose codec and height, as you gave them, suit the viewer's device.
+- **A conversion is shared.** A segment is converted to a format at most once, and that's never dropped, set back or started again. It's one job on the server, and the viewers who are waiting for it have no jobs of their own.
+- **The server is divided evenly, and never overdrawn.** A resource that any job needs is handed out in full, in shares that differ by at most 1, with the larger ones first. The work that's done never exceeds what the disk, the conversion power and the upload had time for.
+- **No wait goes unreported.** In each millisecond that a player is playing, it either shows video or is in a reported pause, and no other time is in a pause. A pause's delays add up to at least its length, and none is longer than its bottleneck's.
+- **A download or a conversion is marked `was_shown` exactly when someone saw some of it.**
+- **A run ends.** It ends before `until_ms` only if nobody is playing and no action is still to come.
+- **A scenario is refused exactly when it makes no sense,** as `makes_sense` in rules.stet defines that.
+
+The proofs stop at `run`, which takes and returns Stet values, and they say nothing about a run that a failed check cuts short.
 
 ## What's only tested
-- Giving each job its own share, making a download wait for its conversion, and copying the players' records into the report.
-- When pauses begin and end, the delays recorded for them, the choice of quality, and wasted work.
-- That a run ends, and that a viewer who only presses play sees the whole title.
+- What `play`, `hold` and `stop` do, which seek wins if two are in the same millisecond, and what a seek keeps of the buffer.
+- When a player makes a request, and when it has enough video to end a pause. So it's only tested that a viewer who just presses play sees the whole title.
+- That a job makes full use of its share, the order of the jobs, and which segments are converted ahead.
+- A pause's position and reason, which resource each delay is put down to, `most_jobs`, and ties for the bottleneck.
+- The choice of quality, and the list of quality changes.
+- Adding up the work, and the part of it that's wasted. Only the limit on the total is proved.
+- The rest of the report, such as outcomes and when conversions start, and the wording of refusals.
 
-Those are tested on examples worked by hand, and on made-up nights, which are checked against the rules and against a second simulator that goes one millisecond at a time. The Go package and command have their own tests. Indexes and arithmetic that aren't proved safe are checked as they run, and if one failed, `Run` would return an error.
+Those are tested on examples worked by hand, and on made-up nights. A second simulator goes through each night one millisecond at a time, and has to give the same report in every field. Reading and writing JSON, the Go package and the command have their own tests.
+
+## What's checked as it runs
+Indexes and arithmetic that aren't proved safe are checked as they run, and so is the rule that a player shows no more than is left of its segment. If one of those checks failed, `Run` would return an error. The tests try numbers of every size, up to the ends of their ranges.

@@ -1,5 +1,5 @@
 // What's proved of every report. These rules read only a scenario and its report, as a caller
-// could, and call none of the code that they judge.
+// could. The only code that they share with the simulator is `in_order`, which has its own claims.
 
 import ./actions { in_order, last_seek }
 import ./catalog { has_distinct_names, has_no_repeats }
