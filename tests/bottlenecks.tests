@@ -1,10 +1,12 @@
 // A stall's bottleneck has to be something that's worth upgrading.
 
+import random { Rng }
+
 import /fourscreens { run }
 import /src/jobs { Resource }
 import /src/report { Pause }
-import /src/samples { converted, night, server, stored, viewer }
-import /src/scenario { Format, Scenario, Server, Viewer }
+import /src/samples { converted, night, server, stored, tv, viewer }
+import /src/scenario { Device, Format, Scenario, Server, Viewer }
 
 // Returns the last viewer's stalls.
 fn stalls(scenario: Scenario) -> List<Pause> {
@@ -37,4 +39,39 @@ test "a conversion that can't keep up is blamed, even if most of it overlaps wit
     == stalls(scenario).map(stall => stall.duration_ms)
   expect stalls(upgraded(scenario, :conversion)) == []
   expect stalls(scenario).map(stall => stall.bottleneck) == List.filled(3, Resource.conversion)
+}
+
+// Every segment is alike, and the `slow` resource needs over a second for each second of video.
+// Another one keeps up, but perhaps only just, and the third is fast.
+fn steady_night(edit rng: Rng, slow: Resource) -> Scenario {
+  var busy_ms = [10, 10, 10]
+  busy_ms[rng.below(3)] = 10 + rng.below(890)
+  busy_ms[Int(slow)] = 1100 + rng.below(900)
+  [disk_ms, conversion_ms, upload_ms] = busy_ms
+
+  // The disk's time goes on reading the source. NOTES.md has the case in which downloads crowd it.
+  formats: List<Format> = [
+    stored("4k", 2160, 100 * disk_ms, 60),
+    converted(stored("hd", 1080, 100, 60), "4k", conversion_ms / 10),
+  ]
+
+  // A buffer of less than a segment would cause stalls of its own.
+  start_ms = 1 + rng.below(3000)
+  device = Device { ..tv(), start_ms, buffer_ms: start_ms + 1000 + rng.below(5000) }
+  var viewers = List.filled_by(rng.below(3), i => {
+    Viewer { ..viewer("viewer {i}"), device, is_at_home: rng.below(2) == 0 }
+  })
+
+  viewers.push(Viewer { ..viewer("last"), device })
+  upload_bytes_per_second = 100_000 * viewers.count(each => not each.is_at_home) / upload_ms
+  Scenario {
+    ..night(formats, viewers),
+    server: Server { ..server, upload_bytes_per_second, convert_ahead: rng.below(3) },
+  }
+}
+
+test "if just one resource can't keep up, it's blamed for every stall" (seed: u64, slow: Resource) {
+  var rng = random.new(seed)
+  blamed = stalls(steady_night(edit rng, slow)).map(stall => stall.bottleneck)
+  expect Set.of(blamed).keys() == [slow]
 }
