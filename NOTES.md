@@ -5,6 +5,9 @@
   disk never fills, so a converted segment is kept for the whole run.
 - **Does every viewer use the upload?** A screen in the same house wouldn't, so a viewer can be
   marked as at home. Viewers use it unless they're marked. Their own connections have no limit.
+- **Should a bottleneck be a pause's longest delay, or the best thing to upgrade?** It's the longest
+  delay. The two can differ when downloads and conversions crowd the same disk, since faster sending
+  then only adds to the crowd. Finding the best upgrade would take a run for each resource.
 
 ## What must always hold
 1. A player shows only segments that have fully arrived.
@@ -43,6 +46,12 @@
 **The report**
 - Time on hold or stopped isn't a pause, so it splits one in two. So does a press that changes the
   pause's position or reason. A hold that's undone in the same millisecond doesn't.
+- A pause's bottleneck is its longest delay, leaving out hidden time. Reading and sending are hidden
+  if a segment had to wait for a conversion that was already under way, since getting the segment
+  before it sooner would only have meant a longer wait. Each is hidden for as long as that conversion
+  had been under way, and at most as long as the segment before took to read and send. Nothing is
+  hidden for the first segment after a `play` or a seek, or by a conversion that had been resting
+  since before the last request.
 - A tie for the bottleneck goes to the disk, and then to conversion. A conversion's reading and
   writing count as the disk.
 - A segment that was shown in part isn't wasted. One that's still unseen at `until_ms` is.

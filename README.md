@@ -15,9 +15,9 @@ Living room  ▂▄▄▄▄▄▄▂▄▆▆▄▄▂▂▄▂▂▂▂▂▂�
 Grandma            ▂▂▄▄▄▄▄▄▂▂▂▂▂▂▂▂▂▂▂▂▂▂▂▂▂▂▂▂▂▂▂▂▂▂▂▂▂▂▂▂▂▂▂▂▂▂▂▂▂▂▂▂▄▄▄▂▄▂▂▂▂▂▂▂▄▄
                    C
 Cousin                       ▂▂▂▂▂▂▂▂▂▂▂▂▂▂▂▂▂▂▂▂▂▂▂▂▂▂
-                             CCCC CC      UUUCUCUUUCUCC
+                             CCCC CC      CCCCCCCCCCCCC
 Uncle                                  ▂▂▂▂▂▂▂▂▂▂▂▂▂▂▂▂▂▂▂▂▂▂▂▂▂▂▂▂▂▂
-                                       UCUCUUCUUCCUCUCC
+                                       UCCCCCCCCCCCCCCC
 Picture: ▂ under 720, ▄ 720, ▆ 1080, █ 2160. Stalls: D disk, C conversion, U upload.
 
 Living room (finished): waited 1.634s to start or seek, quality changes: 24
@@ -70,7 +70,7 @@ These hold for every scenario. [rules.stet](src/rules.stet) states those that ca
 - **No unplayable format is requested.** Each request names a format of the viewer's title whose codec and height, as you gave them, suit the viewer's device.
 - **A conversion is shared.** A segment is converted to a format at most once, and that's never dropped, set back or started again. It's one job on the server, and the viewers who are waiting for it have no jobs of their own.
 - **The server is divided evenly, and never overdrawn.** A resource that any job needs is handed out in full, in shares that differ by at most 1, with the larger ones first. The work that's done never exceeds what the disk, the conversion power and the upload had time for.
-- **No wait goes unreported.** In each millisecond that a player is playing, it either shows video or is in a reported pause, and no other time is in a pause. A pause's delays add up to at least its length, and none is longer than its bottleneck's.
+- **No wait goes unreported.** In each millisecond that a player is playing, it either shows video or is in a reported pause, and no other time is in a pause. A pause's delays add up to at least its length, and none is longer than its bottleneck's, once their `hidden_ms` is left out.
 - **A download or a conversion is marked `was_shown` exactly when someone saw some of it.**
 - **A run ends.** It ends before `until_ms` only if nobody is playing and no action is still to come.
 - **A scenario is refused exactly when it makes no sense,** as `makes_sense` in rules.stet defines that.
@@ -81,7 +81,7 @@ The proofs stop at `run`, which takes and returns Stet values, and they say noth
 - What `play`, `hold` and `stop` do, which seek wins if two are in the same millisecond, and what a seek keeps of the buffer.
 - When a player makes a request, and when it has enough video to end a pause. So it's only tested that a viewer who just presses play sees the whole title.
 - That a job makes full use of its share, the order of the jobs, and which segments are converted ahead.
-- A pause's position and reason, which resource each delay is put down to, `most_jobs`, and ties for the bottleneck.
+- A pause's position and reason, which resource each delay is put down to, how much of it is hidden, `most_jobs`, and ties for the bottleneck.
 - The choice of quality, and the list of quality changes.
 - Adding up the work, and the part of it that's wasted. Only the limit on the total is proved.
 - The rest of the report, such as outcomes and when conversions start, and the wording of refusals.

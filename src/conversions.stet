@@ -7,7 +7,12 @@ import ./scenario { Length, Millis }
 // One segment of one title in one format.
 pub data Piece { film: Size, encoding: Size, segment: Size }
 
-pub data Conversion { started_ms: Millis, finished_ms: Int? = none, job: Job }
+pub data Conversion {
+  started_ms: Millis,
+  ran_until_ms: Int = 0,
+  finished_ms: Int? = none,
+  job: Job,
+}
 
 pub type Conversions { pub readonly by_piece: Map<Piece, Conversion> }
   claim every _, conversion in @by_piece {
@@ -88,6 +93,7 @@ pub fn Conversions.advance(edit self, piece: Piece, share: Share, now: Millis, m
 
   edit conversion = @by_piece.get(piece) else panic("only a conversion that was needed runs")
   conversion.job.advance(share, ms)
+  conversion.ran_until_ms = now + ms
   if conversion.job.is_done() { conversion.finished_ms = now + ms }
 }
 

@@ -14,6 +14,9 @@ pub data Download {
   delays: Delays = Delays {},
   converting_ms: Size = 0,  // How much of those delays was spent waiting for a conversion.
   was_shown: Bool = false,  // Whether any part of it was.
+
+  // How much sooner it could have been requested, only to wait that much longer for its conversion.
+  head_start_ms: Size = 0,
 }
 
 pub fn Download.new(
@@ -22,6 +25,7 @@ pub fn Download.new(
   encoding: Size,
   is_at_home: Bool,
   now: Millis,
+  head_start_ms: Size,
 ) -> Download {
   // All of the segment has to be read, and all of it sent unless the viewer is at home.
   spec whole = 1000 * film.encodings[encoding].segment_bytes[segment]
@@ -31,7 +35,7 @@ pub fn Download.new(
   bytes = film.encodings[encoding].segment_bytes[segment]
   var job = Job { stages: [transfer(:disk, bytes)] }
   if not is_at_home { job.stages.push(transfer(:upload, bytes)) }
-  Download { segment, encoding, bytes, requested_ms: now, job }
+  Download { segment, encoding, bytes, requested_ms: now, job, head_start_ms }
 }
 
 // Says that the viewer can play it, and that its job is to read the whole segment, and to send all
@@ -62,6 +66,14 @@ pub spec fn own_rate(service: Service?, resource: Resource) -> Int {
   if service is some(given) and not given.is_converting { given.share.rate_of(resource) } else { 0 }
 }
 
+// Returns how much of the next `ms` a faster resource wouldn't save. If a conversion was late
+// despite its head start, then getting the segment before it sooner would only have used that head
+// start up.
+pub fn Download.hidden_ms(self, service: Service, ms: Length) -> Size {
+  if service.is_converting or @converting_ms == 0 { return 0 }
+  min(ms, @head_start_ms - @delays.at(service.share.resource).hidden_ms)
+}
+
 pub fn Download.advance(edit self, service: Service, ms: Length) {
   proved require service.is_converting or @job.can_use(service.share)
   claim every resource: Resource {
@@ -72,6 +84,6 @@ pub fn Download.advance(edit self, service: Service, ms: Length) {
   claim @job.is_same_work_as(old @job) and (not service.is_converting or @job == old @job)
   claim self == Download { ..old self, job: @job, delays: @delays, converting_ms: @converting_ms }
 
-  @delays.add(service.share, ms)
+  @delays.add(service.share, ms, @hidden_ms(service, ms))
   if service.is_converting { @converting_ms += ms } else { @job.advance(service.share, ms) }
 }

@@ -92,7 +92,7 @@ fn Evening.step(edit self, limit_ms: Length) -> Bool {
       used_by(@players, resource) == used_by(old @players, resource)
     }
 
-    player.react(@now)
+    player.react(@now, @conversions)
   }
 
   plan = @plan()

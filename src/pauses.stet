@@ -7,7 +7,16 @@ import ./scenario { Length, Millis }
 pub type Reason = start | seek | stall
 
 // The time spent at one resource, and the most jobs that shared it meanwhile.
-pub data Delay { ms: Size = 0, most_jobs: Size = 0 }
+pub data Delay {
+  ms: Size = 0,
+  most_jobs: Size = 0,
+
+  // How much of `ms` a faster resource wouldn't have saved, because the player would only have
+  // waited that much longer for a conversion.
+  hidden_ms: Size = 0,
+} where hidden_ms <= ms
+
+fn Delay.blamed_ms(self) -> Int { @ms - @hidden_ms }
 
 pub data Delays { disk: Delay = Delay {}, conversion: Delay = Delay {}, upload: Delay = Delay {} }
 
@@ -19,19 +28,20 @@ pub fn Delays.at(self, resource: Resource) -> edit Delay {
   }
 }
 
-pub fn Delays.add(edit self, share: Share, ms: Length) {
+pub fn Delays.add(edit self, share: Share, ms: Length, hidden_ms: Size = 0) {
   edit delay = @at(share.resource)
   delay.ms += ms
+  delay.hidden_ms += hidden_ms
   delay.most_jobs = max(delay.most_jobs, share.jobs)
 }
 
 pub fn Delays.total_ms(self) -> Int { @disk.ms + @conversion.ms + @upload.ms }
 
 pub fn Delays.bottleneck(self) -> Resource {
-  claim every other: Resource { @at(other).ms <= @at(result).ms }
+  claim every other: Resource { @at(other).blamed_ms() <= @at(result).blamed_ms() }
 
-  if @disk.ms >= max(@conversion.ms, @upload.ms) { return :disk }
-  if @conversion.ms >= @upload.ms { :conversion } else { :upload }
+  if @disk.blamed_ms() >= max(@conversion.blamed_ms(), @upload.blamed_ms()) { return :disk }
+  if @conversion.blamed_ms() >= @upload.blamed_ms() { :conversion } else { :upload }
 }
 
 pub data Pause {
@@ -56,7 +66,13 @@ pub spec fn is_paused_at(pauses: [Pause], at_ms: Int) -> Bool {
 
 // Records that the viewer waited `ms` for a download that had `share`. `start` is the pause that
 // begins now, unless the last one is still going on.
-pub fn record_wait(edit pauses: List<Pause>, take start: Pause, share: Share, ms: Length) {
+pub fn record_wait(
+  edit pauses: List<Pause>,
+  take start: Pause,
+  share: Share,
+  ms: Length,
+  hidden_ms: Size,
+) {
   proved require start.duration_ms == 0 and every pause in pauses { pause.is_explained() }
   claim every pause in pauses { pause.is_explained() }
   claim every at_ms: Int {
@@ -68,7 +84,7 @@ pub fn record_wait(edit pauses: List<Pause>, take start: Pause, share: Share, ms
 
   edit pause = pauses[pauses.size - 1]
   pause.duration_ms += ms
-  pause.delays.add(share, ms)
+  pause.delays.add(share, ms, hidden_ms)
 }
 
 fn Pause.runs_into(self, next: Pause) -> Bool {

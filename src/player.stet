@@ -73,7 +73,7 @@ pub fn Player.new(viewer: Viewer, film_id: Size, take film: Frozen<Film>) -> Pla
 }
 
 // Makes the decisions that are due at this instant.
-pub fn Player.react(edit self, now: Millis) {
+pub fn Player.react(edit self, now: Millis, started: Conversions) {
   proved require now == @clock_ms
   claim @has_something_to_do()
   claim every conversions: Conversions {
@@ -95,7 +95,7 @@ pub fn Player.react(edit self, now: Millis) {
 
   if @playback.is_empty() and @waiting_for is none { @waiting_for = :stall }
   if @has_enough_to_start() { @waiting_for = none }
-  if @ms_until_request() == 0 { @request(now) }
+  if @ms_until_request() == 0 { @request(now, started) }
 }
 
 // Returns how long the player can go before it has to react again, unless its download arrives
@@ -162,7 +162,7 @@ pub fn Player.advance(edit self, now: Millis, ms: Length, service: Service?) {
       delays: download.delays,
     }
 
-    record_wait(edit @pauses, pause, given.share, ms)
+    record_wait(edit @pauses, pause, given.share, ms, download.hidden_ms(given, ms))
   }
 
   download.advance(given, ms)
@@ -189,11 +189,27 @@ fn Player.ms_until_request(self) -> Int? {
   max(@playback.buffered_ms() - @viewer.device.buffer_ms + 1, 0)
 }
 
-fn Player.request(edit self, now: Millis) {
+fn Player.request(edit self, now: Millis, started: Conversions) {
   proved require now == @clock_ms and @download is none
 
   encoding = quality.choose(@film, @viewer.device, @playback.arrived)
-  @download = Download(@film, @playback.next_segment(), encoding, @viewer.is_at_home, now)
+  piece = Piece { film: @film_id, encoding, segment: @playback.next_segment() }
+  head_start_ms = @head_start_ms(piece, now, started)
+  @download = Download(@film, piece.segment, encoding, @viewer.is_at_home, now, head_start_ms)
+}
+
+// Returns how long ago the piece's conversion began, up to the time that it took to read and send
+// the segment before it.
+fn Player.head_start_ms(self, piece: Piece, now: Millis, started: Conversions) -> Size {
+  // The first request after a press doesn't wait for an earlier download.
+  if @playback.is_empty() and @waiting_for != :stall { return 0 }
+
+  conversion = started.by_piece.get(piece) else return 0
+  before = @playback.arrived.last() else panic("a player that has run dry has shown something")
+
+  // One that was left resting would start again as soon as it was requested.
+  if conversion.ran_until_ms <= before.requested_ms { return 0 }
+  min(now - conversion.started_ms, before.delays.total_ms() - before.converting_ms)
 }
 
 fn Player.take_action(edit self) {

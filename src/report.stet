@@ -42,7 +42,7 @@ pub data Pause {
   duration_ms: Int,
   position_ms: Int,
   reason: Reason,
-  bottleneck: Resource,  // Where the segments that it waited for spent the most time.
+  bottleneck: Resource,  // The longest of the delays, leaving out their hidden time.
   delays: Delays,
 }
 

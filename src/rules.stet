@@ -162,18 +162,21 @@ pub spec fn goes_in_order_except_after_a_seek(actions: [Action], showings: [Show
   }
 }
 
-// Each pause's delays cover all of it, and none of them is longer than its bottleneck's.
+// Each pause's delays cover all of it. Leaving out their hidden time, none of them is longer than
+// its bottleneck's.
 pub spec fn name_their_bottlenecks(pauses: [Pause]) -> Bool {
   every pause in pauses {
-    (disk, conversion, upload) =
-      (pause.delays.disk.ms, pause.delays.conversion.ms, pause.delays.upload.ms)
+    delays = pause.delays
+    disk = delays.disk.ms - delays.disk.hidden_ms
+    conversion = delays.conversion.ms - delays.conversion.hidden_ms
+    upload = delays.upload.ms - delays.upload.hidden_ms
     blamed = match pause.bottleneck {
       :disk => disk
       :conversion => conversion
       :upload => upload
     }
 
-    0 < pause.duration_ms <= disk + conversion + upload
+    0 < pause.duration_ms <= delays.disk.ms + delays.conversion.ms + delays.upload.ms
       and blamed == max(disk, max(conversion, upload))
   }
 }

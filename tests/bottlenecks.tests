@@ -5,7 +5,7 @@ import random { Rng }
 import /fourscreens { run }
 import /src/jobs { Resource }
 import /src/report { Pause }
-import /src/samples { converted, night, server, stored, tv, viewer }
+import /src/samples { at, converted, night, server, stored, tv, viewer }
 import /src/scenario { Device, Format, Scenario, Server, Viewer }
 
 // Returns the last viewer's stalls.
@@ -24,21 +24,49 @@ fn upgraded(scenario: Scenario, resource: Resource) -> Scenario {
   better
 }
 
-test "a conversion that can't keep up is blamed, even if most of it overlaps with sending" {
-  // A second of video takes 1,500 ms to convert and 900 to send. What starts each conversion early
-  // is the server's setting, or a viewer at home who gets to the segment first.
+// A second of video takes 1,500 ms to convert, 900 to send, and 1 each time that it's read or
+// written.
+fn slow_night(take viewers: List<Viewer>, convert_ahead: Size = 0) -> Scenario {
   formats: List<Format> = [stored("4k", 2160, 9000), converted(stored("hd", 1080, 9000), "4k", 150)]
-  fast_disk = Server { ..server, disk_bytes_per_second: 1_000_000_000 }
+  Scenario {
+    ..night(formats, viewers),
+    server: Server { ..server, disk_bytes_per_second: 1_000_000_000, convert_ahead },
+  }
+}
+
+test "a conversion that can't keep up is blamed, even if most of it overlaps with sending" {
+  // What starts each conversion early is the server's setting, or a viewer who gets there first.
   at_home = Viewer { ..viewer("ann"), is_at_home: true }
-  scenario = each(
-    Scenario { ..night(formats, [viewer("bo")]), server: Server { ..fast_disk, convert_ahead: 1 } },
-    Scenario { ..night(formats, [at_home, viewer("bo")]), server: fast_disk },
-  )
+  scenario = each(slow_night([viewer("bo")], convert_ahead: 1), slow_night([at_home, viewer("bo")]))
 
   expect stalls(upgraded(scenario, :upload)).map(stall => stall.duration_ms)
     == stalls(scenario).map(stall => stall.duration_ms)
   expect stalls(upgraded(scenario, :conversion)) == []
   expect stalls(scenario).map(stall => stall.bottleneck) == List.filled(3, Resource.conversion)
+}
+
+test "sending is hidden for no longer than the segment before took" {
+  var scenario = slow_night([viewer("bo")], convert_ahead: 1)
+  scenario.titles[0].formats[1].segment_bytes[1] = 30_000
+  stall = stalls(scenario)[0]
+  expect (stall.delays.conversion.ms, stall.delays.upload.ms, stall.delays.upload.hidden_ms)
+    == (600, 3000, 901)
+  expect stall.bottleneck == :upload
+}
+
+test "sending is blamed if a viewer presses play when a conversion is nearly done" {
+  bo = viewer("bo", [at(1400, :play)])
+  at_home = Viewer { ..viewer("ann"), is_at_home: true }
+  start = run(slow_night([at_home, bo])).viewers[1].pauses[0]
+  expect (start.delays.conversion.ms, start.delays.upload.ms, start.bottleneck)
+    == (101, 900, :upload)
+}
+
+test "sending is blamed if a conversion was nearly done when an earlier viewer left" {
+  ann = viewer("ann", [at(0, :seek(1000)), at(0, :play), at(1200, :stop)])
+  stall = stalls(slow_night([ann, viewer("bo", [at(5000, :play)])]))[0]
+  expect (stall.delays.conversion.ms, stall.delays.upload.ms, stall.bottleneck)
+    == (301, 900, :upload)
 }
 
 // Every segment is alike, and the `slow` resource needs over a second for each second of video.

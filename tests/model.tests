@@ -24,13 +24,15 @@ type Task {
   finished_ms: Int? = none,
   spent: List<Place> = [],  // For a download, where it was in each millisecond.
   converting_ms: Int = 0,
+  head_start_ms: Int = 0,
+  last_ran_ms: Int = -1,
   was_shown: Bool = false,
 }
 
 type Step { resource: Resource, needed: Int, done: Int = 0 }
 
 // A resource, and how many tasks were using it.
-type Place { resource: Resource, jobs: Size }
+type Place { resource: Resource, jobs: Size, is_hidden: Bool }
 
 type Screen {
   viewer: Viewer,
@@ -48,11 +50,14 @@ type Screen {
   blame: Map<Int, List<Place>> = Map(),
 }
 
+// By title, format and segment, the position of each conversion in the tasks.
+type Conversions = Map<(Text, Text, Int), Int>
+
 type Model {
   scenario: Scenario,
   screens: List<Screen>,
   tasks: List<Task> = [],
-  conversions: Map<(Text, Text, Int), Int> = Map(),
+  conversions: Conversions = Map(),
   busy_until_ms: Int = 0,
 }
 
@@ -101,7 +106,21 @@ fn Screen.pick(self, tasks: [Task]) -> Format {
   options.sorted_by(f => average(f))[0]
 }
 
-fn Screen.decide(edit self, now: Int, edit tasks: List<Task>) {
+fn Screen.head_start_ms(
+  self,
+  format: Format,
+  now: Int,
+  tasks: [Task],
+  conversions: Conversions,
+) -> Int {
+  if @buffer.is_empty() and @reason is some(:start | :seek) { return 0 }
+  conversion = tasks[conversions.get((@title.name, format.name, @next())) else return 0]
+  before = tasks[@arrivals[@arrivals.size - 1]]
+  if conversion.last_ran_ms < before.started_ms { return 0 }
+  min(now - conversion.started_ms, before.spent.size - before.converting_ms)
+}
+
+fn Screen.decide(edit self, now: Int, edit tasks: List<Task>, conversions: Conversions) {
   for action in copy @viewer.actions {
     if action.at_ms == now { @press(action.press, tasks) }
   }
@@ -116,9 +135,17 @@ fn Screen.decide(edit self, now: Int, edit tasks: List<Task>) {
     needed = 1000 * format.segment_bytes[@next()]
     var steps: List<Step> = [Step { resource: :disk, needed }]
     if not @viewer.is_at_home { steps.push(Step { resource: :upload, needed }) }
+    head_start_ms = @head_start_ms(format, now, tasks, conversions)
     @download = tasks.size
     @requests.push(tasks.size)
-    tasks.push(Task { title: @title.name, format, segment: @next(), steps, started_ms: now })
+    tasks.push(Task {
+      title: @title.name,
+      format,
+      segment: @next(),
+      steps,
+      started_ms: now,
+      head_start_ms,
+    })
   }
 }
 
@@ -180,7 +207,12 @@ fn Model.draw(edit self, i: Int, now: Int, awaited: Int?, groups: [List<Int>]) {
 
   if screen.download is some(id) and awaited is some(other) {
     resource = @tasks[other].steps[@tasks[other].step() else panic("done")].resource
-    place = Place { resource, jobs: groups[Int(resource)].size }
+    task = @tasks[id]
+    is_hidden = other == id
+      and task.converting_ms > 0
+      and task.spent[task.converting_ms..].count(each => each.resource == resource)
+        < task.head_start_ms
+    place = Place { resource, jobs: groups[Int(resource)].size, is_hidden }
     if frame is :frozen(_, _) {
       if screen.frames.last() != frame { screen.blame[now] = @tasks[id].spent }
       screen.blame[screen.blame.keys()[screen.blame.size - 1]].push(place)
@@ -194,7 +226,7 @@ fn Model.draw(edit self, i: Int, now: Int, awaited: Int?, groups: [List<Int>]) {
 }
 
 fn Model.tick(edit self, now: Int) {
-  for edit screen in @screens { screen.decide(now, edit @tasks) }
+  for edit screen in @screens { screen.decide(now, edit @tasks, @conversions) }
 
   var running = List<Int>()
   var awaited = List<Int?>()
@@ -213,6 +245,7 @@ fn Model.tick(edit self, now: Int) {
       edit step = @step_of(id)
       share = speed / groups[r].size + if place < speed % groups[r].size { 1 } else { 0 }
       step.done = min(step.done + share, step.needed)
+      @tasks[id].last_ran_ms = now
       if @tasks[id].step() is none { @tasks[id].finished_ms = now + 1 }
       @busy_until_ms = now + 1
     }
@@ -241,8 +274,12 @@ fn tally(tasks: [Task]) -> Tally {
 }
 
 fn delay_at(resource: Resource, spent: [Place]) -> Delay {
-  jobs = spent.filter(place => place.resource == resource).map(place => place.jobs)
-  Delay { ms: jobs.size, most_jobs: jobs.max() else 0 }
+  places = spent.filter(place => place.resource == resource)
+  Delay {
+    ms: places.size,
+    most_jobs: places.map(place => place.jobs).max() else 0,
+    hidden_ms: places.count(place => place.is_hidden),
+  }
 }
 
 fn Screen.pauses(self) -> List<Pause> {
@@ -254,7 +291,9 @@ fn Screen.pauses(self) -> List<Pause> {
       duration_ms: @frames[at_ms..].find_where(next => next != frame) else (@frames.size - at_ms),
       position_ms,
       reason,
-      bottleneck: Resource.all.sorted_by(resource => -delay_at(resource, spent).ms)[0],
+      bottleneck: Resource.all.sorted_by(
+        resource => -spent.count(place => place.resource == resource and not place.is_hidden)
+      )[0],
       delays: Delays {
         disk: delay_at(:disk, spent),
         conversion: delay_at(:conversion, spent),

@@ -146,6 +146,7 @@ test "the made-up nights reach the cases that the rules are about" {
   viewers = reports.flat_map(report => report.viewers)
   stalls = viewers.flat_map(viewer => viewer.pauses).filter(pause => pause.reason is :stall)
   expect Resource.all.all(resource => stalls.any(stall => stall.bottleneck == resource))
+  expect stalls.count(stall => stall.delays.upload.hidden_ms > 0) >= 10
   expect viewers.count(viewer => not viewer.quality_changes.is_empty()) >= 20
   expect viewers.count(viewer => viewer.requests.any(request => not request.has_arrived)) >= 20
   expect reports.count(report => report.work.wasted.conversion_work > 0) >= 20

@@ -48,7 +48,7 @@ func TestAWholeReport(t *testing.T) {
 		Viewers: []ViewerReport{{
 			Name:           "Zoë",
 			Outcome:        Stopped,
-			Pauses:         []Pause{{0, 660, 0, Starting, Converter, map[Resource]Delay{Disk: {60, 1}, Converter: {500, 1}, Upload: {100, 1}}}},
+			Pauses:         []Pause{{0, 660, 0, Starting, Converter, map[Resource]Delay{Disk: {60, 1, 0}, Converter: {500, 1, 0}, Upload: {100, 1, 0}}}},
 			QualityChanges: []QualityChange{},
 			Work:           Tally{Total: Work{1000, 0, 1000}},
 			Requests:       []Request{{0, 660, 0, "hd", true, true}, {660, 140, 1, "hd", false, false}},

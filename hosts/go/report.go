@@ -35,7 +35,7 @@ type Pause struct {
 	DurationMs int64  `json:"duration_ms"`
 	PositionMs int64  `json:"position_ms"`
 	Reason     Reason `json:"reason"`
-	// Where the segments that it waited for spent the most time.
+	// The longest of the Delays, leaving out their HiddenMs.
 	Bottleneck Resource `json:"bottleneck"`
 	// These count from when the late segment was requested, so they may exceed DurationMs.
 	Delays map[Resource]Delay `json:"delays"`
@@ -61,6 +61,9 @@ const (
 type Delay struct {
 	Ms       int64 `json:"ms"`
 	MostJobs int64 `json:"most_jobs"`
+	// How much of Ms a faster resource wouldn't have saved, because the player would only have
+	// waited that much longer for a conversion.
+	HiddenMs int64 `json:"hidden_ms"`
 }
 
 // A QualityChange is a change in the format on the screen.
