@@ -1,0 +1,20 @@
+// The server plays no favorites, however small the numbers that describe it.
+
+import /fourscreens { run }
+import /src/samples { converted, film, server, stored, viewer }
+import /src/scenario { Scenario, Server, Title, Viewer }
+
+test "three conversions that each need two of four cores are equally slow" {
+  title = film([stored("4k", 2160, 100), converted(stored("hd", 1080, 100), "4k", 2)])
+  names = ["ann", "bo", "cy"]
+  report = run(Scenario {
+    server: Server { ..server, conversion_power: 4 },
+    titles: names.map(name => Title { ..title, name }),
+    viewers: names.map(name => Viewer { ..viewer(name), title: name }),
+  })
+
+  // Each is read for 3 ms, converted for 1,500, written for 3, read for 3 and sent for 30.
+  for seen in report.viewers {
+    expect seen.pauses.map(pause => pause.duration_ms) == [1539, 539, 539, 539]
+  }
+}
