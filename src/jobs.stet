@@ -96,6 +96,11 @@ pub fn divide(server: Server, stages: [Stage]) -> List<Share> {
 
   claim every i, share in result { share.is_fair(server, stages, i) }
 
+  // In a household, no job gets more than another, however small the server's numbers are.
+  claim every share in result {
+    if share.jobs <= 16 { share.rate * share.jobs == capacity(server, share.resource) }
+  }
+
   // So some job can always go on.
   claim if stages.size > 0 { result[0].rate > 0 }
 

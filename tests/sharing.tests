@@ -3,6 +3,7 @@
 import /fourscreens { run }
 import /src/samples { converted, film, server, stored, viewer }
 import /src/scenario { Scenario, Server, Title, Viewer }
+import ./nights { random_night }
 
 test "three conversions that each need two of four cores are equally slow" {
   title = film([stored("4k", 2160, 100), converted(stored("hd", 1080, 100), "4k", 2)])
@@ -17,4 +18,24 @@ test "three conversions that each need two of four cores are equally slow" {
   for seen in report.viewers {
     expect seen.pauses.map(pause => pause.duration_ms) == [1539, 539, 539, 539]
   }
+}
+
+test "the unit of conversion power makes no difference to any viewer" (seed: u64, extra: u16) {
+  scenario = random_night(seed)
+  factor = 2 + Int(extra)
+  var scaled = copy scenario
+  scaled.server.conversion_power *= factor
+  for edit title in scaled.titles {
+    for edit format in title.formats {
+      if edit format.recipe is some(recipe) { recipe.cost *= factor }
+    }
+  }
+
+  expect run(scaled).viewers == run(scenario).viewers
+}
+
+test "the order of the viewers makes no difference to any of them" (seed: u64) {
+  scenario = random_night(seed)
+  reversed = Scenario { ..scenario, viewers: scenario.viewers.reversed() }
+  expect run(reversed).viewers.reversed() == run(scenario).viewers
 }
