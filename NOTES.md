@@ -25,7 +25,8 @@
 - A download reads its segment from the disk, and then uploads it. Nothing is cached in memory.
 - A conversion reads the source's segment, converts it, and writes the result. Only then does a
   download of it begin.
-- Each resource is divided evenly among the jobs that need it. Earlier viewers get any remainder.
+- Each resource is divided evenly among the jobs that need it. A remainder takes more than 16 jobs,
+  and goes to the earlier viewers.
 - A conversion that nobody needs rests, and picks up where it was if somebody needs it again.
 - With `convert_ahead`, a download that's being read or sent also drives the first unfinished
   conversion among that many later segments in its format.
@@ -55,4 +56,4 @@
 - A tie for the bottleneck goes to the disk, and then to conversion. A conversion's reading and
   writing count as the disk.
 - A segment that was shown in part isn't wasted. One that's still unseen at `until_ms` is.
-- A transfer that was left unfinished counts for its whole bytes.
+- Work that was left unfinished is rounded down, to whole bytes or whole units of conversion.

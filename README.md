@@ -9,20 +9,20 @@ cd hosts/go
 go run ./cmd/movienight
 ```
 ```text
-             0s                                                               1h50m1s
-Living room  ▂▄▄▄▄▄▄▂▄▆▆▄▄▂▂▄▂▂▂▂▂▂▂▂▂▂▂▂▂▂▂▂▂▂▂▂▂▂▂▂▂▂▂▂▂▂   ▂▂▂▂▂▂▂▄▄▂▄▄▄▆▄▂▂▄▄▄▂
-                                            CCCCCCCCCCC
-Grandma            ▂▂▄▄▄▄▄▄▂▂▂▂▂▂▂▂▂▂▂▂▂▂▂▂▂▂▂▂▂▂▂▂▂▂▂▂▂▂▂▂▂▂▂▂▂▂▂▂▂▂▂▂▄▄▄▂▄▂▂▂▂▂▂▂▄▄
-                   C
-Cousin                       ▂▂▂▂▂▂▂▂▂▂▂▂▂▂▂▂▂▂▂▂▂▂▂▂▂▂
-                             CCCC CC      CCCCCCCCCCCCC
+             0s                                                              1h50m33s
+Living room  ▂▄▄▄▄▄▄▂▄▆▆▄▄▂▄▄▂▂▂▂▂▂▂▂▄▂▂▂▂▂▂▂▂▂▂▂▂▂▂▂▂▂▂▂▂▂  ▂▂▂▂▂▂▂▂▆▆▆▄▄▄▆▆▄▄▄▄▆▆
+                                          CCCCCCCCCCCCCC
+Grandma            ▂▂▄▄▄▄▄▄▂▂▂▂▂▂▂▂▂▂▂▂▂▂▂▂▂▂▂▂▂▂▂▂▂▂▂▂▂▂▂▂▂▂▂▂▂▂▂▂▂▂▄▂▄▄▄▄▄▄▄▄▄▄▄▄▄▄
+                   C                       CC
+Cousin                       ▂▂▂▂▂▂▂▂▂▂▂▂▂▂▂▂▂▂▂▂▂▂▂▂▂▂▂
+                             CCCCCC      CCCCCCCCCCCCCCC
 Uncle                                  ▂▂▂▂▂▂▂▂▂▂▂▂▂▂▂▂▂▂▂▂▂▂▂▂▂▂▂▂▂▂
-                                       UCCCCCCCCCCCCCCC
+                                       CCCCCCUCCCCCCCCCC
 Picture: ▂ under 720, ▄ 720, ▆ 1080, █ 2160. Stalls: D disk, C conversion, U upload.
 
-Living room (finished): waited 1.634s to start or seek, quality changes: 24
-  conversion stalls: 168, for 1m19s
-Grandma (finished): waited 961ms to start or seek, quality changes: 315
+Living room (finished): waited 1.634s to start or seek, quality changes: 29
+  conversion stalls: 205, for 2m25s
+Grandma (finished): waited 961ms to start or seek, quality changes: 231
 ...
 ```
 To try another server, save the settings, edit them, and run that file:
@@ -61,7 +61,7 @@ stall at 7060 for 2120 ms: upload
 ```
 [scenario.go](hosts/go/scenario.go) describes every setting, and [report.go](hosts/go/report.go) every result, including the requests and showings that a graph needs. [NOTES.md](NOTES.md) has the rules that the server and the players follow.
 
-A scenario that makes no sense is refused with the reason, as when a viewer can't play any format of their title. So that totals fit in 64 bits, times go up to 10^9 ms (11 days), sizes and speeds up to 10^12 bytes, and conversion power up to 10^9. Four viewers of a film take under a tenth of a second. The time grows with the square of the number of viewers, and 50 who watch for three hours take about six seconds.
+A scenario that makes no sense is refused with the reason, as when a viewer can't play any format of their title. So that totals fit in 64 bits, times go up to 10^9 ms (11 days), sizes and speeds up to 10^12 bytes, and conversion power up to 10^9. Four viewers of a film take under a tenth of a second. The time grows with the square of the number of viewers, and 50 who watch for three hours take several seconds.
 
 ## What's proved
 These hold for every scenario. [rules.stet](src/rules.stet) states those that can be read from a scenario and its report, and `run` claims them. The rest are claims on the players, the conversions and the server's plan.
@@ -69,7 +69,7 @@ These hold for every scenario. [rules.stet](src/rules.stet) states those that ca
 - **A title is shown in order.** The first showing starts at 0, and each later one where the last one ended, unless the viewer pressed seek in between. Then it starts at the target of their last seek. No showing goes on past a seek.
 - **No unplayable format is requested.** Each request names a format of the viewer's title whose codec and height, as you gave them, suit the viewer's device.
 - **A conversion is shared.** A segment is converted to a format at most once, and that's never dropped, set back or started again. It's one job on the server, and the viewers who are waiting for it have no jobs of their own.
-- **The server is divided evenly, and never overdrawn.** A resource that any job needs is handed out in full, in shares that differ by at most 1, with the larger ones first. The work that's done never exceeds what the disk, the conversion power and the upload had time for.
+- **The server is divided evenly, and never overdrawn.** A resource that any job needs is handed out in full. Up to 16 jobs get exactly equal shares of it, however small its number is. Among more, shares differ by at most 1/720,720 of a unit, with the larger ones first. The work that's done never exceeds what the disk, the conversion power and the upload had time for.
 - **No wait goes unreported.** In each millisecond that a player is playing, it either shows video or is in a reported pause, and no other time is in a pause. A pause's delays add up to at least its length, and none is longer than its bottleneck's, once their `hidden_ms` is left out.
 - **A download or a conversion is marked `was_shown` exactly when someone saw some of it.**
 - **A run ends.** It ends before `until_ms` only if nobody is playing and no action is still to come.

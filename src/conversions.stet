@@ -1,7 +1,7 @@
 // The server's conversions. Each is kept for the whole run, finished or not, so none is done twice.
 
 import ./catalog { Film }
-import ./jobs { Job, Resource, Share, Stage, transfer }
+import ./jobs { Job, Resource, Share, Stage, converting, parts, transfer }
 import ./scenario { Length, Millis }
 
 // One segment of one title in one format.
@@ -43,7 +43,7 @@ pub fn Conversions.need(edit self, piece: Piece, film: Film, now: Millis) -> Sta
   if not @by_piece.has(piece) {
     stages: List<Stage> = [
       transfer(:disk, film.encodings[source.encoding].segment_bytes[piece.segment]),
-      Stage { resource: :conversion, amount: source.cost * film.segment_ms },
+      converting(source.cost, film.segment_ms),
       transfer(:disk, target.segment_bytes[piece.segment]),
     ]
 
@@ -138,7 +138,7 @@ spec fn is_recipe(job: Job, piece: Piece, film: Film) -> Bool {
   job.stages.size == 3
     and job.stages[0].is_transfer(:disk, read_bytes)
     and job.stages[1].resource is :conversion
-    and job.stages[1].amount == source.cost * film.segment_ms
+    and job.stages[1].amount == source.cost * film.segment_ms * parts
     and job.stages[2].is_transfer(:disk, written_bytes)
 }
 

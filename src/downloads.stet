@@ -1,7 +1,7 @@
 // A player's request for one segment in one format.
 
 import ./catalog { Film, can_play }
-import ./jobs { Job, Resource, Share, transfer }
+import ./jobs { Job, Resource, Share, parts_per_byte, transfer }
 import ./pauses { Delays }
 import ./scenario { ByteCount, Length, Millis, Viewer }
 
@@ -28,7 +28,7 @@ pub fn Download.new(
   head_start_ms: Size,
 ) -> Download {
   // All of the segment has to be read, and all of it sent unless the viewer is at home.
-  spec whole = 1000 * film.encodings[encoding].segment_bytes[segment]
+  spec whole = parts_per_byte * film.encodings[encoding].segment_bytes[segment]
   claim result.job.stages.size == if is_at_home { 1 } else { 2 }
   claim every stage in result.job.stages { stage.amount == whole and stage.done == 0 }
 

@@ -1,18 +1,29 @@
 // Work that the server does, and how its resources are divided among jobs.
 
-import ./scenario { ByteCount, Length, Server }
+import ./scenario { ByteCount, Length, Power, Server, max_ms }
 
 pub type Resource = disk | conversion | upload
 
-// Amounts are in units of which a resource does its `capacity` each millisecond. For the disk and
-// the upload, those are thousandths of a byte.
-pub data Stage { resource: Resource, amount: Int, done: Int = 0 } where 0 <= done <= amount
+// Work is counted in parts, so that even a power of 1 can be shared. A speed of 1 does this many
+// each millisecond. Every number up to 16 divides it.
+pub const parts = 720_720
+pub const parts_per_byte = 1000 * parts
+
+pub type Rate = Int where it >= 0  // In parts per millisecond.
+
+pub data Stage { resource: Resource, amount: i128, done: i128 = 0 } where 0 <= done <= amount
 
 pub fn transfer(resource: Resource, bytes: ByteCount) -> Stage {
-  Stage { resource, amount: bytes * 1000 }
+  Stage { resource, amount: i128(bytes) * parts_per_byte }
 }
 
-pub fn Stage.bytes_done(self) -> Int { @done / 1000 }
+pub fn converting(cost: Power, video_ms: Length) -> Stage {
+  Stage { resource: :conversion, amount: i128(cost) * video_ms * parts }
+}
+
+pub fn Stage.bytes_done(self) -> Int { Int(@done / parts_per_byte) }
+
+pub fn Stage.conversion_work_done(self) -> Int { Int(@done / parts) }
 
 pub spec fn Stage.used(self, resource: Resource) -> Int {
   if @resource == resource { @done } else { 0 }
@@ -40,7 +51,7 @@ pub spec fn Job.is_same_work_as(self, other: Job) -> Bool {
 }
 
 pub spec fn Stage.is_transfer(self, resource: Resource, bytes: Int) -> Bool {
-  @resource == resource and @amount == 1000 * bytes
+  @resource == resource and @amount == parts_per_byte * bytes
 }
 
 // Returns the stage that the job is at, or none if it's done.
@@ -56,25 +67,30 @@ pub fn Job.advance(edit self, share: Share, ms: Length) {
   }
 
   edit stage = @stages.first_where(each => each.done < each.amount) else panic("the job is done")
-  stage.done += min(share.rate * ms, stage.amount - stage.done)
+  stage.done += min(i128(share.rate) * ms, stage.amount - stage.done)
 }
 
 // One job's part of a resource, which `jobs` jobs are using in all.
-pub data Share { resource: Resource, rate: Size, jobs: Size }
+pub data Share { resource: Resource, rate: Rate, jobs: Size }
 
 pub spec fn Share.rate_of(self, resource: Resource) -> Int {
   if @resource == resource { @rate } else { 0 }
 }
 
-// Returns how long the stage will take with this share, or none if the share is nothing.
+// Returns how long the stage will take with this share, up to the length of the longest run.
+// Returns none if the share is nothing.
 pub fn Stage.ms_left(self, share: Share) -> Int? {
-  if share.rate == 0 { none } else { (@amount - @done).ceil_div(share.rate) }
+  if share.rate == 0 {
+    none
+  } else {
+    Int(min((@amount - @done + share.rate - 1) / share.rate, max_ms))
+  }
 }
 
-pub table capacity(server: Server, resource: Resource) -> Size {
-  _ | :disk       => server.disk_bytes_per_second
-  _ | :conversion => server.conversion_power
-  _ | :upload     => server.upload_bytes_per_second
+pub table capacity(server: Server, resource: Resource) -> Rate {
+  _ | :disk       => server.disk_bytes_per_second * parts
+  _ | :conversion => server.conversion_power * parts
+  _ | :upload     => server.upload_bytes_per_second * parts
 }
 
 // Divides each resource evenly among the stages that need it, and returns a share for each stage.
@@ -82,17 +98,22 @@ pub table capacity(server: Server, resource: Resource) -> Size {
 pub fn divide(server: Server, stages: [Stage]) -> List<Share> {
   claim result.size == stages.size
   claim every i in 0..stages.size { result[i].resource == stages[i].resource }
-  claim given(result, :disk) <= server.disk_bytes_per_second
-  claim given(result, :conversion) <= server.conversion_power
-  claim given(result, :upload) <= server.upload_bytes_per_second
+  claim given(result, :disk) <= server.disk_bytes_per_second * parts
+  claim given(result, :conversion) <= server.conversion_power * parts
+  claim given(result, :upload) <= server.upload_bytes_per_second * parts
 
   // Nothing is held back from a resource that's needed.
-  claim if needing(stages, :disk) > 0 { given(result, :disk) == server.disk_bytes_per_second }
-  claim if needing(stages, :conversion) > 0 {
-    given(result, :conversion) == server.conversion_power
+  claim if needing(stages, :disk) > 0 {
+    given(result, :disk) == server.disk_bytes_per_second * parts
   }
 
-  claim if needing(stages, :upload) > 0 { given(result, :upload) == server.upload_bytes_per_second }
+  claim if needing(stages, :conversion) > 0 {
+    given(result, :conversion) == server.conversion_power * parts
+  }
+
+  claim if needing(stages, :upload) > 0 {
+    given(result, :upload) == server.upload_bytes_per_second * parts
+  }
 
   claim every i, share in result { share.is_fair(server, stages, i) }
 
@@ -154,7 +175,7 @@ spec fn even_part(whole: Int, jobs: Int, earlier: Int) -> Int {
   }
 }
 
-type Pool { left: Size, jobs: Size = 0, served: Size = 0 }
+type Pool { left: Rate, jobs: Size = 0, served: Size = 0 }
 
 // Says that what's left is just the even parts of the jobs that are still to be served.
 spec fn Pool.is_even(self, whole: Int) -> Bool {
@@ -162,7 +183,7 @@ spec fn Pool.is_even(self, whole: Int) -> Bool {
   @jobs == 0 or @left == (@jobs - @served) * (whole / @jobs) + max(whole % @jobs - @served, 0)
 }
 
-fn Pool.serve(edit self, whole: ProofOnly<Size>) -> Size {
+fn Pool.serve(edit self, whole: ProofOnly<Rate>) -> Rate {
   proved require @served < @jobs and @is_even(whole)
   claim result == even_part(whole, @jobs, old @served) and @is_even(whole)
   claim @left == old @left - result and @served == old @served + 1 and @jobs == old @jobs

@@ -2,7 +2,7 @@
 
 import ./conversions { Piece }
 import ./downloads { Download }
-import ./jobs { Job, Resource }
+import ./jobs { Job, Resource, parts, parts_per_byte }
 import ./player { Player }
 
 // Converting takes a recipe's cost in `conversion_work` for each millisecond of video.
@@ -11,9 +11,9 @@ pub data Work { disk_bytes: Int = 0, conversion_work: Int = 0, upload_bytes: Int
 // This is in the units of a job's stages.
 pub spec fn Work.used(self, resource: Resource) -> Int {
   match resource {
-    :disk => 1000 * @disk_bytes
-    :conversion => @conversion_work
-    :upload => 1000 * @upload_bytes
+    :disk => parts_per_byte * @disk_bytes
+    :conversion => parts * @conversion_work
+    :upload => parts_per_byte * @upload_bytes
   }
 }
 
@@ -58,7 +58,7 @@ fn Work.add(edit self, job: Job) {
 
     match stage.resource {
       :disk => @disk_bytes += stage.bytes_done()
-      :conversion => @conversion_work += stage.done
+      :conversion => @conversion_work += stage.conversion_work_done()
       :upload => @upload_bytes += stage.bytes_done()
     }
   }

@@ -29,6 +29,11 @@ type Task {
   was_shown: Bool = false,
 }
 
+// Work is counted in fractions this small. A made-up night has at most 8 tasks at a time, and every
+// number up to 8 divides it, so nothing is rounded.
+const fraction = 840
+const byte = 1000 * fraction
+
 type Step { resource: Resource, needed: Int, done: Int = 0 }
 
 // A resource, and how many tasks were using it.
@@ -132,7 +137,7 @@ fn Screen.decide(edit self, now: Int, edit tasks: List<Task>, conversions: Conve
   if @buffered() >= @viewer.device.start_ms or @next() == @count() { @reason = none }
   if @download is none and @next() < @count() and @buffered() < @viewer.device.buffer_ms {
     format = @pick(tasks)
-    needed = 1000 * format.segment_bytes[@next()]
+    needed = byte * format.segment_bytes[@next()]
     var steps: List<Step> = [Step { resource: :disk, needed }]
     if not @viewer.is_at_home { steps.push(Step { resource: :upload, needed }) }
     head_start_ms = @head_start_ms(format, now, tasks, conversions)
@@ -156,9 +161,9 @@ fn Model.unfinished(edit self, title: Title, format: Format, segment: Int, now: 
   if id == @tasks.size {
     source = title.formats.filter(other => other.name == recipe.from)[0]
     steps: List<Step> = [
-      Step { resource: :disk, needed: 1000 * source.segment_bytes[segment] },
-      Step { resource: :conversion, needed: recipe.cost * title.segment_ms },
-      Step { resource: :disk, needed: 1000 * format.segment_bytes[segment] },
+      Step { resource: :disk, needed: byte * source.segment_bytes[segment] },
+      Step { resource: :conversion, needed: fraction * recipe.cost * title.segment_ms },
+      Step { resource: :disk, needed: byte * format.segment_bytes[segment] },
     ]
 
     @tasks.push(Task { title: title.name, format, segment, steps, started_ms: now })
@@ -241,9 +246,9 @@ fn Model.tick(edit self, now: Int) {
     server.conversion_power,
     server.upload_bytes_per_second,
   ] {
-    for place, id in groups[r] {
+    for id in groups[r] {
       edit step = @step_of(id)
-      share = speed / groups[r].size + if place < speed % groups[r].size { 1 } else { 0 }
+      share = fraction * speed / groups[r].size
       step.done = min(step.done + share, step.needed)
       @tasks[id].last_ran_ms = now
       if @tasks[id].step() is none { @tasks[id].finished_ms = now + 1 }
@@ -263,9 +268,13 @@ fn Model.tick(edit self, now: Int) {
 fn work_of(tasks: [Task]) -> Work {
   steps = tasks.flat_map(task => task.steps)
   Work {
-    disk_bytes: steps.sum(step => if step.resource is :disk { step.done / 1000 } else { 0 }),
-    conversion_work: steps.sum(step => if step.resource is :conversion { step.done } else { 0 }),
-    upload_bytes: steps.sum(step => if step.resource is :upload { step.done / 1000 } else { 0 }),
+    disk_bytes: steps.sum(step => if step.resource is :disk { step.done / byte } else { 0 }),
+    conversion_work: steps.sum(step => if step.resource is :conversion {
+      step.done / fraction
+    } else {
+      0
+    }),
+    upload_bytes: steps.sum(step => if step.resource is :upload { step.done / byte } else { 0 }),
   }
 }
 

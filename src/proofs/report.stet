@@ -45,6 +45,15 @@ proof fn seen_by(evening: Evening, i: Int, shown: [Showing], conversion: Convers
   claim has_shown(evening.players[i], piece)
     == (evening.scenario.viewers[i].title == conversion.title
       and rules.has_showing(shown, conversion.format, conversion.segment))
+
+  // Names pick out one title, and one of its formats.
+  player = evening.players[i]
+  prove (evening.scenario.viewers[i].title == conversion.title) == (player.film_id == piece.film)
+  prove every k, encoding in player.film.encodings {
+    if player.film_id == piece.film {
+      (encoding.name == conversion.format) == (k == piece.encoding)
+    }
+  }
 }
 
 proof fn seen_by_anyone(
