@@ -2,8 +2,8 @@
 // title's length, many times a test's limit.
 
 import /fourscreens { run }
-import /src/samples { converted, night, stored, viewer }
-import /src/scenario { Format }
+import /src/samples { at, converted, night, stored, viewer }
+import /src/scenario { Action, Format, max_ms }
 
 const segments = 100_000
 
@@ -17,4 +17,23 @@ test "a server can be told to convert the whole of a long title ahead" {
   scenario.server.convert_ahead = segments
   report = run(scenario)
   expect report.viewers[0].outcome == :finished and report.conversions.size == segments
+}
+
+// Presses a button twice a second, and every fourth one is a seek to another part of the title.
+fn restless() -> List<Action> {
+  List.filled_by(segments, i => at(500 * i, match i % 4 {
+    0 => :play
+    1 => :hold
+    2 => :play
+    _ => :seek(i * 7919 % segments * 1000)
+  }))
+}
+
+test "no setting makes a run's time go by the square of its length" {
+  actions: List<Action> = if each(false, true) { restless() } else { [at(0, :play)] }
+  var scenario = night(formats(), [viewer("ann", actions)])
+  scenario.server.convert_ahead = each(0, 1 << 56)
+  edit device = scenario.viewers[0].device
+  (device.start_ms, device.buffer_ms) = each((1, 1), (1, max_ms), (max_ms, max_ms))
+  expect run(scenario).viewers[0].outcome == :finished
 }
