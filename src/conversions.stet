@@ -1,11 +1,14 @@
 // The server's conversions. Each is kept for the whole run, finished or not, so none is done twice.
 
+import sorted { SortedSet }
+
 import ./catalog { Film }
 import ./jobs { Job, Resource, Share, Stage, converting, parts, transfer }
 import ./scenario { Length, Millis }
 
 // One segment of one title in one format.
 pub data Piece { film: Size, encoding: Size, segment: Size }
+Piece is Ordered
 
 pub data Conversion {
   started_ms: Millis,
@@ -14,7 +17,12 @@ pub data Conversion {
   job: Job,
 }
 
-pub type Conversions { pub readonly by_piece: Map<Piece, Conversion> }
+pub type Conversions {
+  pub readonly by_piece: Map<Piece, Conversion>,
+
+  // The piece just after each unbroken run of finished ones. It may be past the end of its title.
+  run_ends: SortedSet<Piece>,
+}
   claim every _, conversion in @by_piece {
     (conversion.finished_ms is not none) == conversion.job.is_done()
   }
@@ -28,7 +36,7 @@ pub type Conversions { pub readonly by_piece: Map<Piece, Conversion> }
     }
   }
 
-pub fn Conversions.new() -> Conversions { Conversions { by_piece: Map() } }
+pub fn Conversions.new() -> Conversions { Conversions { by_piece: Map(), run_ends: SortedSet() } }
 
 // Returns the stage that the piece's conversion is at, after starting one if there's none yet.
 // Returns none if the piece is on the disk.
@@ -53,7 +61,7 @@ pub fn Conversions.need(edit self, piece: Piece, film: Film, now: Millis) -> Sta
   @by_piece.get(piece)?.job.stage()
 }
 
-// Does the same for the first of the `count` segments after a piece that isn't on the disk yet.
+// Given a piece that's on the disk, does the same for the first of the next `count` that isn't.
 pub fn Conversions.need_ahead(
   edit self,
   piece: Piece,
@@ -67,14 +75,11 @@ pub fn Conversions.need_ahead(
 
   if film.encodings[piece.encoding].source is none { return none }
 
-  for segment in piece.segment + 1..min(piece.segment + 1 + count, film.segment_count) {
-    invariant every resource: Resource { @used(resource) == (old self).used(resource) }
+  end = @run_ends.iter().greater_than(piece).next() else panic("the piece is in a run")
+  if end.segment > piece.segment + count or end.segment >= film.segment_count { return none }
 
-    next = Piece { ..piece, segment }
-    if @need(next, film, now) is some(stage) { return (next, stage) }
-  }
-
-  none
+  next = Piece { ..piece, segment: end.segment }
+  (next, try @need(next, film, now))
 }
 
 pub fn Conversions.advance(edit self, piece: Piece, share: Share, now: Millis, ms: Length) {
@@ -94,7 +99,12 @@ pub fn Conversions.advance(edit self, piece: Piece, share: Share, now: Millis, m
   edit conversion = @by_piece.get(piece) else panic("only a conversion that was needed runs")
   conversion.job.advance(share, ms)
   conversion.ran_until_ms = now + ms
-  if conversion.job.is_done() { conversion.finished_ms = now + ms }
+  if not conversion.job.is_done() { return }
+
+  conversion.finished_ms = now + ms
+  next = Piece { ..piece, segment: piece.segment + 1 }
+  _ = @run_ends.remove(piece)
+  if @by_piece.get(next)?.finished_ms is none { _ = @run_ends.add(next) }
 }
 
 // The rest of this file defines the terms that its claims use.

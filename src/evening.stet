@@ -245,10 +245,10 @@ fn Evening.plan(edit self) -> Plan {
       plan.await_conversion(piece, stage)
     } else {
       plan.await_download(download.job.stage() else panic("a download that's done has arrived"))
-      if @conversions.need_ahead(piece, @server.convert_ahead, player.film, @now)
-          is some((next, stage)) {
-        _ = plan.add_conversion(next, stage)
-      }
+      prove every i in 0..=at { serves(plan, plan.awaited[i], @players[i], @conversions) }
+      ahead = @conversions.need_ahead(piece, @server.convert_ahead, player.film, @now)
+      prove every i in 0..=at { serves(plan, plan.awaited[i], @players[i], @conversions) }
+      if ahead is some((next, stage)) { _ = plan.add_conversion(next, stage) }
     }
   }
 
