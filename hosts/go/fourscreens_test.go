@@ -114,3 +114,13 @@ func TestCallsAtTheSameTimeDontMix(t *testing.T) {
 	}
 	calls.Wait()
 }
+
+// "é" and "è" in Latin-1.
+func TestCodecsThatArentUTF8AreNotConfused(t *testing.T) {
+	scenario := smallNight(Action{0, Play})
+	scenario.Titles[0].Formats[1].Codec = "\xe9"
+	scenario.Viewers[0].Device.Codecs = []string{"\xe8"}
+	if report, err := Run(scenario); err == nil {
+		t.Errorf("a format that can't be played was requested: %+v", report.Viewers[0].Requests)
+	}
+}
