@@ -3,6 +3,7 @@ package fourscreens
 import (
 	"encoding/json"
 	"errors"
+	"fmt"
 	"reflect"
 	"sync"
 	"testing"
@@ -122,5 +123,50 @@ func TestCodecsThatArentUTF8AreNotConfused(t *testing.T) {
 	scenario.Viewers[0].Device.Codecs = []string{"\xe8"}
 	if report, err := Run(scenario); err == nil {
 		t.Errorf("a format that can't be played was requested: %+v", report.Viewers[0].Requests)
+	}
+}
+
+// Returns a pointer to each string in value that a caller can set.
+func stringsIn(value reflect.Value) (found []*string) {
+	switch value.Kind() {
+	case reflect.String:
+		if value.CanSet() {
+			found = append(found, value.Addr().Interface().(*string))
+		}
+	case reflect.Pointer:
+		found = stringsIn(value.Elem())
+	case reflect.Slice:
+		for i := range value.Len() {
+			found = append(found, stringsIn(value.Index(i))...)
+		}
+	case reflect.Struct:
+		for i := range value.NumField() {
+			found = append(found, stringsIn(value.Field(i))...)
+		}
+	}
+	return found
+}
+
+func TestTextArrivesUnchangedOrIsRefused(t *testing.T) {
+	for _, suffix := range []string{"\x00", "\ufffd", `\ufffd`, `<"&>`, "\u2028", "🎬"} {
+		scenario := smallNight(Action{0, Play})
+		for _, text := range stringsIn(reflect.ValueOf(&scenario)) {
+			*text += suffix
+		}
+		report := mustRun(t, scenario)
+		expectEqual(t, report.Viewers[0].Name, "Zoë"+suffix)
+		expectEqual(t, report.Conversions[0].Title, "film"+suffix)
+		expectEqual(t, report.Conversions[0].Format, "hd"+suffix)
+	}
+
+	scenario := smallNight(Action{0, Play})
+	for _, text := range stringsIn(reflect.ValueOf(&scenario)) {
+		valid := *text
+		for _, suffix := range []string{"\xe9", "\xed\xa0\x80", "\xf0\x9f"} {
+			*text = valid + suffix
+			_, err := Run(scenario)
+			expectEqual[error](t, err, &Refusal{fmt.Sprintf("%q isn't valid UTF-8", *text)})
+		}
+		*text = valid
 	}
 }
