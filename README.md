@@ -61,7 +61,7 @@ stall at 7060 for 2120 ms: upload
 ```
 [scenario.go](hosts/go/scenario.go) describes every setting, and [report.go](hosts/go/report.go) every result, including the requests and showings that a graph needs. [NOTES.md](NOTES.md) has the rules that the server and the players follow.
 
-A scenario that makes no sense is refused with the reason, as when a viewer can't play any format of their title. So that totals fit in 64 bits, times go up to 10^9 ms (11 days), sizes and speeds up to 10^12 bytes, and conversion power up to 10^9. Four viewers of a film take under a tenth of a second. The time grows with the square of the number of viewers, and 50 who watch for three hours take several seconds.
+A scenario that makes no sense is refused with the reason, as when a viewer can't play any format of their title, or a name isn't UTF-8. So that totals fit in 64 bits, times go up to 10^9 ms (11 days), sizes and speeds up to 10^12 bytes, and conversion power up to 10^9. Four viewers of a film take under a tenth of a second. The time grows with the square of the number of viewers, and 50 who watch for three hours take several seconds.
 
 ## What's proved
 These hold for every scenario. [rules.stet](src/rules.stet) states those that can be read from a scenario and its report, and `run` claims them. The rest are claims on the players, the conversions and the server's plan.

@@ -13,7 +13,9 @@ import (
 	_ "embed"
 	"encoding/json"
 	"fmt"
+	"reflect"
 	"runtime"
+	"unicode/utf8"
 	"unsafe"
 )
 
@@ -30,6 +32,9 @@ func (r *Refusal) Error() string { return r.Message }
 // Run simulates a scenario, and always gives the same report for the same one. If the scenario
 // makes no sense, the error is a *Refusal. Any number of goroutines may call it at once.
 func Run(scenario Scenario) (Report, error) {
+	if err := checkText(reflect.ValueOf(scenario)); err != nil {
+		return Report{}, err
+	}
 	input, err := json.Marshal(scenario)
 	if err != nil {
 		return Report{}, err
@@ -47,6 +52,27 @@ func Run(scenario Scenario) (Report, error) {
 		return Report{}, fmt.Errorf("reading the library's report: %w", err)
 	}
 	return report, nil
+}
+
+// Refuses any string in value that isn't UTF-8, which json.Marshal would silently change.
+func checkText(value reflect.Value) (err error) {
+	switch value.Kind() {
+	case reflect.String:
+		if !utf8.ValidString(value.String()) {
+			return &Refusal{fmt.Sprintf("%q isn't valid UTF-8", value.String())}
+		}
+	case reflect.Pointer:
+		return checkText(value.Elem())
+	case reflect.Slice:
+		for i := 0; i < value.Len() && err == nil; i++ {
+			err = checkText(value.Index(i))
+		}
+	case reflect.Struct:
+		for i := 0; i < value.NumField() && err == nil; i++ {
+			err = checkText(value.Field(i))
+		}
+	}
+	return err
 }
 
 func runJSON(input []byte) ([]byte, error) {

@@ -2,12 +2,14 @@
 package main
 
 import (
+	"bytes"
 	"encoding/json"
 	"errors"
 	"fmt"
 	"io"
 	"os"
 	"strings"
+	"unicode/utf8"
 
 	"fourscreens"
 )
@@ -44,13 +46,15 @@ func run(args []string, out io.Writer) error {
 
 func load(path string) (fourscreens.Scenario, error) {
 	var scenario fourscreens.Scenario
-	file, err := os.Open(path)
+	settings, err := os.ReadFile(path)
 	if err != nil {
 		return scenario, err
 	}
-	defer file.Close()
+	if !utf8.Valid(settings) {
+		return scenario, fmt.Errorf("%s isn't valid UTF-8", path)
+	}
 
-	decoder := json.NewDecoder(file)
+	decoder := json.NewDecoder(bytes.NewReader(settings))
 	decoder.DisallowUnknownFields()
 	if err := decoder.Decode(&scenario); err != nil {
 		return scenario, fmt.Errorf("%s: %w", path, err)
