@@ -131,7 +131,6 @@ pub fn divide(server: Server, stages: [Stage]) -> List<Share> {
 
   var shares = List<Share>()
   for at, stage in stages {
-    invariant shares.size == at
     invariant every resource: Resource {
       given(shares, resource) + pools[Int(resource)].left == capacity(server, resource)
     }

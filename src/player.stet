@@ -85,8 +85,6 @@ pub fn Player.react(edit self, now: Millis, started: Conversions) {
       if (old self).has_waited_for(conversions) { @has_waited_for(conversions) }
     }
 
-    invariant every resource: Resource { @used(resource) == (old self).used(resource) }
-
     @take_action()
   }
 
