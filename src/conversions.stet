@@ -79,7 +79,8 @@ pub fn Conversions.need_ahead(
   if end.segment > piece.segment + count or end.segment >= film.segment_count { return none }
 
   next = Piece { ..piece, segment: end.segment }
-  (next, try @need(next, film, now))
+  stage = @need(next, film, now) else panic("a run ends at a piece that isn't finished")
+  (next, stage)
 }
 
 pub fn Conversions.advance(edit self, piece: Piece, share: Share, now: Millis, ms: Length) {
