@@ -8,6 +8,9 @@
 - **Should a bottleneck be a pause's longest delay, or the best thing to upgrade?** It's the longest
   delay. The two can differ when downloads and conversions crowd the same disk, since faster sending
   then only adds to the crowd. Finding the best upgrade would take a run for each resource.
+- **Should the server convert ahead while a player's buffer is full?** It only does while a download
+  is being read or sent. So `convert_ahead` does little for a viewer at home, and a faster upload can
+  mean more stalls. The alternative is to keep converting for as long as a viewer is watching.
 
 ## What must always hold
 1. A player shows only segments that have fully arrived.

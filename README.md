@@ -25,6 +25,8 @@ Living room (finished): waited 1.634s to start or seek, quality changes: 29
 Grandma (finished): waited 961ms to start or seek, quality changes: 231
 ...
 ```
+If you pass a build on, include hosts/go/lib/fourscreens.licenses.txt, which the release writes.
+
 To try another server, save the settings, edit them, and run that file:
 ```sh
 go run ./cmd/movienight -sample > night.json
@@ -84,6 +86,7 @@ The proofs stop at `run`, which takes and returns Stet values, and they say noth
 - A pause's position and reason, which resource each delay is put down to, how much of it is hidden, `most_jobs`, and ties for the bottleneck.
 - The choice of quality, and the list of quality changes.
 - Adding up the work, and the part of it that's wasted. Only the limit on the total is proved.
+- That a run's time grows in step with the length of a title.
 - The rest of the report, such as outcomes and when conversions start, and the wording of refusals.
 
 Those are tested on examples worked by hand, and on made-up nights. A second simulator goes through each night one millisecond at a time, and has to give the same report in every field. Reading and writing JSON, the Go package and the command have their own tests.
