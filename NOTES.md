@@ -1,16 +1,9 @@
 # Notes
 
 ## Open questions
-- **Is the disk limited in speed or in space?** "Disk and upload speed" is read as two speeds. The
-  disk never fills, so a converted segment is kept for the whole run.
-- **Does every viewer use the upload?** A screen in the same house wouldn't, so a viewer can be
-  marked as at home. Viewers use it unless they're marked. Their own connections have no limit.
-- **Should a bottleneck be a pause's longest delay, or the best thing to upgrade?** It's the longest
-  delay. The two can differ when downloads and conversions crowd the same disk, since faster sending
-  then only adds to the crowd. Finding the best upgrade would take a run for each resource.
-- **Should the server convert ahead while a player's buffer is full?** It only does while a download
-  is being read or sent. So `convert_ahead` does little for a viewer at home, and a faster upload can
-  mean more stalls. The alternative is to keep converting for as long as a viewer is watching.
+- **Does "without rounding" reach as far as the size of an average segment?** It's read as covering
+  the time that the segment takes, and half of `buffer_ms`. The segment itself is the one that the
+  pick goes by, which is rounded down to a whole byte. An exact mean would be under a byte larger.
 
 ## What must always hold
 1. A player shows only segments that have fully arrived.
@@ -20,27 +13,42 @@
 5. The server never does more than its disk, conversion power or upload allows.
 6. Every moment that a viewer spends waiting is in a reported pause, which names its bottleneck.
 7. A download or a conversion is called wasted exactly when nobody saw any of it.
+8. After a player steps down, it requests nothing better than its last format until `settle_ms` have
+   passed.
+9. A viewer who needed no conversion has each pause blamed on its longest delay.
 
 ## Other rules
 **The server**
 - Time passes in whole milliseconds. A job does one stage at a time, and what's left of the
   millisecond in which a stage ends goes unused.
+- The disk is limited in speed, not space, so a converted segment is kept for the whole run.
 - A download reads its segment from the disk, and then uploads it. Nothing is cached in memory.
+- Viewers use the upload unless they're marked as at home. Their own connections have no limit.
 - A conversion reads the source's segment, converts it, and writes the result. Only then does a
   download of it begin.
 - Each resource is divided evenly among the jobs that need it. A remainder takes more than 16 jobs,
   and goes to the earlier viewers.
 - A conversion that nobody needs rests, and picks up where it was if somebody needs it again.
 - With `convert_ahead`, a download that's being read or sent also drives the first unfinished
-  conversion among that many later segments in its format.
+  conversion among that many later segments in its format. So the server doesn't convert ahead for a
+  full buffer, and a faster upload can mean more stalls.
 
 **A player**
 - It has one download at a time, and doesn't abandon one for being slow.
 - Its speed is the bytes of its last three complete downloads, over the time that they took. When
   it judges a stored format, it leaves out time that it spent waiting for conversions.
-- It chooses the best format whose average segment needs at most 80% of that speed. The taller one
-  is better, then the stored one, then the larger one, then the one listed first. If none fits, or
-  nothing has arrived yet, it chooses the smallest.
+- It picks the best format whose average segment needs at most 80% of that speed. The taller one is
+  better, then the stored one, then the larger one, then the one listed first. If none fits, or
+  nothing has arrived yet, the pick is the smallest. It then compares the pick with the format of
+  its last request, whether or not that arrived.
+- It rides out a dip. If the pick is worse, it keeps its last format so long as an average segment
+  of that would arrive with at least half of `buffer_ms` still held. That's the video that it holds
+  now, less the time that such a segment takes at its full speed for that format, without rounding.
+  Otherwise it requests the pick, which is a step down.
+- It waits before stepping up again. Until `settle_ms` have passed since its latest step down was
+  requested, it ignores a better pick and keeps its last format. Another step down restarts the
+  wait, and no button shortens or lengthens it. If it has never stepped down, it steps up at once.
+- `settle_ms` has the same range as `buffer_ms`. Left out, or zero in Go, it's 60,000.
 - Actions are taken by their time, and then in the order given. `hold` does nothing unless the
   player is playing. `stop` keeps the position. A seek neither starts nor stops a player.
 - A seek keeps the buffer from its target on, and the download too if the target is in the buffer
@@ -54,9 +62,19 @@
   if a segment had to wait for a conversion that was already under way, since getting the segment
   before it sooner would only have meant a longer wait. Each is hidden for as long as that conversion
   had been under way, and at most as long as the segment before took to read and send. Nothing is
-  hidden for the first segment after a `play` or a seek, or by a conversion that had been resting
-  since before the last request.
+  hidden for the first segment after a `play` or a seek, or by a conversion that has rested since
+  the player's last request.
+- Conversion's own delay is never hidden, and a viewer who requests only stored formats has no
+  hidden time.
+- A bottleneck isn't advice on what to upgrade. When downloads and conversions crowd the same disk,
+  for example, faster sending only adds to the crowd.
+- There's no "player" bottleneck, so a stall that a very small buffer causes is put down to the
+  server.
 - A tie for the bottleneck goes to the disk, and then to conversion. A conversion's reading and
   writing count as the disk.
 - A segment that was shown in part isn't wasted. One that's still unseen at `until_ms` is.
 - Work that was left unfinished is rounded down, to whole bytes or whole units of conversion.
+
+**movienight**
+- Under each viewer, it counts and times their pauses by bottleneck: starts first, then seeks, then
+  stalls, each in the order disk, conversion, upload. A line whose count is zero is left out.
