@@ -69,6 +69,26 @@ test "sending is blamed if a conversion was nearly done when an earlier viewer l
     == (301, 900, :upload)
 }
 
+test "nothing is hidden by a conversion that has rested since the player's last request" {
+  formats: List<Format> = [
+    stored("4k", 2160, 4000, 2),
+    converted(stored("hd", 1080, 1000, 2), "4k", 150),
+  ]
+
+  // Bo begins the second segment's conversion, and Ann requests the first segment at 100.
+  (stop_ms, stall_ms, conversion_ms, hidden_ms) =
+    each((100, 560, 1440, [0, 0, 0]), (101, 559, 1439, [10, 0, 100]))
+  device = Device { ..tv(), start_ms: 1000 }
+  bo = Viewer { ..viewer("bo", [at(0, :seek(1000)), at(0, :play), at(stop_ms, :stop)]), device }
+  ann = Viewer { ..viewer("ann", [at(100, :play)]), device }
+
+  [stall] = stalls(night(formats, [bo, ann])) else panic("she stalls once")
+  delays = Resource.all.map(resource => stall.delays.at(resource))
+  expect (stall.at_ms, stall.duration_ms) == (2760, stall_ms)
+  expect delays.map(delay => delay.ms) == [20, conversion_ms, 100]
+  expect delays.map(delay => delay.hidden_ms) == hidden_ms
+}
+
 // Every segment is alike, and the `slow` resource needs over a second for each second of video.
 // Another one keeps up, but perhaps only just, and the third is fast.
 fn steady_night(edit rng: Rng, slow: Resource) -> Scenario {
