@@ -21,6 +21,7 @@ Uncle                                  ▂▂▂▂▂▂▂▂▂▂▂▂▂�
 Picture: ▂ under 720, ▄ 720, ▆ 1080, █ 2160. Stalls: D disk, C conversion, U upload.
 
 Living room (finished): waited 1.634s to start or seek, quality changes: 29
+  conversion starts: 1, for 1.634s
   conversion stalls: 205, for 2m25s
 Grandma (finished): waited 961ms to start or seek, quality changes: 231
 ...

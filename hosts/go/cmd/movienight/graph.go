@@ -12,7 +12,10 @@ import (
 
 const columns = 72
 
-var resources = []fs.Resource{fs.Disk, fs.Converter, fs.Upload}
+var (
+	reasons   = []fs.Reason{fs.Starting, fs.Seeking, fs.Stalled}
+	resources = []fs.Resource{fs.Disk, fs.Converter, fs.Upload}
+)
 
 // graph draws two rows for each viewer: the height of the picture, and what was behind any stall.
 func graph(scenario fs.Scenario, report fs.Report) string {
@@ -105,24 +108,32 @@ func (line *timeline) String() string {
 	return out.String()
 }
 
+// A cause is why a viewer had to wait, and what kept them.
+type cause struct {
+	reason     fs.Reason
+	bottleneck fs.Resource
+}
+
 func summary(scenario fs.Scenario, report fs.Report) string {
 	var out strings.Builder
 	for _, viewer := range report.Viewers {
 		var loadingMs int64
-		stalls, stalledMs := map[fs.Resource]int{}, map[fs.Resource]int64{}
+		pauses, pausedMs := map[cause]int{}, map[cause]int64{}
 		for _, pause := range viewer.Pauses {
-			if pause.Reason == fs.Stalled {
-				stalls[pause.Bottleneck]++
-				stalledMs[pause.Bottleneck] += pause.DurationMs
-			} else {
+			key := cause{pause.Reason, pause.Bottleneck}
+			pauses[key]++
+			pausedMs[key] += pause.DurationMs
+			if pause.Reason != fs.Stalled {
 				loadingMs += pause.DurationMs
 			}
 		}
 		fmt.Fprintf(&out, "%s (%s): waited %s to start or seek, quality changes: %d\n",
 			viewer.Name, viewer.Outcome, duration(loadingMs), len(viewer.QualityChanges))
-		for _, resource := range resources {
-			if stalls[resource] > 0 {
-				fmt.Fprintf(&out, "  %s stalls: %d, for %s\n", resource, stalls[resource], duration(stalledMs[resource]))
+		for _, reason := range reasons {
+			for _, resource := range resources {
+				if key := (cause{reason, resource}); pauses[key] > 0 {
+					fmt.Fprintf(&out, "  %s %ss: %d, for %s\n", resource, reason, pauses[key], duration(pausedMs[key]))
+				}
 			}
 		}
 	}

@@ -1,4 +1,4 @@
-// Movienight graphs a night of viewing, and says what was behind its stalls.
+// Movienight graphs a night of viewing, and says what was behind its pauses.
 package main
 
 import (

@@ -86,6 +86,58 @@ func TestTheGraphOfOneStall(t *testing.T) {
 	}
 }
 
+// This is README's night of Ann and Bo, with a seek added.
+func TestTheSummarySaysWhatKeptAStartOrASeekWaiting(t *testing.T) {
+	path := saved(t, `{
+		"server": {"disk_bytes_per_second": 50000000, "upload_bytes_per_second": 1000000, "conversion_power": 100},
+		"titles": [{"name": "Otters", "segment_ms": 4000, "formats": [
+			{"name": "HD", "codec": "h264", "height": 1080, "segment_bytes": [3000000, 3000000]}]}],
+		"viewers": [
+			{"name": "Ann", "title": "Otters", "device": {"codecs": ["h264"], "max_height": 1080},
+				"actions": [{"at_ms": 0, "press": "play"}, {"at_ms": 10000, "press": {"seek": 0}}]},
+			{"name": "Bo", "title": "Otters", "device": {"codecs": ["h264"], "max_height": 1080},
+				"actions": [{"at_ms": 3060, "press": "play"}]}]}`)
+	want := `
+
+Ann (finished): waited 8.3s to start or seek, quality changes: 0
+  upload starts: 1, for 3.06s
+  upload seeks: 1, for 5.24s
+  upload stalls: 1, for 2.12s
+Bo (finished): waited 6.12s to start or seek, quality changes: 0
+  upload starts: 1, for 6.12s
+  upload stalls: 1, for 1.24s
+Wasted: `
+	if got := output(t, path); !strings.Contains(got, want) {
+		t.Errorf("got\n%s\nwant%s", got, want)
+	}
+}
+
+func TestTheSummaryGoesByReasonAndThenByResource(t *testing.T) {
+	ann := fs.ViewerReport{Name: "Ann", Outcome: fs.Finished}
+	for range 2 {
+		for _, resource := range []fs.Resource{fs.Upload, fs.Converter, fs.Disk} {
+			for _, reason := range []fs.Reason{fs.Stalled, fs.Seeking, fs.Starting} {
+				ms := int64(len(ann.Pauses)%9 + 1)
+				ann.Pauses = append(ann.Pauses, fs.Pause{DurationMs: ms, Reason: reason, Bottleneck: resource})
+			}
+		}
+	}
+	want := `Ann (finished): waited 66ms to start or seek, quality changes: 0
+  disk starts: 2, for 18ms
+  conversion starts: 2, for 12ms
+  upload starts: 2, for 6ms
+  disk seeks: 2, for 16ms
+  conversion seeks: 2, for 10ms
+  upload seeks: 2, for 4ms
+  disk stalls: 2, for 14ms
+  conversion stalls: 2, for 8ms
+  upload stalls: 2, for 2ms
+Wasted: `
+	if got := summary(sampleNight(), fs.Report{Viewers: []fs.ViewerReport{ann}}); !strings.HasPrefix(got, want) {
+		t.Errorf("got\n%s\nwant\n%s", got, want)
+	}
+}
+
 func TestBadSettingsAreExplained(t *testing.T) {
 	for settings, message := range map[string]string{
 		`{"sever": {}}`: `unknown field "sever"`,
