@@ -7,7 +7,7 @@ import ./downloads { Download, Service, own_rate }
 import ./jobs { Resource }
 import ./pauses { Pause, Reason, is_paused_at, record_wait }
 import ./playback { Playback }
-import ./quality
+import ./quality { Chooser }
 import ./scenario { Action, Length, Millis, Viewer }
 
 pub type Mode = stopped | playing | on_hold
@@ -25,6 +25,7 @@ pub type Player {
   pub readonly abandoned: List<Download> = [],
   pub readonly playback: Playback,
   pub readonly pauses: List<Pause> = [],
+  chooser: Chooser = Chooser(),
 }
   claim if @download is some(download) { download.segment == @playback.next_segment() }
 
@@ -32,6 +33,7 @@ pub type Player {
   claim if @download is some(download) { download.suits(@viewer, @film) }
   claim every download in @playback.arrived { download.suits(@viewer, @film) }
   claim every download in @abandoned { download.suits(@viewer, @film) }
+  claim @chooser.suits(@film, @viewer.device)
 
   // Nobody has seen a download that hasn't arrived.
   claim if @download is some(download) { not download.was_shown }
@@ -190,7 +192,7 @@ fn Player.ms_until_request(self) -> Int? {
 fn Player.request(edit self, now: Millis, started: Conversions) {
   proved require now == @clock_ms and @download is none
 
-  encoding = quality.choose(@film, @viewer.device, @playback.arrived)
+  encoding = @chooser.choose(@film, @viewer.device, @playback.arrived, @playback.buffered_ms())
   piece = Piece { film: @film_id, encoding, segment: @playback.next_segment() }
   head_start_ms = @head_start_ms(piece, now, started)
   @download = Download(@film, piece.segment, encoding, @viewer.is_at_home, now, head_start_ms)

@@ -12,7 +12,7 @@ fn arrival(bytes: ByteCount) -> Download {
 
 fn chosen(take formats: List<Format>, speeds: [ByteCount]) -> Text {
   checked = check_titles([film(formats)])[0]
-  checked.encodings[choose(checked, tv(), speeds.map(arrival))].name
+  checked.encodings[pick(checked, tv(), speeds.map(arrival))].name
 }
 
 const ladder: List<Format> = [
@@ -45,4 +45,27 @@ test "at one height, a stored format is best, and then the larger one" {
 
 test "a tie goes to the format that's listed first" {
   expect chosen([stored("a", 720, 100), stored("b", 720, 100)], [each(1, 1000)]) == "a"
+}
+
+// A player whose last request was for `last`, and who holds `held_ms` of its 30,000, chooses again.
+fn chosen_after(take formats: List<Format>, last: Size, arrived: [Download], held_ms: Int) -> Text {
+  checked = check_titles([film(formats)])[0]
+  var chooser = Chooser { last }
+  checked.encodings[chooser.choose(checked, tv(), arrived, held_ms)].name
+}
+
+test "a dip is judged at the full speed, and a part of a millisecond counts" {
+  // A segment of 1080p takes 2,000 ms at the first speed, and 2,666 2/3 at the second.
+  (bytes, enough_ms, lower) =
+    each((400, 17_000, "480p"), (300, 17_667, "480p"), (800, 16_000, "720p"))
+  expect chosen_after(ladder, 2, [arrival(bytes)], enough_ms) == "1080p"
+  expect chosen_after(ladder, 2, [arrival(bytes)], enough_ms - 1) == lower
+}
+
+test "time spent waiting for conversions only counts against riding out a converted format" {
+  arrived = [Download { ..arrival(400), converting_ms: 500 }]
+  sd = stored("sd", 480, 100)
+  hd = stored("hd", 1080, 800)
+  expect chosen_after([hd, sd], 0, arrived, 16_000) == "hd"
+  expect chosen_after([converted(hd, "sd", 1), sd], 0, arrived, 16_999) == "sd"
 }

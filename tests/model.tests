@@ -96,19 +96,45 @@ fn average(format: Format) -> Int {
   format.segment_bytes.sum(b => Int(b)) / format.segment_bytes.size
 }
 
+fn best_first(formats: [Format]) -> List<Format> {
+  formats.sorted_by(f => (-f.height, f.recipe is not none, -average(f)))
+}
+
+// Returns the recent downloads' bytes, and the time that counts when `format` is judged.
+fn Screen.speed(self, format: Format, tasks: [Task]) -> (Int, Int) {
+  recent = @arrivals.last_items(3).map(id => tasks[id])
+  bytes = recent.sum(task => Int(task.format.segment_bytes[task.segment]))
+  ms = recent.sum(
+    task => task.spent.size - if format.recipe is none { task.converting_ms } else { 0 }
+  )
+  (bytes, ms)
+}
+
 fn Screen.pick(self, tasks: [Task]) -> Format {
   device = @viewer.device
   options = @title.formats.filter(f => device.codecs.has(f.codec) and f.height <= device.max_height)
-  recent = @arrivals.last_items(3).map(id => tasks[id])
-  bytes = recent.sum(task => Int(task.format.segment_bytes[task.segment]))
-  for format in options.sorted_by(f => (-f.height, f.recipe is not none, -average(f))) {
-    ms = recent.sum(
-      task => task.spent.size - if format.recipe is none { task.converting_ms } else { 0 }
-    )
+  for format in best_first(options) {
+    (bytes, ms) = @speed(format, tasks)
     if bytes > 0 and 5 * average(format) * ms <= 4 * bytes * @title.segment_ms { return format }
   }
 
   options.sorted_by(f => average(f))[0]
+}
+
+fn Screen.is_worse(self, format: Format, other: Format) -> Bool {
+  best_first(@title.formats).filter(f => f == format or f == other)[0] != format
+}
+
+fn Screen.next_format(self, tasks: [Task]) -> Format {
+  pick = @pick(tasks)
+  last = tasks[@requests.last() else return pick].format
+  if @is_worse(pick, last) {
+    (bytes, ms) = @speed(last, tasks)
+    spare_half_ms = 2 * @buffered() - @viewer.device.buffer_ms
+    if spare_half_ms * bytes >= 2 * average(last) * ms { return last }
+  }
+
+  pick
 }
 
 fn Screen.head_start_ms(
@@ -136,7 +162,7 @@ fn Screen.decide(edit self, now: Int, edit tasks: List<Task>, conversions: Conve
   if @buffer.is_empty() { @reason = @reason else :stall }
   if @buffered() >= @viewer.device.start_ms or @next() == @count() { @reason = none }
   if @download is none and @next() < @count() and @buffered() < @viewer.device.buffer_ms {
-    format = @pick(tasks)
+    format = @next_format(tasks)
     needed = byte * format.segment_bytes[@next()]
     var steps: List<Step> = [Step { resource: :disk, needed }]
     if not @viewer.is_at_home { steps.push(Step { resource: :upload, needed }) }
