@@ -9,21 +9,21 @@ cd hosts/go
 go run ./cmd/movienight
 ```
 ```text
-             0s                                                              1h50m33s
-Living room  ▂▄▄▄▄▄▄▂▄▆▆▄▄▂▄▄▂▂▂▂▂▂▂▂▄▂▂▂▂▂▂▂▂▂▂▂▂▂▂▂▂▂▂▂▂▂  ▂▂▂▂▂▂▂▂▆▆▆▄▄▄▆▆▄▄▄▄▆▆
-                                          CCCCCCCCCCCCCC
-Grandma            ▂▂▄▄▄▄▄▄▂▂▂▂▂▂▂▂▂▂▂▂▂▂▂▂▂▂▂▂▂▂▂▂▂▂▂▂▂▂▂▂▂▂▂▂▂▂▂▂▂▂▄▂▄▄▄▄▄▄▄▄▄▄▄▄▄▄
-                   C                       CC
+             0s                                                              1h50m37s
+Living room  ▂▄▄▄▄▄▄▄▄▆▆▆▆▆▆▆▆▂▂▂▂▂▂▂▂▄▂▂▂▂▂▂▂▂▂▂▂▂▂▂▂▂▂▂▄▄  ▄▄▂▂▂▄▄▂▆▆▆▆▆▆▄▄▄▄▆▆▆▆
+                                CCCCC    CCCCCCCCCCCCCC
+Grandma            ▂▂▄▄▄▄▄▄▄▄▄▂▂▂▂▂▂▂▂▂▂▂▂▂▂▂▂▂▂▂▂▂▂▂▂▂▂▂▂▂▄▄▄▂▂▂▂▂▂▂▄▄▄▄▄▄▄▄▄▄▄▄▄▄▄▄
+                   C              CCC        C
 Cousin                       ▂▂▂▂▂▂▂▂▂▂▂▂▂▂▂▂▂▂▂▂▂▂▂▂▂▂▂
-                             CCCCCC      CCCCCCCCCCCCCCC
-Uncle                                  ▂▂▂▂▂▂▂▂▂▂▂▂▂▂▂▂▂▂▂▂▂▂▂▂▂▂▂▂▂▂
-                                       CCCCCCUCCCCCCCCCC
+                             CCCCCCCC    CCCCCCCCCCCCCC
+Uncle                                  ▂▂▂▂▂▂▂▂▂▂▂▂▂▂▂▂▂▂▄▂▂▂▂▂▂▂▂▂▂▂
+                                       CCCCCCCCCCCCCCCC
 Picture: ▂ under 720, ▄ 720, ▆ 1080, █ 2160. Stalls: D disk, C conversion, U upload.
 
-Living room (finished): waited 1.634s to start or seek, quality changes: 29
+Living room (finished): waited 1.634s to start or seek, quality changes: 14
   conversion starts: 1, for 1.634s
-  conversion stalls: 205, for 2m25s
-Grandma (finished): waited 961ms to start or seek, quality changes: 231
+  conversion stalls: 310, for 2m27s
+Grandma (finished): waited 961ms to start or seek, quality changes: 45
 ...
 ```
 If you pass a build on, include hosts/go/lib/fourscreens.licenses.txt, which the release writes.

@@ -25,6 +25,11 @@ test "a bad setting is refused, with its place" {
     (`[1000]`, `[1000, -1]`, `"titles[0].formats[0].segment_bytes[1]": must be 1 to 1000000000000`),
     (
       `"max_height"`,
+      `"settle_ms": -1, "max_height"`,
+      `"viewers[0].device.settle_ms": must be 1 to 1000000000`,
+    ),
+    (
+      `"max_height"`,
       `"bufer_ms": 1, "max_height"`,
       `"viewers[0].device": line 6: bufer_ms isn't allowed here. Did you mean buffer_ms?`,
     ),

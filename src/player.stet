@@ -192,7 +192,7 @@ fn Player.ms_until_request(self) -> Int? {
 fn Player.request(edit self, now: Millis, started: Conversions) {
   proved require now == @clock_ms and @download is none
 
-  encoding = @chooser.choose(@film, @viewer.device, @playback.arrived, @playback.buffered_ms())
+  encoding = @chooser.choose(@film, @viewer.device, @playback.arrived, @playback.buffered_ms(), now)
   piece = Piece { film: @film_id, encoding, segment: @playback.next_segment() }
   head_start_ms = @head_start_ms(piece, now, started)
   @download = Download(@film, piece.segment, encoding, @viewer.is_at_home, now, head_start_ms)

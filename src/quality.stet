@@ -2,7 +2,7 @@
 
 import ./catalog { Encoding, Film, can_play }
 import ./downloads { Download }
-import ./scenario { Device }
+import ./scenario { Device, Millis }
 
 const recent_count = 3   // How many downloads the speed is measured over.
 const safe_percent = 80  // How much of that speed a player counts on.
@@ -10,6 +10,7 @@ const safe_percent = 80  // How much of that speed a player counts on.
 // What a player remembers of its requests, so that it doesn't follow every change in its speed.
 pub type Chooser {
   pub readonly last: Size? = none,  // The format of the last one, whether or not it arrived.
+  stepped_down_ms: Millis? = none,  // When it requested its latest step down.
 }
 
 pub fn Chooser.new() -> Chooser { Chooser {} }
@@ -21,19 +22,25 @@ pub fn Chooser.choose(
   device: Device,
   arrived: [Download],
   held_ms: Int,
+  now: Millis,
 ) -> Size {
   proved require @suits(film, device)
   claim @last == result and @suits(film, device)
 
   picked = pick(film, device, arrived)
   last = @last else picked
-  if is_better(film, last, picked)
-      and can_ride_out(film.encodings[last], device, arrived, held_ms) {
-    return last
+  if is_better(film, picked, last) and @is_settling(device, now) { return last }
+  if is_better(film, last, picked) {
+    if can_ride_out(film.encodings[last], device, arrived, held_ms) { return last }
+    @stepped_down_ms = now
   }
 
   @last = picked
   picked
+}
+
+fn Chooser.is_settling(self, device: Device, now: Millis) -> Bool {
+  @stepped_down_ms is some(since_ms) and now - since_ms < device.settle_ms
 }
 
 // Returns the best format that recent downloads suggest will keep up. If there's none, or nothing

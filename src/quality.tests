@@ -51,7 +51,7 @@ test "a tie goes to the format that's listed first" {
 fn chosen_after(take formats: List<Format>, last: Size, arrived: [Download], held_ms: Int) -> Text {
   checked = check_titles([film(formats)])[0]
   var chooser = Chooser { last }
-  checked.encodings[chooser.choose(checked, tv(), arrived, held_ms)].name
+  checked.encodings[chooser.choose(checked, tv(), arrived, held_ms, 0)].name
 }
 
 test "a dip is judged at the full speed, and a part of a millisecond counts" {
@@ -68,4 +68,26 @@ test "time spent waiting for conversions only counts against riding out a conver
   hd = stored("hd", 1080, 800)
   expect chosen_after([hd, sd], 0, arrived, 16_000) == "hd"
   expect chosen_after([converted(hd, "sd", 1), sd], 0, arrived, 16_999) == "sd"
+}
+
+test "a player that's waiting may step down again, which restarts the wait" {
+  checked = check_titles([film(ladder)])[0]
+  var chooser = Chooser()
+  for (now, speed, name) in [
+    (0, 1, "480p"),
+    (1, 1000, "1080p"),
+    (2, 500, "720p"),
+    (30_000, 1, "480p"),
+    (89_999, 1000, "480p"),
+    (90_000, 1000, "1080p"),
+  ] {
+    expect checked.encodings[chooser.choose(checked, tv(), [arrival(speed)], 0, now)].name == name
+  }
+}
+
+test "falling back to the smallest format is a step up if that one is better" {
+  checked = check_titles([film([stored("lean", 1080, 100), stored("fat", 720, 400)])])[0]
+  var chooser = Chooser { last: 1, stepped_down_ms: 0 }
+  expect chooser.choose(checked, tv(), [arrival(1)], 0, 59_999) == 1
+  expect chooser.choose(checked, tv(), [arrival(1)], 0, 60_000) == 0
 }

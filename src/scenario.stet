@@ -60,6 +60,7 @@ pub data Device {
   max_height: Height,
   buffer_ms: Length = 30_000,  // It downloads while it holds less video than this.
   start_ms: Length = 4_000,    // A pause lasts until it holds this much, or the rest of the title.
+  settle_ms: Length = 60_000,  // After a step down in quality, it waits this long to step up.
 }
 
 pub data Action { at_ms: Millis, press: Button }

@@ -22,7 +22,7 @@ test "every number can be at either end of its range" {
     stored("hd", 1080, bytes),
     converted(stored("sd", 1, 1), "hd", each(1, billion)),
   ]
-  device = Device { ..tv(), buffer_ms: each(1, billion) }
+  device = Device { ..tv(), buffer_ms: each(1, billion), settle_ms: each(1, billion) }
   viewers = List.filled_by(3, i => Viewer { ..viewer("viewer {i}"), device })
   report = run(Scenario { server, titles: [Title { name: "film", segment_ms, formats }], viewers })
   expect report.ended_ms == billion or report.viewers.all(each => each.outcome is :finished)
@@ -57,6 +57,7 @@ test "a busy night with numbers of any size doesn't overflow" (seed: u64) {
   for edit each in scenario.viewers {
     each.device.buffer_ms *= stretch
     each.device.start_ms *= stretch
+    each.device.settle_ms *= stretch
     for edit action in each.actions {
       action.at_ms *= stretch
       if action.press is :seek(to_ms) { action.press = :seek(to_ms * stretch) }

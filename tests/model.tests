@@ -125,13 +125,20 @@ fn Screen.is_worse(self, format: Format, other: Format) -> Bool {
   best_first(@title.formats).filter(f => f == format or f == other)[0] != format
 }
 
-fn Screen.next_format(self, tasks: [Task]) -> Format {
+fn Screen.next_format(self, now: Int, tasks: [Task]) -> Format {
   pick = @pick(tasks)
   last = tasks[@requests.last() else return pick].format
   if @is_worse(pick, last) {
     (bytes, ms) = @speed(last, tasks)
     spare_half_ms = 2 * @buffered() - @viewer.device.buffer_ms
     if spare_half_ms * bytes >= 2 * average(last) * ms { return last }
+    return pick
+  }
+
+  for i in 1..@requests.size {
+    request = tasks[@requests[i]]
+    was_step_down = @is_worse(request.format, tasks[@requests[i - 1]].format)
+    if was_step_down and now < request.started_ms + @viewer.device.settle_ms { return last }
   }
 
   pick
@@ -162,7 +169,7 @@ fn Screen.decide(edit self, now: Int, edit tasks: List<Task>, conversions: Conve
   if @buffer.is_empty() { @reason = @reason else :stall }
   if @buffered() >= @viewer.device.start_ms or @next() == @count() { @reason = none }
   if @download is none and @next() < @count() and @buffered() < @viewer.device.buffer_ms {
-    format = @next_format(tasks)
+    format = @next_format(now, tasks)
     needed = byte * format.segment_bytes[@next()]
     var steps: List<Step> = [Step { resource: :disk, needed }]
     if not @viewer.is_at_home { steps.push(Step { resource: :upload, needed }) }

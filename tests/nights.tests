@@ -63,6 +63,7 @@ fn random_viewer(edit rng: Rng, name: Str, title: Title) -> Viewer {
     max_height: playable.height + rng.below(2),
     buffer_ms: start_ms + rng.below(40),
     start_ms,
+    settle_ms: 1 + rng.below([10, 100][rng.below(2)]),
   }
 
   // With a wide step, viewers often press buttons in the same millisecond.

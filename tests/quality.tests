@@ -13,8 +13,11 @@ test "a viewer who is alone moves up after the first segment" {
 
 test "quality drops while a relative watches, and then recovers" {
   bo = viewer("bo", [at(2000, :play), at(6000, :stop)])
-  ann = run(night(formats, [viewer("ann"), bo])).viewers[0]
-  expect ann.quality_changes.map(change => change.to) == ["hd", "sd", "hd"]
+  var scenario = night(formats, [viewer("ann"), bo])
+
+  // The usual wait would outlast the title.
+  scenario.viewers[0].device.settle_ms = 5000
+  expect run(scenario).viewers[0].quality_changes.map(change => change.to) == ["hd", "sd", "hd"]
 }
 
 test "a format that's downloaded and never shown isn't a change" {

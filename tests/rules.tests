@@ -134,6 +134,52 @@ test "a conversion is wasted exactly when nobody saw its segment" (seed: u64) {
   }
 }
 
+// Returns when the viewer requested a worse format than before, and when a better one.
+fn ViewerReport.steps(self, title: Title) -> (List<Int>, List<Int>) {
+  best_first = title.formats
+    .sorted_by(
+      f => (
+        -f.height,
+        f.recipe is not none,
+        -(f.segment_bytes.sum(b => Int(b)) / f.segment_bytes.size),
+      )
+    )
+    .map(format => format.name)
+  places = @requests.map(request => best_first.find(request.format) else panic("no such format"))
+
+  var downs = List<Int>(), ups = List<Int>()
+  for i in 1..places.size {
+    if places[i] > places[i - 1] { downs.push(@requests[i].at_ms) }
+    if places[i] < places[i - 1] { ups.push(@requests[i].at_ms) }
+  }
+
+  (downs, ups)
+}
+
+test "after a step down, there's no step up until settle_ms have passed" (seed: u64) {
+  scenario = random_night(seed)
+  for i, seen in run(scenario).viewers {
+    viewer = scenario.viewers[i]
+    (downs, ups) = seen.steps(scenario.title_of(viewer))
+    for down_ms in downs {
+      expect not ups.any(up_ms => down_ms <= up_ms < down_ms + viewer.device.settle_ms)
+    }
+  }
+}
+
+test "the made-up nights have players that step down and then up again" {
+  var count = 0
+  for seed in 0..100 {
+    scenario = random_night(u64(seed))
+    for i, seen in run(scenario).viewers {
+      (downs, ups) = seen.steps(scenario.title_of(scenario.viewers[i]))
+      if downs.any(down_ms => ups.any(up_ms => up_ms > down_ms)) { count += 1 }
+    }
+  }
+
+  expect count >= 10
+}
+
 fn ViewerReport.changes_format_across_a_seek(self) -> Bool {
   any i in 1..@showings.size {
     @showings[i].format != @showings[i - 1].format

@@ -36,17 +36,31 @@ test "a player rides out a short dip" {
 }
 
 test "a player steps down once a segment would leave it with less than half of its buffer" {
-  expect switches(dip_night())[0] == (69, "sd", 62_921) and not has_a_stall(dip_night())
+  expect switches(dip_night()) == [(69, "sd", 62_921), (133, "hd", 123_102)]
+  expect not has_a_stall(dip_night())
 }
 
 test "exactly half of the buffer is enough" {
   var scenario = dip_night()
   scenario.viewers[0].device.buffer_ms = 10_042
-  expect switches(scenario)[0] == (70, "sd", 64_080)
+  expect switches(scenario) == [(70, "sd", 64_080), (135, "hd", 125_060)]
 }
 
 test "a seek that empties the buffer leaves nothing to ride out a dip with" {
   var scenario = dip_night()
   scenario.viewers[0].actions.push(at(45_000, :seek(70_000)))
-  expect switches(scenario)[0] == (70, "sd", 45_000)
+  expect switches(scenario) == [(70, "sd", 45_000), (140, "hd", 105_202)]
+}
+
+test "a player steps up with its first request once settle_ms have passed" {
+  (settle_ms, up_ms) = each((1, 71_102), (60_181, 123_102), (60_182, 124_102))
+  var scenario = dip_night()
+  scenario.viewers[0].device.settle_ms = settle_ms
+  expect switches(scenario).map(each => (each.1, each.2)) == [("sd", 62_921), ("hd", up_ms)]
+}
+
+test "stopping and starting again doesn't change the wait" {
+  var scenario = dip_night()
+  scenario.viewers[0].actions += [at(80_000, :stop), at(81_000, :seek(0)), at(81_000, :play)]
+  expect switches(scenario) == [(69, "sd", 62_921), (52, "hd", 123_102)]
 }

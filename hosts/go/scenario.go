@@ -61,6 +61,8 @@ type Device struct {
 	BufferMs int64 `json:"buffer_ms,omitempty"`
 	// A pause lasts until it holds this much, or the rest of the title. Zero means 4,000.
 	StartMs int64 `json:"start_ms,omitempty"`
+	// After a step down in quality, it waits this long to step up. Zero means 60,000.
+	SettleMs int64 `json:"settle_ms,omitempty"`
 }
 
 type Action struct {

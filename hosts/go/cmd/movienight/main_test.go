@@ -4,6 +4,7 @@ import (
 	"fmt"
 	"os"
 	"path/filepath"
+	"slices"
 	"strings"
 	"testing"
 
@@ -55,6 +56,34 @@ func TestTheBottleneckIsWhatNeedsUpgrading(t *testing.T) {
 		if stalls := stallsInTheLivingRoom(t, scenario); len(stalls) != 0 {
 			t.Errorf("%d viewers on %+v: %v", len(scenario.Viewers), scenario.Server, stalls)
 		}
+	}
+}
+
+func qualityChanges(t *testing.T, settleMs int64) (counts []int) {
+	t.Helper()
+	scenario := sampleNight()
+	for i := range scenario.Viewers {
+		scenario.Viewers[i].Device.SettleMs = settleMs
+	}
+	report, err := fs.Run(scenario)
+	if err != nil {
+		t.Fatal(err)
+	}
+	for _, viewer := range report.Viewers {
+		counts = append(counts, len(viewer.QualityChanges))
+	}
+	return counts
+}
+
+func TestTheSampleNightsPicturesAreSteady(t *testing.T) {
+	want := []int{14, 45, 2, 2}
+	for _, settleMs := range []int64{0, minute} {
+		if got := qualityChanges(t, settleMs); !slices.Equal(got, want) {
+			t.Errorf("with a SettleMs of %d, got %v, want %v", settleMs, got, want)
+		}
+	}
+	if got := qualityChanges(t, 1); got[1] <= want[1] {
+		t.Errorf("with no wait, Grandma has only %d changes", got[1])
 	}
 }
 
