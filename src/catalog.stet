@@ -1,6 +1,6 @@
 // Checks a scenario's titles and viewers, and resolves the names that link them.
 
-import ./rules { can_watch, has_source, is_watchable }
+import ./rules { average_bytes, can_watch, has_source, is_watchable }
 import ./scenario { ByteCount, Device, Format, Height, Length, Power, Title, Viewer, max_ms }
 
 // Why a scenario can't be run, in words for whoever wrote it.
@@ -176,6 +176,7 @@ spec fn Encoding.is_from(self, format: Format, title: Title) -> Bool {
     and @codec == format.codec
     and @height == format.height
     and @segment_bytes == format.segment_bytes
+    and @average_bytes == average_bytes(format)
     and follows_recipe(@source, format, title)
 }
 

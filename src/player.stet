@@ -7,7 +7,7 @@ import ./downloads { Download, Service, own_rate }
 import ./jobs { Resource }
 import ./pauses { Pause, Reason, is_paused_at, record_wait }
 import ./playback { Playback }
-import ./quality { Chooser }
+import ./quality { Choice, Chooser, choice_of }
 import ./scenario { Action, Length, Millis, Viewer }
 
 pub type Mode = stopped | playing | on_hold
@@ -25,7 +25,7 @@ pub type Player {
   pub readonly abandoned: List<Download> = [],
   pub readonly playback: Playback,
   pub readonly pauses: List<Pause> = [],
-  chooser: Chooser = Chooser(),
+  pub readonly chooser: Chooser = Chooser(),
 }
   claim if @download is some(download) { download.segment == @playback.next_segment() }
 
@@ -33,7 +33,21 @@ pub type Player {
   claim if @download is some(download) { download.suits(@viewer, @film) }
   claim every download in @playback.arrived { download.suits(@viewer, @film) }
   claim every download in @abandoned { download.suits(@viewer, @film) }
-  claim @chooser.suits(@film, @viewer.device)
+
+  // Its downloads are just what its chooser chose, and it requests at most one in a millisecond.
+  claim @chooser.is_steady(@film, @viewer.device)
+  claim every choice: Choice {
+    @times_requested(choice) == @chooser.history.count(each => each == choice)
+  }
+  claim every j, later in @chooser.history {
+    every earlier in @chooser.history[..j] { earlier.at_ms < later.at_ms }
+  }
+  claim every choice in @chooser.history {
+    choice.at_ms < @clock_ms
+      or (choice.at_ms == @clock_ms
+        and @download is not none
+        and @has_no_action_before(@clock_ms + 1))
+  }
 
   // Nobody has seen a download that hasn't arrived.
   claim if @download is some(download) { not download.was_shown }
@@ -190,12 +204,13 @@ fn Player.ms_until_request(self) -> Int? {
 }
 
 fn Player.request(edit self, now: Millis, started: Conversions) {
-  proved require now == @clock_ms and @download is none
+  proved require now == @clock_ms and @download is none and @has_no_action_before(now + 1)
 
   encoding = @chooser.choose(@film, @viewer.device, @playback.arrived, @playback.buffered_ms(), now)
   piece = Piece { film: @film_id, encoding, segment: @playback.next_segment() }
   head_start_ms = @head_start_ms(piece, now, started)
   @download = Download(@film, piece.segment, encoding, @viewer.is_at_home, now, head_start_ms)
+  @chooser.record_request(encoding, @film, now)
 }
 
 // Returns how long ago the piece's conversion began, up to the time that it took to read and send
@@ -241,6 +256,14 @@ fn abandon(edit current: Download?, edit abandoned: List<Download>) {
 
 // Returns every download that the player has requested, in the order of the requests.
 pub fn Player.downloads(self) -> List<Download> {
+  claim every choice: Choice {
+    result.count(download => choice_of(download) == choice) == @times_requested(choice)
+  }
+
+  claim every j, later in result {
+    every earlier in result[..j] { earlier.requested_ms <= later.requested_ms }
+  }
+
   claim every download in result { download.suits(@viewer, @film) }
   claim every download in @playback.arrived { result.has(download) }
   claim every download in result { not download.was_shown or @playback.arrived.has(download) }
@@ -264,6 +287,12 @@ pub fn Player.downloads(self) -> List<Download> {
 
 pub spec fn Player.is_same_viewing_as(self, other: Player) -> Bool {
   @viewer == other.viewer and @film_id == other.film_id and @film == other.film
+}
+
+pub spec fn Player.times_requested(self, choice: Choice) -> Int {
+  @playback.arrived.count(download => choice_of(download) == choice)
+    + @abandoned.count(download => choice_of(download) == choice)
+    + if @download is some(download) and choice_of(download) == choice { 1 } else { 0 }
 }
 
 // Returns how much of a resource all of its downloads have had.

@@ -9,34 +9,48 @@ const safe_percent = 80  // How much of that speed a player counts on.
 
 // What a player remembers of its requests, so that it doesn't follow every change in its speed.
 pub type Chooser {
-  pub readonly last: Size? = none,  // The format of the last one, whether or not it arrived.
+  last: Size? = none,               // The format of the last one, whether or not it arrived.
   stepped_down_ms: Millis? = none,  // When it requested its latest step down.
+  pub readonly history: ProofOnly<List<Choice>> = proof_only([]),
 }
 
 pub fn Chooser.new() -> Chooser { Chooser {} }
 
 // Returns the format to request now, for a player that holds `held_ms` of video.
 pub fn Chooser.choose(
-  edit self,
+  self,
   film: Film,
   device: Device,
   arrived: [Download],
   held_ms: Int,
   now: Millis,
 ) -> Size {
-  proved require @suits(film, device)
-  claim @last == result and @suits(film, device)
+  proved require @is_steady(film, device)
+  claim @allows(result, film, device, now)
 
   picked = pick(film, device, arrived)
-  last = @last else picked
+  last = @last else return picked
   if is_better(film, picked, last) and @is_settling(device, now) { return last }
-  if is_better(film, last, picked) {
-    if can_ride_out(film.encodings[last], device, arrived, held_ms) { return last }
-    @stepped_down_ms = now
+  if is_better(film, last, picked)
+      and can_ride_out(film.encodings[last], device, arrived, held_ms) {
+    return last
   }
 
-  @last = picked
   picked
+}
+
+pub fn Chooser.record_request(edit self, encoding: Size, film: Film, now: Millis) {
+  proved require every choice in @history { choice.at_ms <= now }
+  claim @history == old @history + [Choice { at_ms: now, encoding }]
+  claim every device: Device {
+    if (old self).is_steady(film, device) and (old self).allows(encoding, film, device, now) {
+      @is_steady(film, device)
+    }
+  }
+
+  if @last is some(last) and is_better(film, last, encoding) { @stepped_down_ms = now }
+  @last = encoding
+  @history = proof_only(@history + [Choice { at_ms: now, encoding }])
 }
 
 fn Chooser.is_settling(self, device: Device, now: Millis) -> Bool {
@@ -57,7 +71,11 @@ fn pick(film: Film, device: Device, arrived: [Download]) -> Size {
     else panic("a viewer who can't play any format is refused")
 }
 
-fn is_better(film: Film, one: Size, other: Size) -> Bool { rank(film, one) > rank(film, other) }
+fn is_better(film: Film, one: Size, other: Size) -> Bool {
+  claim result == outranks(film, one, other)
+
+  rank(film, one) > rank(film, other)
+}
 
 // At the same height, a stored format beats a conversion, which can only have lost detail.
 fn rank(film: Film, i: Size) -> (Int, Bool, Int, Int) {
@@ -95,8 +113,49 @@ fn recent_speed(encoding: Encoding, arrived: [Download]) -> Speed? {
 
 // The rest of this file defines the terms that its claims use.
 
-// Says that the device can play the format that it would keep.
-pub spec fn Chooser.suits(self, film: Film, device: Device) -> Bool {
-  last = @last else return true
-  last < film.encodings.size and can_play(device, film.encodings[last])
+// A request's time and format.
+pub data Choice { at_ms: Millis, encoding: Size }
+
+pub spec fn choice_of(download: Download) -> Choice {
+  Choice { at_ms: download.requested_ms, encoding: download.encoding }
+}
+
+// Says that it has only chosen what the device can play, that it remembers its choices rightly, and
+// that it has always waited to step up.
+pub spec fn Chooser.is_steady(self, film: Film, device: Device) -> Bool {
+  (every choice in @history {
+    choice.encoding < film.encodings.size and can_play(device, film.encodings[choice.encoding])
+  })
+    and @last == @history.last()?.encoding
+    and (every down in 1..@history.size {
+      if outranks(film, @history[down - 1].encoding, @history[down].encoding) {
+        @stepped_down_ms is some(ms) and @history[down].at_ms <= ms
+      }
+    })
+    and waits_to_step_up(@history, film, device.settle_ms)
+}
+
+pub spec fn Chooser.allows(self, encoding: Size, film: Film, device: Device, now: Millis) -> Bool {
+  encoding < film.encodings.size
+    and can_play(device, film.encodings[encoding])
+    and not (@last is some(last) and outranks(film, encoding, last) and @is_settling(device, now))
+}
+
+pub spec fn waits_to_step_up(choices: [Choice], film: Film, settle_ms: Int) -> Bool {
+  every up in 1..choices.size {
+    every down in 1..up {
+      if outranks(film, choices[down - 1].encoding, choices[down].encoding)
+          and outranks(film, choices[up].encoding, choices[up - 1].encoding) {
+        choices[up].at_ms >= choices[down].at_ms + settle_ms
+      }
+    }
+  }
+}
+
+pub spec fn outranks(film: Film, one: Size, other: Size) -> Bool {
+  opaque
+  a = film.encodings.get(one) else return false
+  b = film.encodings.get(other) else return false
+  (a.height, a.source is none, a.average_bytes, other)
+    > (b.height, b.source is none, b.average_bytes, one)
 }

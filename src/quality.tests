@@ -50,8 +50,7 @@ test "a tie goes to the format that's listed first" {
 // A player whose last request was for `last`, and who holds `held_ms` of its 30,000, chooses again.
 fn chosen_after(take formats: List<Format>, last: Size, arrived: [Download], held_ms: Int) -> Text {
   checked = check_titles([film(formats)])[0]
-  var chooser = Chooser { last }
-  checked.encodings[chooser.choose(checked, tv(), arrived, held_ms, 0)].name
+  checked.encodings[Chooser { last }.choose(checked, tv(), arrived, held_ms, 0)].name
 }
 
 test "a dip is judged at the full speed, and a part of a millisecond counts" {
@@ -81,13 +80,15 @@ test "a player that's waiting may step down again, which restarts the wait" {
     (89_999, 1000, "480p"),
     (90_000, 1000, "1080p"),
   ] {
-    expect checked.encodings[chooser.choose(checked, tv(), [arrival(speed)], 0, now)].name == name
+    chosen_now = chooser.choose(checked, tv(), [arrival(speed)], 0, now)
+    expect checked.encodings[chosen_now].name == name
+    chooser.record_request(chosen_now, checked, now)
   }
 }
 
 test "falling back to the smallest format is a step up if that one is better" {
   checked = check_titles([film([stored("lean", 1080, 100), stored("fat", 720, 400)])])[0]
-  var chooser = Chooser { last: 1, stepped_down_ms: 0 }
+  chooser = Chooser { last: 1, stepped_down_ms: 0 }
   expect chooser.choose(checked, tv(), [arrival(1)], 0, 59_999) == 1
   expect chooser.choose(checked, tv(), [arrival(1)], 0, 60_000) == 0
 }

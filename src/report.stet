@@ -3,11 +3,14 @@
 import json { Json }
 
 import ./actions { in_order }
+import ./catalog { Film, has_no_repeats }
 import ./conversions { Conversions, Piece }
+import ./downloads { Download }
 import ./evening { Evening, used_by }
 import ./jobs { Resource }
 import ./pauses { Delays, Reason }
 import ./player { Player }
+import ./quality { Choice, choice_of, outranks }
 import ./rules
 import ./scenario { Title }
 import ./waste { Tally, has_shown, shown_pieces }
@@ -89,6 +92,7 @@ pub fn Report.of(evening: Evening) -> Report {
     )
   } by {
     converted_first(evening, i, viewers[i].requests, listed)
+    waited_to_step_up(player, evening.scenario.titles[player.film_id], viewers[i].requests)
   }
 
   prove every conversion in listed {
@@ -153,7 +157,7 @@ fn viewer_report(player: Player) -> ViewerReport {
   claim result.name == player.viewer.name
   claim rules.name_their_bottlenecks(result.pauses) and rules.marks_only_what_was_shown(result)
   claim result.outcome is not :watching or player.mode is :playing
-  claim are_of(result.showings, player)
+  claim are_of(result.showings, player) and are_chosen_by(result.requests, player)
   claim has_the_pauses_of(result, player)
   claim rules.goes_in_order_except_after_a_seek(in_order(player.viewer), result.showings)
   claim every title: Title {
@@ -219,7 +223,11 @@ fn quality_changes(shown: [Showing]) -> List<QualityChange> {
 }
 
 fn requests(player: Player) -> List<Request> {
-  player.downloads().map(download => Request {
+  claim are_chosen_by(result, player)
+
+  downloads = player.downloads()
+  proof in_the_order_chosen(downloads, player.chooser.history)
+  downloads.map(download => Request {
     at_ms: download.requested_ms,
     duration_ms: download.delays.total_ms(),
     segment: download.segment,

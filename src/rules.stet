@@ -73,6 +73,7 @@ pub spec fn hold_for_viewer(
   opaque
   seen.name == viewer.name
     and requests_only_what_it_can_play(viewer, title, seen.requests)
+    and waits_after_a_step_down(viewer, title, seen.requests)
     and is_converted_before_it_arrives(title, seen.requests, conversions)
     and marks_only_what_was_shown(seen)
     and name_their_bottlenecks(seen.pauses)
@@ -115,6 +116,38 @@ pub spec fn requests_only_what_it_can_play(
       format.name == request.format and is_playable(format, viewer.device)
     }
   }
+}
+
+// Requests are listed in the order that they were made. From one that's worse than the one before
+// it until `settle_ms` have passed, none is better than the one before it.
+pub spec fn waits_after_a_step_down(viewer: Viewer, title: Title, requests: [Request]) -> Bool {
+  (every i in 1..requests.size { requests[i - 1].at_ms < requests[i].at_ms })
+    and every up in 1..requests.size {
+      every down in 1..up {
+        if is_better(title, requests[down - 1].format, requests[down].format)
+            and is_better(title, requests[up].format, requests[up - 1].format) {
+          requests[up].at_ms >= requests[down].at_ms + viewer.device.settle_ms
+        }
+      }
+    }
+}
+
+// The taller format is better, then the stored one, then the larger one, then the one listed first.
+pub spec fn is_better(title: Title, name: Str, other_name: Str) -> Bool {
+  opaque
+  i = title.formats.find_where(format => format.name == name) else return false
+  j = title.formats.find_where(format => format.name == other_name) else return false
+  (one, other) = (title.formats[i], title.formats[j])
+  if one.height != other.height { return one.height > other.height }
+  if (one.recipe is none) != (other.recipe is none) { return one.recipe is none }
+  if average_bytes(one) != average_bytes(other) { return average_bytes(one) > average_bytes(other) }
+  i < j
+}
+
+pub spec fn average_bytes(format: Format) -> Int {
+  opaque
+  if format.segment_bytes.is_empty() { return 0 }
+  format.segment_bytes.sum() / format.segment_bytes.size
 }
 
 pub spec fn shows_only_what_has_arrived(title: Title, seen: ViewerReport) -> Bool {

@@ -84,3 +84,56 @@ spec fn lists(listed: [Conversion], evening: Evening) -> Bool {
     }
   }
 }
+
+spec fn are_chosen_by(requests: [Request], player: Player) -> Bool {
+  requests.size == player.chooser.history.size and every i, request in requests {
+    choice = player.chooser.history[i]
+    request.at_ms == choice.at_ms
+      and player.film.encodings.get(choice.encoding)?.name == request.format
+  }
+}
+
+proof fn in_the_order_chosen(downloads: [Download], history: [Choice]) {
+  require every choice: Choice {
+    downloads.count(download => choice_of(download) == choice)
+      == history.count(each => each == choice)
+  }
+
+  require every j, later in downloads {
+    every earlier in downloads[..j] { earlier.requested_ms <= later.requested_ms }
+  }
+
+  require every j, later in history {
+    every earlier in history[..j] { earlier.at_ms < later.at_ms }
+  }
+
+  claim downloads.map(choice_of) == history
+
+  prove is_permutation(downloads.map(choice_of), history)
+
+  permutation_sorted(downloads.map(choice_of), history, (a, b) => a.at_ms < b.at_ms)
+}
+
+proof fn waited_to_step_up(player: Player, title: Title, requests: [Request]) {
+  require player.film.is_from(title), has_no_repeats(title.formats.map(format => format.name))
+  require are_chosen_by(requests, player)
+  claim rules.waits_after_a_step_down(player.viewer, title, requests)
+
+  history = player.chooser.history
+  prove every i in 1..requests.size {
+    rules.is_better(title, requests[i - 1].format, requests[i].format)
+        == outranks(player.film, history[i - 1].encoding, history[i].encoding)
+      and rules.is_better(title, requests[i].format, requests[i - 1].format)
+        == outranks(player.film, history[i].encoding, history[i - 1].encoding)
+  } by {
+    same_order(player.film, title, history[i - 1].encoding, history[i].encoding)
+    same_order(player.film, title, history[i].encoding, history[i - 1].encoding)
+  }
+}
+
+proof fn same_order(film: Film, title: Title, one: Size, other: Size) {
+  require film.is_from(title), has_no_repeats(title.formats.map(format => format.name))
+  require one < film.encodings.size, other < film.encodings.size
+  claim rules.is_better(title, film.encodings[one].name, film.encodings[other].name)
+    == outranks(film, one, other)
+}
