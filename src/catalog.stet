@@ -161,6 +161,10 @@ fn refuse(take message: Text) -> never { fail Refusal { message } }
 
 // The rest of this file defines the terms that its claims use.
 
+pub spec fn Film.is_converted(self, encoding: Size) -> Bool {
+  encoding < @encodings.size and @encodings[encoding].source is not none
+}
+
 // Says that checking the title lost and changed nothing.
 pub spec fn Film.is_from(self, title: Title) -> Bool {
   @name == title.name

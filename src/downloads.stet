@@ -50,6 +50,12 @@ pub spec fn Download.suits(self, viewer: Viewer, film: Film) -> Bool {
     and (viewer.is_at_home or stages[1].is_transfer(:upload, @bytes))
 }
 
+// Says that it has only waited for a conversion, or had time hidden, if its format needs one.
+pub spec fn Download.hides_fairly(self, film: Film) -> Bool {
+  is_converted = film.is_converted(@encoding)
+  (is_converted or @converting_ms == 0) and @delays.hide_fairly(is_converted)
+}
+
 // Returns when it arrived or was abandoned, or else the present time.
 pub spec fn Download.ended_ms(self) -> Int {
   @requested_ms + @delays.disk.ms + @delays.conversion.ms + @delays.upload.ms
@@ -81,6 +87,13 @@ pub fn Download.advance(edit self, service: Service, ms: Length) {
   }
 
   claim @ended_ms() == (old self).ended_ms() + ms
+  claim service.is_converting or @converting_ms == old @converting_ms
+  claim every resource: Resource {
+    @delays.at(resource).hidden_ms
+      == (old @delays).at(resource).hidden_ms
+        + if resource == service.share.resource { (old self).hidden_ms(service, ms) } else { 0 }
+  }
+
   claim @job.is_same_work_as(old @job) and (not service.is_converting or @job == old @job)
   claim self == Download { ..old self, job: @job, delays: @delays, converting_ms: @converting_ms }
 

@@ -96,6 +96,13 @@ fn Evening.step(edit self, limit_ms: Length) -> Bool {
   }
 
   plan = @plan()
+  prove every piece, _ in @conversions.by_piece { @films[piece.film].is_converted(piece.encoding) }
+  prove every i, player in @players {
+    if player.download is some(download) and plan.awaited[i]?.is_converting == true {
+      player.film.is_converted(download.encoding)
+    }
+  }
+
   shares = divide(@server, plan.stages)
   prove if plan.stages.size > 0 { shares[0].rate > 0 }
   ms: Length = min(@ms_until_event(plan, shares) else return false, limit_ms)

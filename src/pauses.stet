@@ -44,6 +44,12 @@ pub fn Delays.bottleneck(self) -> Resource {
   if @conversion.blamed_ms() >= @upload.blamed_ms() { :conversion } else { :upload }
 }
 
+// Says that conversion's own delay isn't hidden, and that nothing is unless something was
+// converted.
+pub spec fn Delays.hide_fairly(self, is_converted: Bool) -> Bool {
+  @conversion.hidden_ms == 0 and (is_converted or (@disk.hidden_ms == 0 and @upload.hidden_ms == 0))
+}
+
 pub data Pause {
   at_ms: Millis,
   duration_ms: Size = 0,
@@ -78,6 +84,14 @@ pub fn record_wait(
   claim every at_ms: Int {
     is_paused_at(pauses, at_ms)
       == (is_paused_at(old pauses, at_ms) or start.at_ms <= at_ms < start.at_ms + ms)
+  }
+
+  claim every is_converted: Bool {
+    if (every pause in old pauses { pause.delays.hide_fairly(is_converted) })
+        and start.delays.hide_fairly(is_converted)
+        and (hidden_ms == 0 or (is_converted and share.resource is not :conversion)) {
+      every pause in pauses { pause.delays.hide_fairly(is_converted) }
+    }
   }
 
   if not (pauses.last() is some(last) and last.runs_into(start)) { pauses.push(start) }

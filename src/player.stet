@@ -70,6 +70,12 @@ pub type Player {
   claim @viewer.device.start_ms <= @viewer.device.buffer_ms
   claim every pause in @pauses { pause.is_explained() }
 
+  // Only a conversion can hide time, and never its own.
+  claim if @download is some(download) {
+    download.hides_fairly(@film) and @chooser.history.last()?.encoding == download.encoding
+  }
+  claim every pause in @pauses { pause.delays.hide_fairly(@has_needed_a_conversion()) }
+
   // Time only passes in `advance`.
   claim every method except [advance] {
     @clock_ms == old @clock_ms
@@ -295,6 +301,10 @@ pub spec fn Player.times_requested(self, choice: Choice) -> Int {
     + if @download is some(download) and choice_of(download) == choice { 1 } else { 0 }
 }
 
+pub spec fn Player.has_needed_a_conversion(self) -> Bool {
+  any choice in @chooser.history { @film.is_converted(choice.encoding) }
+}
+
 // Returns how much of a resource all of its downloads have had.
 pub spec fn Player.used(self, resource: Resource) -> Int {
   @playback.arrived.sum(download => download.job.used(resource))
@@ -346,7 +356,12 @@ pub spec fn Player.may_get(self, service: Service?, conversions: Conversions) ->
 
 pub spec fn Player.can_use(self, service: Service?) -> Bool {
   download = @download else return true
-  service is some(given) and (given.is_converting or download.job.can_use(given.share))
+  given = service else return false
+  if given.is_converting {
+    @film.is_converted(download.encoding)
+  } else {
+    download.job.can_use(given.share)
+  }
 }
 
 // Says that it isn't kept waiting with no download on its way, which no pause would record.

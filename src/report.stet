@@ -93,6 +93,7 @@ pub fn Report.of(evening: Evening) -> Report {
   } by {
     converted_first(evening, i, viewers[i].requests, listed)
     waited_to_step_up(player, evening.scenario.titles[player.film_id], viewers[i].requests)
+    hid_fairly(player, evening.scenario.titles[player.film_id], viewers[i])
   }
 
   prove every conversion in listed {
@@ -254,6 +255,8 @@ fn showings(player: Player) -> List<Showing> {
 
 spec fn has_the_pauses_of(seen: ViewerReport, player: Player) -> Bool {
   seen.pauses.size == player.pauses.size and every i, pause in seen.pauses {
-    pause.at_ms == player.pauses[i].at_ms and pause.duration_ms == player.pauses[i].duration_ms
+    pause.at_ms == player.pauses[i].at_ms
+      and pause.duration_ms == player.pauses[i].duration_ms
+      and pause.delays == player.pauses[i].delays
   }
 }

@@ -77,6 +77,7 @@ pub spec fn hold_for_viewer(
     and is_converted_before_it_arrives(title, seen.requests, conversions)
     and marks_only_what_was_shown(seen)
     and name_their_bottlenecks(seen.pauses)
+    and hides_time_only_behind_conversions(title, seen)
     and shows_only_what_has_arrived(title, seen)
     and goes_in_order_except_after_a_seek(in_order(viewer), seen.showings)
 }
@@ -211,6 +212,22 @@ pub spec fn name_their_bottlenecks(pauses: [Pause]) -> Bool {
 
     0 < pause.duration_ms <= delays.disk.ms + delays.conversion.ms + delays.upload.ms
       and blamed == max(disk, max(conversion, upload))
+  }
+}
+
+// Conversion's own delay is never hidden. A viewer who requests only stored formats has no hidden
+// time at all, so each of their pauses is blamed on its longest delay.
+pub spec fn hides_time_only_behind_conversions(title: Title, seen: ViewerReport) -> Bool {
+  every pause in seen.pauses {
+    pause.delays.conversion.hidden_ms == 0
+      and ((pause.delays.disk.hidden_ms == 0 and pause.delays.upload.hidden_ms == 0)
+        or has_a_converted_format(title, seen.requests))
+  }
+}
+
+pub spec fn has_a_converted_format(title: Title, requests: [Request]) -> Bool {
+  any request in requests {
+    any format in title.formats { format.name == request.format and format.recipe is not none }
   }
 }
 

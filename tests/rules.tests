@@ -134,6 +134,29 @@ test "a conversion is wasted exactly when nobody saw its segment" (seed: u64) {
   }
 }
 
+test "a viewer who waited for no conversion has each pause blamed on its longest delay" (
+  seed: u64,
+) {
+  scenario = random_night(seed)
+  report = run(scenario)
+  for i, seen in report.viewers {
+    has_waited = seen.requests.any(request => report.conversions.any(each => {
+      each.title == scenario.viewers[i].title
+        and each.format == request.format
+        and each.segment == request.segment
+        and not (each.finished_ms is some(ms) and ms <= request.at_ms)
+    }))
+
+    if has_waited { continue }
+    for pause in seen.pauses {
+      delays = Resource.all.map(resource => pause.delays.at(resource))
+      expect delays.all(
+        delay => delay.hidden_ms == 0 and delay.ms <= pause.delays.at(pause.bottleneck).ms
+      )
+    }
+  }
+}
+
 // Returns when the viewer requested a worse format than before, and when a better one.
 fn ViewerReport.steps(self, title: Title) -> (List<Int>, List<Int>) {
   best_first = title.formats

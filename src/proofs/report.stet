@@ -137,3 +137,18 @@ proof fn same_order(film: Film, title: Title, one: Size, other: Size) {
   claim rules.is_better(title, film.encodings[one].name, film.encodings[other].name)
     == outranks(film, one, other)
 }
+
+proof fn hid_fairly(player: Player, title: Title, seen: ViewerReport) {
+  require player.film.is_from(title)
+  require are_chosen_by(seen.requests, player), has_the_pauses_of(seen, player)
+  claim rules.hides_time_only_behind_conversions(title, seen)
+
+  prove every i, choice in player.chooser.history {
+    if player.film.is_converted(choice.encoding) {
+      rules.has_a_converted_format(title, seen.requests)
+    }
+  } by {
+    prove seen.requests[i].format == title.formats[choice.encoding].name
+    prove title.formats[choice.encoding].recipe is not none
+  }
+}

@@ -139,6 +139,22 @@ Wasted: `
 	if got := output(t, path); !strings.Contains(got, want) {
 		t.Errorf("got\n%s\nwant%s", got, want)
 	}
+
+	scenario, err := load(path)
+	if err != nil {
+		t.Fatal(err)
+	}
+	report, err := fs.Run(scenario)
+	if err != nil {
+		t.Fatal(err)
+	}
+	for _, pause := range slices.Concat(report.Viewers[0].Pauses, report.Viewers[1].Pauses) {
+		for _, delay := range pause.Delays {
+			if delay.HiddenMs != 0 {
+				t.Errorf("nothing is converted, but time is hidden in %+v", pause)
+			}
+		}
+	}
 }
 
 func TestTheSummaryGoesByReasonAndThenByResource(t *testing.T) {
