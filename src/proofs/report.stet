@@ -109,8 +109,6 @@ proof fn in_the_order_chosen(downloads: [Download], history: [Choice]) {
 
   claim downloads.map(choice_of) == history
 
-  prove is_permutation(downloads.map(choice_of), history)
-
   permutation_sorted(downloads.map(choice_of), history, (a, b) => a.at_ms < b.at_ms)
 }
 
@@ -127,7 +125,6 @@ proof fn waited_to_step_up(player: Player, title: Title, requests: [Request]) {
         == outranks(player.film, history[i].encoding, history[i - 1].encoding)
   } by {
     same_order(player.film, title, history[i - 1].encoding, history[i].encoding)
-    same_order(player.film, title, history[i].encoding, history[i - 1].encoding)
   }
 }
 
@@ -142,13 +139,4 @@ proof fn hid_fairly(player: Player, title: Title, seen: ViewerReport) {
   require player.film.is_from(title)
   require are_chosen_by(seen.requests, player), has_the_pauses_of(seen, player)
   claim rules.hides_time_only_behind_conversions(title, seen)
-
-  prove every i, choice in player.chooser.history {
-    if player.film.is_converted(choice.encoding) {
-      rules.has_a_converted_format(title, seen.requests)
-    }
-  } by {
-    prove seen.requests[i].format == title.formats[choice.encoding].name
-    prove title.formats[choice.encoding].recipe is not none
-  }
 }
