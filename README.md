@@ -33,6 +33,9 @@ To try another server, save the settings, edit them, and run that file:
 go run ./cmd/movienight -sample > night.json
 go run ./cmd/movienight night.json
 ```
+Every pause is put down to the server's disk, conversion or upload. A very small `buffer_ms`, such as less than a segment, can cause stalls by itself, and those are put down to the server too.
+
+A player rides out a dip in its speed for as long as it can keep half of its buffer. Once it has stepped down in quality, it waits for its device's `settle_ms` before it steps up. That's a minute unless you set it.
 
 ## Call it from Go
 The module in hosts/go is named `fourscreens`. From another module, point a `replace` at that folder. With `import fs "fourscreens"`:
@@ -71,9 +74,11 @@ These hold for every scenario. [rules.stet](src/rules.stet) states those that ca
 - **Only what has arrived is shown.** Each showing lies within one segment, which had by then been read in full, and sent in full unless the viewer is at home. If the segment needed converting, none of it was read or sent until the whole conversion was done.
 - **A title is shown in order.** The first showing starts at 0, and each later one where the last one ended, unless the viewer pressed seek in between. Then it starts at the target of their last seek. No showing goes on past a seek.
 - **No unplayable format is requested.** Each request names a format of the viewer's title whose codec and height, as you gave them, suit the viewer's device.
+- **A player waits before stepping up again.** After a request for a worse format than the one before it, no request is for a better format than the one before it until `settle_ms` have passed. That counts requests that never arrived, and holds whatever buttons are pressed.
 - **A conversion is shared.** A segment is converted to a format at most once, and that's never dropped, set back or started again. It's one job on the server, and the viewers who are waiting for it have no jobs of their own.
 - **The server is divided evenly, and never overdrawn.** A resource that any job needs is handed out in full. Up to 16 jobs get exactly equal shares of it, however small its number is. Among more, shares differ by at most 1/720,720 of a unit, with the larger ones first. The work that's done never exceeds what the disk, the conversion power and the upload had time for.
 - **No wait goes unreported.** In each millisecond that a player is playing, it either shows video or is in a reported pause, and no other time is in a pause. A pause's delays add up to at least its length, and none is longer than its bottleneck's, once their `hidden_ms` is left out.
+- **Only a conversion hides time.** A pause's conversion delay is never hidden. A viewer who requests only stored formats has no hidden time, so each of their pauses is blamed on its longest delay.
 - **A download or a conversion is marked `was_shown` exactly when someone saw some of it.**
 - **A run ends.** It ends before `until_ms` only if nobody is playing and no action is still to come.
 - **A scenario is refused exactly when it makes no sense,** as `makes_sense` in rules.stet defines that.
@@ -84,8 +89,9 @@ The proofs stop at `run`, which takes and returns Stet values, and they say noth
 - What `play`, `hold` and `stop` do, which seek wins if two are in the same millisecond, and what a seek keeps of the buffer.
 - When a player makes a request, and when it has enough video to end a pause. So it's only tested that a viewer who just presses play sees the whole title.
 - That a job makes full use of its share, the order of the jobs, and which segments are converted ahead.
-- A pause's position and reason, which resource each delay is put down to, how much of it is hidden, `most_jobs`, and ties for the bottleneck.
-- The choice of quality, and the list of quality changes.
+- A pause's position and reason, which resource each delay is put down to, `most_jobs`, and ties for the bottleneck.
+- How much of the disk's and the upload's delays is hidden, for a viewer who requests any converted format.
+- Which format a player picks, when it rides out a dip, that it does step up once its wait is over, and the list of quality changes.
 - Adding up the work, and the part of it that's wasted. Only the limit on the total is proved.
 - That a run's time grows in step with the length of a title.
 - The rest of the report, such as outcomes and when conversions start, and the wording of refusals.
