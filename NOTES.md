@@ -1,9 +1,7 @@
 # Notes
 
 ## Open questions
-- **Does "without rounding" reach as far as the size of an average segment?** It's read as covering
-  the time that the segment takes, and half of `buffer_ms`. The segment itself is the one that the
-  pick goes by, which is rounded down to a whole byte. An exact mean would be under a byte larger.
+None.
 
 ## What must always hold
 1. A player shows only segments that have fully arrived.
@@ -16,6 +14,10 @@
 8. After a player steps down, it requests nothing better than its last format until `settle_ms` have
    passed.
 9. A viewer who needed no conversion has each pause blamed on its longest delay.
+10. A ready segment is never converted during the night, and a viewer who requests only stored or
+    ready segments has no hidden time.
+11. Advice is true: making a remedy's change and running that night gives exactly its score, and
+    less waiting by exactly its saving.
 
 ## Other rules
 **The server**
@@ -32,11 +34,18 @@
 - With `convert_ahead`, a download that's being read or sent also drives the first unfinished
   conversion among that many later segments in its format. So the server doesn't convert ahead for a
   full buffer, and a faster upload can mean more stalls.
+- A recipe's `ready_segments` says how many of the format's first segments were converted before the
+  night. Left out, it's 0. A negative number, or more than the title has, is refused.
+- A ready segment is downloaded like a stored one, and converting ahead treats it as finished.
+  Making it isn't among the report's conversions, work or waste. Its format still ranks as
+  converted, and can't be a source.
 
 **A player**
 - It has one download at a time, and doesn't abandon one for being slow.
 - Its speed is the bytes of its last three complete downloads, over the time that they took. When
-  it judges a stored format, it leaves out time that it spent waiting for conversions.
+  it judges a stored format, or one in which the segment that it's about to request is ready, it
+  leaves out time that it spent waiting for conversions.
+- A format's average segment is rounded down to a whole byte, wherever a player uses it.
 - It picks the best format whose average segment needs at most 80% of that speed. The taller one is
   better, then the stored one, then the larger one, then the one listed first. If none fits, or
   nothing has arrived yet, the pick is the smallest. It then compares the pick with the format of
@@ -64,8 +73,7 @@
   had been under way, and at most as long as the segment before took to read and send. Nothing is
   hidden for the first segment after a `play` or a seek, or by a conversion that has rested since
   the player's last request.
-- Conversion's own delay is never hidden, and a viewer who requests only stored formats has no
-  hidden time.
+- Conversion's own delay is never hidden.
 - A bottleneck isn't advice on what to upgrade. When downloads and conversions crowd the same disk,
   for example, faster sending only adds to the crowd.
 - There's no "player" bottleneck, so a stall that a very small buffer causes is put down to the
@@ -75,6 +83,26 @@
 - A segment that was shown in part isn't wasted. One that's still unseen at `until_ms` is.
 - Work that was left unfinished is rounded down, to whole bytes or whole units of conversion.
 
+**Advice**
+- It refuses exactly what a run refuses.
+- A score is given for the whole night and for each viewer. It has the time spent in pauses of every
+  reason, the number of stalls, and the picture's average height, weighted by time shown and rounded
+  down, or 0 if nothing was shown.
+- Changes are tried one at a time: preparing each format, then raising the disk, the conversion
+  power and the upload, then doing without each viewer. Titles, formats and viewers go in the
+  scenario's order.
+- Preparing a format makes all its segments ready. It's tried if the format has segments left to
+  convert, and some viewer of its title can play it. Its price is those segments' bytes, and the
+  time that the idle server takes to read, convert and write them one after another, each stage
+  rounded up to a whole millisecond. It's skipped if that's over 10^9 ms.
+- A resource is raised to 125%, 150%, 200% and 400%, rounded up, but never past its setting's limit.
+  Only the smallest raise that saves at least nine tenths of what the best one saves is kept.
+- Without a viewer, only the other viewers' waiting counts, before and after.
+- Only remedies that save more than nothing are listed, the largest saving first, and ties in the
+  order tried.
+
 **movienight**
 - Under each viewer, it counts and times their pauses by bottleneck: starts first, then seeks, then
   stalls, each in the order disk, conversion, upload. A line whose count is zero is left out.
+- `-advise` prints the advice alone: the night as it is, and then a line for each remedy, or else
+  "Nothing that was tried helps." Times and megabytes are written as in the summary.
