@@ -24,6 +24,11 @@ test "a bad setting is refused, with its place" {
     ),
     (`[1000]`, `[1000, -1]`, `"titles[0].formats[0].segment_bytes[1]": must be 1 to 1000000000000`),
     (
+      `"codec"`,
+      `"recipe": {"from": "hd", "cost": 1, "ready_segments": -1}, "codec"`,
+      `"titles[0].formats[0].recipe.ready_segments": must be at least 0`,
+    ),
+    (
       `"max_height"`,
       `"settle_ms": -1, "max_height"`,
       `"viewers[0].device.settle_ms": must be 1 to 1000000000`,

@@ -1,7 +1,7 @@
 // Checks a scenario's titles and viewers, and resolves the names that link them.
 
-import ./rules { average_bytes, can_watch, has_source, is_watchable }
-import ./scenario { ByteCount, Device, Format, Height, Length, Power, Title, Viewer, max_ms }
+import ./rules { average_bytes, can_be_made, can_watch, is_watchable }
+import ./scenario { ByteCount, Count, Device, Format, Height, Length, Power, Title, Viewer, max_ms }
 
 // Why a scenario can't be run, in words for whoever wrote it.
 pub data Refusal { message: Text }
@@ -23,7 +23,12 @@ pub data Encoding {
   source: Source?,
 }
 
-pub data Source { encoding: Size, cost: Power }
+pub data Source { encoding: Size, cost: Power, ready_segments: Count }
+
+// A segment needs no converting if its format is stored, or if it was converted before the night.
+pub fn Encoding.needs_converting(self, segment: Int) -> Bool {
+  @source is some(source) and segment >= source.ready_segments
+}
 
 pub fn Film.length_ms(self) -> Int { @segment_count * @segment_ms }
 
@@ -107,14 +112,20 @@ fn check_title(title: Title) -> Film {
 }
 
 fn find_source(title: Title, format: Format) -> Source? {
-  claim succeeds == has_source(format, title)
+  claim succeeds == can_be_made(format, title)
   claim if succeeds { follows_recipe(result, format, title) }
 
   recipe = try format.recipe
   encoding = title.formats.find_where(other => other.name == recipe.from and other.recipe is none)
     else refuse("title \"{title.name}\" has no stored format \"{recipe.from}\" to convert from")
 
-  Source { encoding, cost: recipe.cost }
+  if recipe.ready_segments > format.segment_bytes.size {
+    refuse(
+      "title \"{title.name}\" has more ready_segments of \"{format.name}\" than it has segments"
+    )
+  }
+
+  Source { encoding, cost: recipe.cost, ready_segments: recipe.ready_segments }
 }
 
 fn check_viewer(viewer: Viewer, films: [Film]) -> Size {
@@ -189,6 +200,7 @@ spec fn follows_recipe(source: Source?, format: Format, title: Title) -> Bool {
   recipe = format.recipe else return source is none
   source is some(found)
     and found.cost == recipe.cost
+    and found.ready_segments == recipe.ready_segments
     and found.encoding < title.formats.size
     and title.formats[found.encoding].name == recipe.from
     and title.formats[found.encoding].recipe is none

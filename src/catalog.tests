@@ -6,9 +6,10 @@ fn refusal(titles: [Title], viewers: [Viewer] = []) -> Text {
 }
 
 test "names are resolved to positions" {
-  formats: List<Format> = [converted(stored("sd", 480, 10), "hd", 7), stored("hd", 1080, 50)]
+  formats: List<Format> = [converted(stored("sd", 480, 10), "hd", 7, 3), stored("hd", 1080, 50)]
   films = check_titles([Title { ..film(formats), name: "other" }, film(formats)])
-  expect films[1].encodings.map(each => each.source) == [Source { encoding: 1, cost: 7 }, none]
+  expect films[1].encodings.map(each => each.source)
+    == [Source { encoding: 1, cost: 7, ready_segments: 3 }, none]
   expect films[1].length_ms() == 4000
   expect check_viewers([viewer("ann")], films) == [1]
 }
@@ -34,6 +35,12 @@ test "a conversion starts from a stored format" {
   from = each("sd", "missing")
   expect refusal([film([stored("hd", 1080, 50), converted(stored("sd", 480, 10), from, 1)])])
     == "title \"film\" has no stored format \"{from}\" to convert from"
+}
+
+test "a format can't be a source, even if all of it is ready" {
+  sd = converted(stored("sd", 480, 10), "hd", 1, ready_segments: 4)
+  expect refusal([film([stored("hd", 1080, 50), sd, converted(stored("tiny", 240, 5), "sd", 1)])])
+    == `title "film" has no stored format "sd" to convert from`
 }
 
 test "a viewer who could never watch is refused" {

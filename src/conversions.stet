@@ -48,6 +48,7 @@ pub fn Conversions.need(edit self, piece: Piece, film: Film, now: Millis) -> Sta
 
   target = film.encodings[piece.encoding]
   source = try target.source
+  if not target.needs_converting(piece.segment) { return none }
   if not @by_piece.has(piece) {
     stages: List<Stage> = [
       transfer(:disk, film.encodings[source.encoding].segment_bytes[piece.segment]),
@@ -73,14 +74,20 @@ pub fn Conversions.need_ahead(
   claim every resource: Resource { @used(resource) == (old self).used(resource) }
   claim if result is some((next, stage)) { @by_piece.get(next)?.job.stage() == stage }
 
-  if film.encodings[piece.encoding].source is none { return none }
+  source = try film.encodings[piece.encoding].source
+  next = @first_unfinished(Piece { ..piece, segment: max(piece.segment, source.ready_segments) })
+  if next.segment > piece.segment + count or next.segment >= film.segment_count { return none }
 
-  end = @run_ends.iter().greater_than(piece).next() else panic("the piece is in a run")
-  if end.segment > piece.segment + count or end.segment >= film.segment_count { return none }
-
-  next = Piece { ..piece, segment: end.segment }
   stage = @need(next, film, now) else panic("a run ends at a piece that isn't finished")
   (next, stage)
+}
+
+// Returns the first piece from this one on that hasn't been converted during the night.
+fn Conversions.first_unfinished(self, piece: Piece) -> Piece {
+  if @by_piece.get(piece)?.finished_ms is none { return piece }
+
+  end = @run_ends.iter().greater_than(piece).next() else panic("the piece is in a run")
+  Piece { ..piece, segment: end.segment }
 }
 
 pub fn Conversions.advance(edit self, piece: Piece, share: Share, now: Millis, ms: Length) {
@@ -116,13 +123,13 @@ pub spec fn Conversions.used(self, resource: Resource) -> Int {
 
 pub spec fn Conversions.is_on_disk(self, piece: Piece, film: Film) -> Bool {
   piece.encoding < film.encodings.size
-    and (film.encodings[piece.encoding].source is none
+    and (not film.encodings[piece.encoding].needs_converting(piece.segment)
       or (@by_piece.get(piece) is some(conversion) and conversion.job.is_done()))
 }
 
 pub spec fn Conversions.was_on_disk_before(self, piece: Piece, film: Film, at_ms: Int) -> Bool {
   piece.encoding < film.encodings.size
-    and (film.encodings[piece.encoding].source is none
+    and (not film.encodings[piece.encoding].needs_converting(piece.segment)
       or (@by_piece.get(piece)?.finished_ms is some(ms) and ms < at_ms))
 }
 

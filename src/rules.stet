@@ -21,13 +21,15 @@ pub spec fn is_watchable(title: Title) -> Bool {
   has_no_repeats(title.formats.map(format => format.name))
     and 0 < length_ms(title) <= max_ms
     and every format in title.formats {
-      format.segment_bytes.size == title.formats[0].segment_bytes.size and has_source(format, title)
+      format.segment_bytes.size == title.formats[0].segment_bytes.size
+        and can_be_made(format, title)
     }
 }
 
-pub spec fn has_source(format: Format, title: Title) -> Bool {
+pub spec fn can_be_made(format: Format, title: Title) -> Bool {
   recipe = format.recipe else return true
-  any source in title.formats { source.name == recipe.from and source.recipe is none }
+  recipe.ready_segments <= format.segment_bytes.size
+    and any source in title.formats { source.name == recipe.from and source.recipe is none }
 }
 
 pub spec fn can_watch(viewer: Viewer, title: Title) -> Bool {
@@ -166,6 +168,11 @@ pub spec fn shows_only_what_has_arrived(title: Title, seen: ViewerReport) -> Boo
   }
 }
 
+pub spec fn is_stored_or_ready(format: Format, segment: Int) -> Bool {
+  recipe = format.recipe else return true
+  segment < recipe.ready_segments
+}
+
 pub spec fn is_converted_before_it_arrives(
   title: Title,
   requests: [Request],
@@ -173,7 +180,9 @@ pub spec fn is_converted_before_it_arrives(
 ) -> Bool {
   every request in requests {
     not request.has_arrived
-      or (any format in title.formats { format.name == request.format and format.recipe is none })
+      or (any format in title.formats {
+        format.name == request.format and is_stored_or_ready(format, request.segment)
+      })
       or any conversion in conversions {
         conversion.title == title.name
           and conversion.format == request.format

@@ -1,16 +1,16 @@
 // Small titles and viewers, whose numbers are easy to follow by hand.
 
 import ./scenario {
-  Action, Button, ByteCount, Device, Format, Height, Millis, Power, Recipe, Scenario, Server, Title,
-  Viewer,
+  Action, Button, ByteCount, Count, Device, Format, Height, Millis, Power, Recipe, Scenario, Server,
+  Title, Viewer,
 }
 
 pub fn stored(name: Str, height: Height, bytes: ByteCount, count: Size = 4) -> Format {
   Format { name, codec: "h264", height, segment_bytes: List.filled(count, bytes) }
 }
 
-pub fn converted(format: Format, from: Str, cost: Power) -> Format {
-  Format { ..format, recipe: Recipe { from, cost } }
+pub fn converted(format: Format, from: Str, cost: Power, ready_segments: Count = 0) -> Format {
+  Format { ..format, recipe: Recipe { from, cost, ready_segments } }
 }
 
 // Each segment lasts a second.
@@ -37,3 +37,23 @@ pub fn night(take formats: List<Format>, take viewers: List<Viewer>) -> Scenario
 }
 
 pub fn at(at_ms: Millis, press: Button) -> Action { Action { at_ms, press } }
+
+// Ann can't play the original. A segment of sd takes 1,550 ms to convert, and 110 to read and send.
+pub fn otters(ready_segments: Count = 0, cost: Power = 150) -> Scenario {
+  formats: List<Format> = [
+    stored("4k", 2160, 400_000),
+    converted(stored("sd", 480, 100_000), "4k", cost, ready_segments),
+  ]
+
+  Scenario {
+    server: Server {
+      disk_bytes_per_second: 10_000_000,
+      upload_bytes_per_second: 1_000_000,
+      conversion_power: 100,
+    },
+    titles: [Title { ..film(formats), name: "Otters" }],
+    viewers: [
+      Viewer { ..viewer("Ann"), title: "Otters", device: Device { ..tv(), start_ms: 1000 } },
+    ],
+  }
+}

@@ -13,6 +13,7 @@ pub type Length = Int where 1 <= it <= max_ms
 pub type ByteCount = Int where 1 <= it <= max_bytes
 pub type Power = Int where 1 <= it <= max_power
 pub type Height = Int where it >= 1
+pub type Count = Int where it >= 0
 
 pub data Scenario {
   server: Server,
@@ -45,6 +46,9 @@ pub data Format {
 pub data Recipe {
   from: Text,   // The name of a stored format of the same title.
   cost: Power,  // The power that converts a second of video in a second.
+
+  // How many of the format's first segments were converted before the night.
+  ready_segments: Count = 0,
 }
 
 pub data Viewer {

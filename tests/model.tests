@@ -190,6 +190,7 @@ fn Screen.decide(edit self, now: Int, edit tasks: List<Task>, conversions: Conve
 // Returns the segment's conversion, if it needs one that isn't finished.
 fn Model.unfinished(edit self, title: Title, format: Format, segment: Int, now: Int) -> Int? {
   recipe = try format.recipe
+  if segment < recipe.ready_segments { return none }
   id = copy @conversions.get_or_insert((title.name, format.name, segment), @tasks.size)
   if id == @tasks.size {
     source = title.formats.filter(other => other.name == recipe.from)[0]

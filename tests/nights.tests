@@ -15,16 +15,23 @@ pub fn random_night(seed: u64) -> Scenario {
     convert_ahead: rng.below(3),
   }
 
-  titles = List.filled_by(1 + rng.below(2), i => random_title(edit rng, "title {i}"))
+  var titles = List.filled_by(1 + rng.below(2), i => random_title(edit rng, "title {i}"))
   viewers = List.filled_by(1 + rng.below(4), i => {
     random_viewer(edit rng, "viewer {i}", titles[rng.below(titles.size)])
   })
 
-  Scenario {
-    server,
-    titles,
-    viewers,
-    until_ms: if rng.below(4) == 0 { 1 + rng.below(150) } else { 2000 },
+  until_ms = if rng.below(4) == 0 { 1 + rng.below(150) } else { 2000 }
+  if rng.below(2) == 0 {
+    for edit title in titles { make_some_ready(edit rng, edit title) }
+  }
+
+  Scenario { server, titles, viewers, until_ms }
+}
+
+fn make_some_ready(edit rng: Rng, edit title: Title) {
+  for edit format in title.formats {
+    count = format.segment_bytes.size
+    if edit format.recipe is some(recipe) { recipe.ready_segments = rng.below(count + 1) }
   }
 }
 

@@ -14,6 +14,11 @@ fn Title.format(self, name: Str) -> Format {
   @formats.first_where(format => format.name == name) else panic("no such format")
 }
 
+// Says that the segment wasn't on the disk when the night began.
+fn Format.lacks(self, segment: Int) -> Bool {
+  @recipe is some(recipe) and segment >= recipe.ready_segments
+}
+
 fn Request.is_for(self, showing: Showing) -> Bool {
   @segment == showing.segment and @format == showing.format
 }
@@ -75,11 +80,20 @@ test "a segment is converted once, before anyone gets it" (seed: u64) {
           and each.segment == request.segment
       })
 
-      expect conversions.size == if title.format(request.format).recipe is none { 0 } else { 1 }
+      expect conversions.size
+        == if title.format(request.format).lacks(request.segment) { 1 } else { 0 }
       if request.has_arrived and conversions.first() is some(conversion) {
         expect conversion.finished_ms is some(ms) and ms < request.at_ms + request.duration_ms
       }
     }
+  }
+}
+
+test "a ready segment is never converted, even ahead of a download" (seed: u64) {
+  scenario = random_night(seed)
+  for conversion in run(scenario).conversions {
+    title = scenario.titles.filter(each => each.name == conversion.title)[0]
+    expect title.format(conversion.format).lacks(conversion.segment)
   }
 }
 

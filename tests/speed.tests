@@ -3,20 +3,25 @@
 
 import /fourscreens { run }
 import /src/samples { at, converted, night, stored, viewer }
-import /src/scenario { Action, Format, max_ms }
+import /src/scenario { Action, Count, Format, max_ms }
 
 const segments = 100_000
 
 // Nobody can play the original. Converting a segment takes 60 ms, and fetching it 110.
-fn formats() -> List<Format> {
-  [stored("4k", 2160, 4000, segments), converted(stored("hd", 1080, 1000, segments), "4k", 1)]
+fn formats(ready_segments: Count = 0) -> List<Format> {
+  [
+    stored("4k", 2160, 4000, segments),
+    converted(stored("hd", 1080, 1000, segments), "4k", 1, ready_segments),
+  ]
 }
 
 test "a server can be told to convert the whole of a long title ahead" {
-  var scenario = night(formats(), [viewer("ann")])
+  ready_segments = each(0, segments / 2)
+  var scenario = night(formats(ready_segments), [viewer("ann")])
   scenario.server.convert_ahead = segments
   report = run(scenario)
-  expect report.viewers[0].outcome == :finished and report.conversions.size == segments
+  expect report.viewers[0].outcome == :finished
+  expect report.conversions.size == segments - ready_segments
 }
 
 // Presses a button twice a second, and every fourth one is a seek to another part of the title.

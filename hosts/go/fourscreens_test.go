@@ -15,7 +15,7 @@ func smallNight(actions ...Action) Scenario {
 		Server: Server{DiskBytesPerSecond: 100_000, UploadBytesPerSecond: 10_000, ConversionPower: 100},
 		Titles: []Title{{Name: "film", SegmentMs: 1000, Formats: []Format{
 			{Name: "4k", Codec: "hevc", Height: 2160, SegmentBytes: []int64{4000, 4000}},
-			{Name: "hd", Codec: "h264", Height: 1080, SegmentBytes: []int64{1000, 1000}, Recipe: &Recipe{"4k", 50}},
+			{Name: "hd", Codec: "h264", Height: 1080, SegmentBytes: []int64{1000, 1000}, Recipe: &Recipe{From: "4k", Cost: 50}},
 		}}},
 		Viewers: []Viewer{{
 			Name:    "Zoë",
@@ -73,6 +73,17 @@ func TestOptionalSettingsReachTheLibrary(t *testing.T) {
 	expectEqual(t, len(report.Viewers[0].Requests), 1)
 }
 
+func withReady(segments int64) Scenario {
+	scenario := smallNight(Action{0, Play})
+	scenario.Titles[0].Formats[1].Recipe.ReadySegments = segments
+	return scenario
+}
+
+func TestAReadySegmentIsNotConverted(t *testing.T) {
+	finished := int64(660)
+	expectEqual(t, mustRun(t, withReady(1)).Conversions, []Conversion{{"film", "hd", 1, 110, &finished, true}})
+}
+
 func TestRefusals(t *testing.T) {
 	unsettled := smallNight()
 	unsettled.Viewers[0].Device.SettleMs = -1
@@ -81,6 +92,9 @@ func TestRefusals(t *testing.T) {
 		`viewer "Zoë" seeks to 2001 ms, past the end of "film"`:      smallNight(Action{0, Seek(2001)}),
 		`"viewers[0].actions[0].at_ms": must be 0 to 1000000000`:     smallNight(Action{-1, Play}),
 		`"server.disk_bytes_per_second": must be 1 to 1000000000000`: {},
+
+		`"titles[0].formats[1].recipe.ready_segments": must be at least 0`:  withReady(-1),
+		`title "film" has more ready_segments of "hd" than it has segments`: withReady(3),
 	} {
 		_, err := Run(scenario)
 		var refusal *Refusal

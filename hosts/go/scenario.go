@@ -42,6 +42,8 @@ type Format struct {
 type Recipe struct {
 	From string `json:"from"` // The name of a stored format of the same title.
 	Cost int64  `json:"cost"` // The power that converts a second of video in a second.
+	// How many of the format's first segments were converted before the night.
+	ReadySegments int64 `json:"ready_segments,omitempty"`
 }
 
 // A Viewer does nothing until an action presses Play.
