@@ -212,10 +212,12 @@ fn Player.ms_until_request(self) -> Int? {
 fn Player.request(edit self, now: Millis, started: Conversions) {
   proved require now == @clock_ms and @download is none and @has_no_action_before(now + 1)
 
-  encoding = @chooser.choose(@film, @viewer.device, @playback.arrived, @playback.buffered_ms(), now)
-  piece = Piece { film: @film_id, encoding, segment: @playback.next_segment() }
+  segment = @playback.next_segment()
+  held_ms = @playback.buffered_ms()
+  encoding = @chooser.choose(@film, @viewer.device, segment, @playback.arrived, held_ms, now)
+  piece = Piece { film: @film_id, encoding, segment }
   head_start_ms = @head_start_ms(piece, now, started)
-  @download = Download(@film, piece.segment, encoding, @viewer.is_at_home, now, head_start_ms)
+  @download = Download(@film, segment, encoding, @viewer.is_at_home, now, head_start_ms)
   @chooser.record_request(encoding, @film, now)
 }
 

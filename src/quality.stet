@@ -16,11 +16,12 @@ pub type Chooser {
 
 pub fn Chooser.new() -> Chooser { Chooser {} }
 
-// Returns the format to request now, for a player that holds `held_ms` of video.
+// Returns the format in which to request `segment` now, for a player that holds `held_ms` of video.
 pub fn Chooser.choose(
   self,
   film: Film,
   device: Device,
+  segment: Size,
   arrived: [Download],
   held_ms: Int,
   now: Millis,
@@ -28,11 +29,11 @@ pub fn Chooser.choose(
   proved require @is_steady(film, device)
   claim @allows(result, film, device, now)
 
-  picked = pick(film, device, arrived)
+  picked = pick(film, device, segment, arrived)
   last = @last else return picked
   if is_better(film, picked, last) and @is_settling(device, now) { return last }
   if is_better(film, last, picked)
-      and can_ride_out(film.encodings[last], device, arrived, held_ms) {
+      and can_ride_out(film.encodings[last], device, segment, arrived, held_ms) {
     return last
   }
 
@@ -59,12 +60,12 @@ fn Chooser.is_settling(self, device: Device, now: Millis) -> Bool {
 
 // Returns the best format that recent downloads suggest will keep up. If there's none, or nothing
 // has arrived yet, returns the smallest.
-fn pick(film: Film, device: Device, arrived: [Download]) -> Size {
+fn pick(film: Film, device: Device, segment: Size, arrived: [Download]) -> Size {
   claim result < film.encodings.size and can_play(device, film.encodings[result])
 
   playable =
     List.filled_by(film.encodings.size, i => i).filter(i => can_play(device, film.encodings[i]))
-  safe = playable.filter(i => keeps_up(film, film.encodings[i], arrived))
+  safe = playable.filter(i => keeps_up(film, film.encodings[i], segment, arrived))
 
   safe.max_by(i => rank(film, i))
     else playable.min_by(i => film.encodings[i].average_bytes)
@@ -83,14 +84,20 @@ fn rank(film: Film, i: Size) -> (Int, Bool, Int, Int) {
   (encoding.height, encoding.source is none, encoding.average_bytes, -i)
 }
 
-fn keeps_up(film: Film, encoding: Encoding, arrived: [Download]) -> Bool {
-  Speed { bytes, ms } = recent_speed(encoding, arrived) else return false
+fn keeps_up(film: Film, encoding: Encoding, segment: Size, arrived: [Download]) -> Bool {
+  Speed { bytes, ms } = recent_speed(encoding, segment, arrived) else return false
   i128(encoding.average_bytes) * ms * 100 <= i128(bytes) * film.segment_ms * safe_percent
 }
 
 // Says that an average segment would arrive with at least half of the buffer still held.
-fn can_ride_out(encoding: Encoding, device: Device, arrived: [Download], held_ms: Int) -> Bool {
-  Speed { bytes, ms } = recent_speed(encoding, arrived) else return false
+fn can_ride_out(
+  encoding: Encoding,
+  device: Device,
+  segment: Size,
+  arrived: [Download],
+  held_ms: Int,
+) -> Bool {
+  Speed { bytes, ms } = recent_speed(encoding, segment, arrived) else return false
 
   // The segment takes average_bytes * ms / bytes. Multiplying through leaves nothing to round.
   2 * (i128(held_ms) * bytes - i128(encoding.average_bytes) * ms) >= i128(device.buffer_ms) * bytes
@@ -98,8 +105,9 @@ fn can_ride_out(encoding: Encoding, device: Device, arrived: [Download], held_ms
 
 data Speed { bytes: Int, ms: Int }
 
-// Returns the speed that a format is judged by, or none if nothing has arrived yet.
-fn recent_speed(encoding: Encoding, arrived: [Download]) -> Speed? {
+// Returns the speed that a format is judged by for this segment, or none if nothing has arrived
+// yet.
+fn recent_speed(encoding: Encoding, segment: Size, arrived: [Download]) -> Speed? {
   recent = arrived.last_items(recent_count)
   if recent.is_empty() { return none }
 
@@ -107,7 +115,7 @@ fn recent_speed(encoding: Encoding, arrived: [Download]) -> Speed? {
   var ms = recent.sum(download => download.delays.total_ms())
 
   // Otherwise a slow conversion would keep a player from ever trying a format that needs none.
-  if encoding.source is none { ms -= recent.sum(download => download.converting_ms) }
+  if not encoding.needs_converting(segment) { ms -= recent.sum(download => download.converting_ms) }
   Speed { bytes, ms }
 }
 

@@ -12,7 +12,7 @@ fn arrival(bytes: ByteCount) -> Download {
 
 fn chosen(take formats: List<Format>, speeds: [ByteCount]) -> Text {
   checked = check_titles([film(formats)])[0]
-  checked.encodings[pick(checked, tv(), speeds.map(arrival))].name
+  checked.encodings[pick(checked, tv(), 0, speeds.map(arrival))].name
 }
 
 const ladder: List<Format> = [
@@ -50,7 +50,7 @@ test "a tie goes to the format that's listed first" {
 // A player whose last request was for `last`, and who holds `held_ms` of its 30,000, chooses again.
 fn chosen_after(take formats: List<Format>, last: Size, arrived: [Download], held_ms: Int) -> Text {
   checked = check_titles([film(formats)])[0]
-  checked.encodings[Chooser { last }.choose(checked, tv(), arrived, held_ms, 0)].name
+  checked.encodings[Chooser { last }.choose(checked, tv(), 0, arrived, held_ms, 0)].name
 }
 
 test "a dip is judged at the full speed, and a part of a millisecond counts" {
@@ -69,6 +69,21 @@ test "time spent waiting for conversions only counts against riding out a conver
   expect chosen_after([converted(hd, "sd", 1), sd], 0, arrived, 16_999) == "sd"
 }
 
+test "a format is ridden out like a stored one if the next segment is ready in it" {
+  arrived = [Download { ..arrival(400), converting_ms: 500 }]
+  hd = converted(stored("hd", 1080, 800), "sd", 1, ready_segments: 1)
+  checked = check_titles([film([hd, stored("sd", 480, 100)])])[0]
+  (segment, name) = each((0, "hd"), (1, "sd"))
+  expect checked.encodings[
+    Chooser { last: 0 }.choose(checked, tv(), segment, arrived, 16_000, 0)
+  ].name == name
+}
+
+test "a format that's ready still ranks below a stored one of its height" {
+  rich = converted(stored("rich", 720, 200), "thin", 1, ready_segments: 4)
+  expect chosen([rich, stored("thin", 720, 100)], [1000]) == "thin"
+}
+
 test "a player that's waiting may step down again, which restarts the wait" {
   checked = check_titles([film(ladder)])[0]
   var chooser = Chooser()
@@ -80,7 +95,7 @@ test "a player that's waiting may step down again, which restarts the wait" {
     (89_999, 1000, "480p"),
     (90_000, 1000, "1080p"),
   ] {
-    chosen_now = chooser.choose(checked, tv(), [arrival(speed)], 0, now)
+    chosen_now = chooser.choose(checked, tv(), 0, [arrival(speed)], 0, now)
     expect checked.encodings[chosen_now].name == name
     chooser.record_request(chosen_now, checked, now)
   }
@@ -89,6 +104,6 @@ test "a player that's waiting may step down again, which restarts the wait" {
 test "falling back to the smallest format is a step up if that one is better" {
   checked = check_titles([film([stored("lean", 1080, 100), stored("fat", 720, 400)])])[0]
   chooser = Chooser { last: 1, stepped_down_ms: 0 }
-  expect chooser.choose(checked, tv(), [arrival(1)], 0, 59_999) == 1
-  expect chooser.choose(checked, tv(), [arrival(1)], 0, 60_000) == 0
+  expect chooser.choose(checked, tv(), 0, [arrival(1)], 0, 59_999) == 1
+  expect chooser.choose(checked, tv(), 0, [arrival(1)], 0, 60_000) == 0
 }

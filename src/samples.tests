@@ -57,3 +57,10 @@ pub fn otters(ready_segments: Count = 0, cost: Power = 150) -> Scenario {
     ],
   }
 }
+
+// Adds a format that she can play, whose segments take 3,070 ms to convert.
+pub fn otters_with_hd(ready_segments: Count) -> Scenario {
+  var scenario = otters()
+  scenario.titles[0].formats.push(converted(stored("hd", 1080, 300_000), "4k", 300, ready_segments))
+  scenario
+}

@@ -104,9 +104,9 @@ fn best_first(formats: [Format]) -> List<Format> {
 fn Screen.speed(self, format: Format, tasks: [Task]) -> (Int, Int) {
   recent = @arrivals.last_items(3).map(id => tasks[id])
   bytes = recent.sum(task => Int(task.format.segment_bytes[task.segment]))
-  ms = recent.sum(
-    task => task.spent.size - if format.recipe is none { task.converting_ms } else { 0 }
-  )
+  is_like_stored =
+    format.recipe is none or (format.recipe is some(recipe) and @next() < recipe.ready_segments)
+  ms = recent.sum(task => task.spent.size - if is_like_stored { task.converting_ms } else { 0 })
   (bytes, ms)
 }
 

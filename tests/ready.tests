@@ -4,7 +4,7 @@ import /fourscreens { run }
 import /src/catalog { Refusal }
 import /src/pauses { Reason }
 import /src/report { Report }
-import /src/samples { at, otters }
+import /src/samples { at, otters, otters_with_hd }
 import /src/scenario { Action, Viewer }
 import /src/waste { Tally, Work }
 
@@ -49,6 +49,16 @@ test "nothing is converted if all of a format is ready" {
   scenario.server.convert_ahead = each(0, 1, 9)
   report = run(scenario)
   expect report.conversions == [] and report.first_viewers_pauses() == [(:start, 0, 110)]
+}
+
+test "a player judges a format like a stored one just while the next segment is ready in it" {
+  (ready_segments, formats) = each((0, "sd sd sd sd"), (2, "sd hd sd sd"), (4, "sd hd hd hd"))
+  requests = run(otters_with_hd(ready_segments)).viewers[0].requests
+  expect requests.map(each => each.format).join(" ") == formats
+}
+
+test "a player that has used up the ready segments stalls on the next conversions" {
+  expect run(otters_with_hd(2)).first_viewers_pauses() == [(:start, 0, 1660), (:stall, 4660, 650)]
 }
 
 test "more ready segments than the title has are refused" {
