@@ -2,6 +2,7 @@
 
 import json
 
+import ./src/advice { Advice }
 import ./src/catalog { Refusal }
 import ./src/evening
 import ./src/report { Report }
@@ -16,6 +17,10 @@ pub fn run(scenario: Scenario) -> Report fails Refusal {
 
   Report.of(evening.run(scenario))
 }
+
+// Says which changes to the night would save some of its waiting. It runs the night once for each
+// change that it tries.
+pub fn advise(scenario: Scenario) -> Advice fails Refusal { Advice.of(scenario) }
 
 // Runs a Scenario that's written as JSON, and returns its Report as JSON. An unknown field is
 // refused, since a misspelled setting would otherwise silently take its default.

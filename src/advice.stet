@@ -1,0 +1,27 @@
+// Finds what would shorten a night's waiting, by making one change at a time and running it again.
+
+import /fourscreens { run }
+import ./changes { Change, changed, preparations }
+import ./scenario { Scenario }
+import ./score { Scores }
+
+pub data Advice { scores: Scores, remedies: List<Remedy> }
+
+// A change, the changed night's scores, and how much less waiting that night has.
+pub data Remedy { change: Change, scores: Scores, saved_ms: Int }
+
+pub fn Advice.of(scenario: Scenario) -> Advice {
+  scores = scores_of(scenario)
+  var remedies = preparations(scenario).map(change => try_out(change, scenario, scores))
+
+  remedies.retain(remedy => remedy.saved_ms > 0)
+  remedies.sort_by(remedy => -remedy.saved_ms)
+  Advice { scores, remedies }
+}
+
+fn scores_of(scenario: Scenario) -> Scores { Scores.of(scenario, run(scenario)) }
+
+fn try_out(change: Change, scenario: Scenario, before: Scores) -> Remedy {
+  scores = scores_of(changed(scenario, change))
+  Remedy { change, scores, saved_ms: before.night.waited_ms - scores.night.waited_ms }
+}

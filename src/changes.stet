@@ -1,0 +1,71 @@
+// The changes to a night that advice tries.
+
+import ./catalog { Encoding, Film, can_play, check_titles }
+import ./scenario { ByteCount, Format, Length, Recipe, Scenario, Server, Title, max_ms }
+
+pub type Change = prepare(Preparation)
+
+// Making all of a format's segments ready. The price is for those that weren't ready yet.
+pub data Preparation { title: Text, format: Text, bytes: Int, takes_ms: Length }
+
+pub fn changed(scenario: Scenario, change: Change) -> Scenario {
+  match change {
+    :prepare(preparation) => Scenario {
+      ..scenario,
+      titles: scenario.titles.map(title => prepared(title, preparation)),
+    }
+  }
+}
+
+fn prepared(title: Title, preparation: Preparation) -> Title {
+  if title.name != preparation.title { return title }
+  Title {
+    ..title,
+    formats: title.formats.map(format => if format.name == preparation.format {
+      all_ready(format)
+    } else {
+      format
+    }),
+  }
+}
+
+fn all_ready(format: Format) -> Format {
+  ready_segments = format.segment_bytes.size
+  Format { ..format, recipe: format.recipe.map(recipe => Recipe { ..recipe, ready_segments }) }
+}
+
+// Returns a change for each format that somebody could watch, and that can be prepared.
+pub fn preparations(scenario: Scenario) -> List<Change> {
+  var changes = List<Change>()
+  for film in check_titles(scenario.titles) {
+    for encoding in film.encodings {
+      is_playable = scenario.viewers.any(
+        viewer => viewer.title == film.name and can_play(viewer.device, encoding)
+      )
+      if is_playable and preparation_of(encoding, film, scenario.server) is some(preparation) {
+        changes.push(:prepare(preparation))
+      }
+    }
+  }
+
+  changes
+}
+
+// Returns none if there's nothing left to convert, or if that would outlast the longest run.
+fn preparation_of(encoding: Encoding, film: Film, server: Server) -> Preparation? {
+  source = try encoding.source
+  to_read = film.encodings[source.encoding].segment_bytes[source.ready_segments..]
+  to_write = encoding.segment_bytes[source.ready_segments..]
+  converting_ms = (source.cost * film.segment_ms).ceil_div(server.conversion_power)
+  takes_ms = disk_ms(to_read, server) + to_write.size * converting_ms + disk_ms(to_write, server)
+  if to_write.is_empty() or takes_ms > max_ms { return none }
+
+  // The disk writes these within that time, so their total fits in 64 bits.
+  bytes = to_write.sum(each => Int(each))
+  Preparation { title: film.name, format: encoding.name, bytes, takes_ms: Int(takes_ms) }
+}
+
+// Returns how long an idle disk takes to read or write these, one after another.
+fn disk_ms(segment_bytes: [ByteCount], server: Server) -> i128 {
+  segment_bytes.sum(bytes => i128((1000 * bytes).ceil_div(server.disk_bytes_per_second)))
+}

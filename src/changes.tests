@@ -1,0 +1,48 @@
+import /fourscreens { run }
+import ./samples { converted, night, otters, otters_with_hd, stored, viewer }
+import ./scenario { Viewer }
+
+fn prices(scenario: Scenario) -> List<(Text, Int, Int)> {
+  preparations(scenario).map(change => {
+    :prepare(each) = change
+    (each.format, each.bytes, Int(each.takes_ms))
+  })
+}
+
+test "a price is for the segments that are left to convert" {
+  expect prices(otters_with_hd(3)) == [("sd", 400_000, 6200), ("hd", 300_000, 3070)]
+  expect prices(otters_with_hd(4)) == [("sd", 400_000, 6200)]
+}
+
+test "each stage of each segment is rounded up, as it is during a night" {
+  // Reading takes 40.01 ms, converting 3 1/3 and writing 10.01.
+  formats: List<Format> = [stored("4k", 2160, 4001), converted(stored("hd", 1080, 1001), "4k", 1)]
+  var scenario = night(formats, [viewer("ann")])
+  scenario.server.conversion_power = 300
+  expect prices(scenario) == [("hd", 4004, 4 * (41 + 4 + 11))]
+  expect run(scenario).conversions[0].finished_ms == 41 + 4 + 11
+}
+
+test "a format isn't prepared unless a viewer of its own title can play it" {
+  var scenario = otters_with_hd(0)
+  scenario.titles.push(Title {
+    ..scenario.titles[0],
+    name: "film",
+    formats: [stored("hd", 1080, 1)],
+  })
+
+  scenario.viewers[0].device.max_height = 480
+  scenario.viewers.push(viewer("Bo"))
+  expect prices(scenario) == [("sd", 400_000, 6200)]
+}
+
+test "a price that doesn't fit in 64 bits is just too long" {
+  most = 1_000_000_000_000
+  formats: List<Format> = [
+    stored("4k", 2160, most, 10_000),
+    converted(stored("hd", 1080, most, 10_000), "4k", 1_000_000_000),
+  ]
+  var scenario = night(formats, [viewer("ann")])
+  scenario.server.disk_bytes_per_second = 1
+  expect prices(scenario) == []
+}

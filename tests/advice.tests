@@ -1,0 +1,41 @@
+import /fourscreens { advise }
+import /src/advice { Advice }
+import /src/catalog { Refusal }
+import /src/changes { Change, Preparation }
+import /src/samples { otters }
+import /src/scenario { Length, Scenario }
+import /src/score { Score }
+
+fn prepare_sd(bytes: Int, takes_ms: Length) -> Change {
+  :prepare(Preparation { title: "Otters", format: "sd", bytes, takes_ms })
+}
+
+fn Advice.savings(self) -> List<(Change, Int)> {
+  @remedies.map(remedy => (remedy.change, remedy.saved_ms))
+}
+
+test "preparing the one format that's watched ends the stalls" {
+  advice = advise(otters())
+  expect advice.scores.night == Score { waited_ms: 3640, stalls: 3, average_height: 480 }
+  expect advice.savings()[0] == (prepare_sd(400_000, 6200), 3530)
+  expect advice.remedies[0].scores.night == Score { waited_ms: 110, stalls: 0, average_height: 480 }
+}
+
+test "a format that's partly ready costs only the rest" {
+  expect advise(otters(ready_segments: 2)).savings()[0] == (prepare_sd(200_000, 3100), 430)
+}
+
+test "preparing may take as long as the longest run, but no longer" {
+  expect advise(Scenario { ..otters(cost: 24_999_995), until_ms: 5000 }).savings()
+    == [(prepare_sd(400_000, 1_000_000_000), 4890)]
+
+  advice = advise(Scenario { ..otters(cost: 24_999_996), until_ms: 5000 })
+  expect advice.scores.night == Score { waited_ms: 5000, stalls: 0, average_height: 0 }
+  expect advice.remedies == []
+}
+
+test "advice refuses what a run refuses" {
+  expect advise(otters(ready_segments: 5)) fails Refusal {
+    message: `title "Otters" has more ready_segments of "sd" than it has segments`,
+  }
+}
