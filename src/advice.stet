@@ -1,7 +1,8 @@
 // Finds what would shorten a night's waiting, by making one change at a time and running it again.
 
 import /fourscreens { run }
-import ./changes { Change, changed, preparations }
+import ./changes { Change, changed, preparations, raises }
+import ./jobs { Resource }
 import ./scenario { Scenario }
 import ./score { Scores }
 
@@ -13,6 +14,10 @@ pub data Remedy { change: Change, scores: Scores, saved_ms: Int }
 pub fn Advice.of(scenario: Scenario) -> Advice {
   scores = scores_of(scenario)
   var remedies = preparations(scenario).map(change => try_out(change, scenario, scores))
+  for resource in Resource.all {
+    tried = raises(scenario.server, resource).map(change => try_out(change, scenario, scores))
+    if first_near_the_best(tried) is some(remedy) { remedies.push(remedy) }
+  }
 
   remedies.retain(remedy => remedy.saved_ms > 0)
   remedies.sort_by(remedy => -remedy.saved_ms)
@@ -24,4 +29,10 @@ fn scores_of(scenario: Scenario) -> Scores { Scores.of(scenario, run(scenario)) 
 fn try_out(change: Change, scenario: Scenario, before: Scores) -> Remedy {
   scores = scores_of(changed(scenario, change))
   Remedy { change, scores, saved_ms: before.night.waited_ms - scores.night.waited_ms }
+}
+
+// Returns the first that saves at least nine tenths of what the best one saves.
+fn first_near_the_best(tried: [Remedy]) -> Remedy? {
+  best_ms = try tried.map(remedy => remedy.saved_ms).max()
+  tried.first_where(remedy => 10 * remedy.saved_ms >= 9 * best_ms)
 }

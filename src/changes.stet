@@ -1,12 +1,27 @@
 // The changes to a night that advice tries.
 
 import ./catalog { Encoding, Film, can_play, check_titles }
-import ./scenario { ByteCount, Format, Length, Recipe, Scenario, Server, Title, max_ms }
+import ./jobs { Resource }
+import ./scenario {
+  ByteCount, Format, Length, Recipe, Scenario, Server, Title, max_bytes, max_ms, max_power,
+}
 
-pub type Change = prepare(Preparation)
+const raise_percents = [125, 150, 200, 400]
+
+pub type Change = prepare(Preparation) | raise(Raise)
 
 // Making all of a format's segments ready. The price is for those that weren't ready yet.
 pub data Preparation { title: Text, format: Text, bytes: Int, takes_ms: Length }
+
+// A new value for one of the server's settings.
+pub data Raise { resource: Resource, to: Int } where 1 <= to <= limit(resource)
+
+fn limit(resource: Resource) -> Int {
+  match resource {
+    :disk | :upload => max_bytes
+    :conversion => max_power
+  }
+}
 
 pub fn changed(scenario: Scenario, change: Change) -> Scenario {
   match change {
@@ -14,6 +29,7 @@ pub fn changed(scenario: Scenario, change: Change) -> Scenario {
       ..scenario,
       titles: scenario.titles.map(title => prepared(title, preparation)),
     }
+    :raise(raise) => Scenario { ..scenario, server: raised(scenario.server, raise) }
   }
 }
 
@@ -32,6 +48,14 @@ fn prepared(title: Title, preparation: Preparation) -> Title {
 fn all_ready(format: Format) -> Format {
   ready_segments = format.segment_bytes.size
   Format { ..format, recipe: format.recipe.map(recipe => Recipe { ..recipe, ready_segments }) }
+}
+
+fn raised(server: Server, raise: Raise) -> Server {
+  match raise.resource {
+    :disk => Server { ..server, disk_bytes_per_second: raise.to }
+    :conversion => Server { ..server, conversion_power: raise.to }
+    :upload => Server { ..server, upload_bytes_per_second: raise.to }
+  }
 }
 
 // Returns a change for each format that somebody could watch, and that can be prepared.
@@ -68,4 +92,18 @@ fn preparation_of(encoding: Encoding, film: Film, server: Server) -> Preparation
 // Returns how long an idle disk takes to read or write these, one after another.
 fn disk_ms(segment_bytes: [ByteCount], server: Server) -> i128 {
   segment_bytes.sum(bytes => i128((1000 * bytes).ceil_div(server.disk_bytes_per_second)))
+}
+
+// Returns the raises that the resource's limit allows, the smallest first.
+pub fn raises(server: Server, resource: Resource) -> List<Change> {
+  setting: Int = match resource {
+    :disk => server.disk_bytes_per_second
+    :conversion => server.conversion_power
+    :upload => server.upload_bytes_per_second
+  }
+
+  raise_percents
+    .map(percent => (setting * percent).ceil_div(100))
+    .filter(to => to <= limit(resource))
+    .map(to => Change.raise(Raise { resource, to }))
 }

@@ -4,7 +4,7 @@ import ./scenario { Viewer }
 
 fn prices(scenario: Scenario) -> List<(Text, Int, Int)> {
   preparations(scenario).map(change => {
-    :prepare(each) = change
+    :prepare(each) = change else panic("only preparations have prices")
     (each.format, each.bytes, Int(each.takes_ms))
   })
 }
@@ -45,4 +45,28 @@ test "a price that doesn't fit in 64 bits is just too long" {
   var scenario = night(formats, [viewer("ann")])
   scenario.server.disk_bytes_per_second = 1
   expect prices(scenario) == []
+}
+
+fn raised_values(resource: Resource, setting: Int) -> List<Int> {
+  raises(raised(otters().server, Raise { resource, to: setting }), resource).map(change => {
+    :raise(raise) = change else panic("these are all raises")
+    raise.to
+  })
+}
+
+test "a raise is rounded up" (resource: Resource) {
+  expect raised_values(resource, 100) == [125, 150, 200, 400]
+  expect raised_values(resource, 101) == [127, 152, 202, 404]
+  expect raised_values(resource, 1) == [2, 2, 2, 4]
+}
+
+test "a setting is raised as far as its limit, and never past it" {
+  (resource, most) = each(
+    (Resource.disk, 1_000_000_000_000),
+    (Resource.conversion, 1_000_000_000),
+    (Resource.upload, 1_000_000_000_000),
+  )
+  expect raised_values(resource, most / 2) == [most / 8 * 5, most / 4 * 3, most]
+  expect raised_values(resource, most / 2 + 1).size == 2
+  expect raised_values(resource, most) == []
 }

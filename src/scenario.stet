@@ -5,8 +5,8 @@ import json { Json }
 // These limits keep every total in a report within 64 bits, since no total exceeds a speed times a
 // time.
 pub const max_ms = 1_000_000_000  // About 11 days.
-const max_bytes = 1_000_000_000_000
-const max_power = 1_000_000_000
+pub const max_bytes = 1_000_000_000_000
+pub const max_power = 1_000_000_000
 
 pub type Millis = Int where 0 <= it <= max_ms
 pub type Length = Int where 1 <= it <= max_ms

@@ -1,7 +1,8 @@
 import /fourscreens { advise }
 import /src/advice { Advice }
 import /src/catalog { Refusal }
-import /src/changes { Change, Preparation }
+import /src/changes { Change, Preparation, Raise }
+import /src/jobs { Resource }
 import /src/samples { otters }
 import /src/scenario { Length, Scenario }
 import /src/score { Score }
@@ -10,19 +11,28 @@ fn prepare_sd(bytes: Int, takes_ms: Length) -> Change {
   :prepare(Preparation { title: "Otters", format: "sd", bytes, takes_ms })
 }
 
+fn raise(resource: Resource, to: Int) -> Change { :raise(Raise { resource, to }) }
+
 fn Advice.savings(self) -> List<(Change, Int)> {
   @remedies.map(remedy => (remedy.change, remedy.saved_ms))
 }
 
-test "preparing the one format that's watched ends the stalls" {
+test "the largest saving comes first, and each resource has one raise" {
   advice = advise(otters())
   expect advice.scores.night == Score { waited_ms: 3640, stalls: 3, average_height: 480 }
-  expect advice.savings()[0] == (prepare_sd(400_000, 6200), 3530)
+  expect advice.savings() == [
+    (prepare_sd(400_000, 6200), 3530),
+    (raise(:conversion, 400), 3105),
+    (raise(:upload, 4_000_000), 300),
+    (raise(:disk, 40_000_000), 176),
+  ]
+  expect advice.remedies.map(remedy => remedy.scores.night.stalls) == [0, 0, 3, 3]
   expect advice.remedies[0].scores.night == Score { waited_ms: 110, stalls: 0, average_height: 480 }
 }
 
-test "a format that's partly ready costs only the rest" {
-  expect advise(otters(ready_segments: 2)).savings()[0] == (prepare_sd(200_000, 3100), 430)
+test "a format that's partly ready costs only the rest, and comes before a raise that ties with it" {
+  expect advise(otters(ready_segments: 2)).savings()[..2]
+    == [(prepare_sd(200_000, 3100), 430), (raise(:conversion, 125), 430)]
 }
 
 test "preparing may take as long as the longest run, but no longer" {
