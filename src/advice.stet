@@ -8,7 +8,8 @@ import ./score { Scores }
 
 pub data Advice { scores: Scores, remedies: List<Remedy> }
 
-// A change, the changed night's scores, and how much less waiting that night has.
+// A change, the changed night's scores, and how much less waiting that night has. Without a viewer,
+// only the others' waiting counts, before and after.
 pub data Remedy { change: Change, scores: Scores, saved_ms: Int }
 
 pub fn Advice.of(scenario: Scenario) -> Advice {
@@ -17,6 +18,10 @@ pub fn Advice.of(scenario: Scenario) -> Advice {
   for resource in Resource.all {
     tried = raises(scenario.server, resource).map(change => try_out(change, scenario, scores))
     if first_near_the_best(tried) is some(remedy) { remedies.push(remedy) }
+  }
+
+  for viewer in scenario.viewers {
+    remedies.push(try_out(:without(viewer.name), scenario, scores))
   }
 
   remedies.retain(remedy => remedy.saved_ms > 0)
@@ -28,7 +33,9 @@ fn scores_of(scenario: Scenario) -> Scores { Scores.of(scenario, run(scenario)) 
 
 fn try_out(change: Change, scenario: Scenario, before: Scores) -> Remedy {
   scores = scores_of(changed(scenario, change))
-  Remedy { change, scores, saved_ms: before.night.waited_ms - scores.night.waited_ms }
+  staying = before.viewers.filter(viewer => change != :without(viewer.name))
+  saved_ms = staying.sum(viewer => viewer.score.waited_ms) - scores.night.waited_ms
+  Remedy { change, scores, saved_ms }
 }
 
 // Returns the first that saves at least nine tenths of what the best one saves.

@@ -8,7 +8,8 @@ import ./scenario {
 
 const raise_percents = [125, 150, 200, 400]
 
-pub type Change = prepare(Preparation) | raise(Raise)
+// `without` holds the name of a viewer.
+pub type Change = prepare(Preparation) | raise(Raise) | without(Text)
 
 // Making all of a format's segments ready. The price is for those that weren't ready yet.
 pub data Preparation { title: Text, format: Text, bytes: Int, takes_ms: Length }
@@ -30,6 +31,10 @@ pub fn changed(scenario: Scenario, change: Change) -> Scenario {
       titles: scenario.titles.map(title => prepared(title, preparation)),
     }
     :raise(raise) => Scenario { ..scenario, server: raised(scenario.server, raise) }
+    :without(name) => Scenario {
+      ..scenario,
+      viewers: scenario.viewers.filter(viewer => viewer.name != name),
+    }
   }
 }
 
