@@ -1,6 +1,6 @@
 import random { Rng }
 
-import /fourscreens { run }
+import /fourscreens { advise, run }
 import /src/samples { converted, night, stored, tv, viewer }
 import /src/scenario { Device, Format, Scenario, Server, Title, Viewer }
 import ./nights { random_night }
@@ -65,4 +65,5 @@ test "a busy night with numbers of any size doesn't overflow" (seed: u64) {
   }
 
   expect run(scenario) succeeds
+  expect advise(scenario) succeeds
 }
