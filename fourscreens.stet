@@ -22,9 +22,18 @@ pub fn run(scenario: Scenario) -> Report fails Refusal {
 // change that it tries.
 pub fn advise(scenario: Scenario) -> Advice fails Refusal { Advice.of(scenario) }
 
-// Runs a Scenario that's written as JSON, and returns its Report as JSON. An unknown field is
-// refused, since a misspelled setting would otherwise silently take its default.
+// Runs a Scenario that's written as JSON, and returns its Report as JSON.
 export fn run_json(scenario_json: [u8]) -> Text fails Refusal {
-  scenario = json.decode_strict<Scenario>(scenario_json) catch e { fail Refusal { message: "{e}" } }
-  json.encode(run(scenario))
+  json.encode(run(read_scenario(scenario_json)))
+}
+
+// Takes a Scenario that's written as JSON, and returns its Advice as JSON.
+export fn advise_json(scenario_json: [u8]) -> Text fails Refusal {
+  json.encode(advise(read_scenario(scenario_json)))
+}
+
+// An unknown field is refused, since a misspelled setting would otherwise silently take its
+// default.
+fn read_scenario(scenario_json: [u8]) -> Scenario {
+  json.decode_strict<Scenario>(scenario_json) catch e { fail Refusal { message: "{e}" } }
 }

@@ -15,6 +15,11 @@ test "a scenario in JSON gives a report in JSON" {
   expect report.ended_ms == 710 and report.viewers[0].pauses[0].bottleneck == :upload
 }
 
+test "a scenario in JSON gives advice in JSON" {
+  advice = json.decode<Advice>(advise_json(one_segment))
+  expect advice.scores.night.waited_ms == 110 and advice.remedies[0].saved_ms == 75
+}
+
 test "a bad setting is refused, with its place" {
   (good, bad, message) = each(
     (
@@ -41,4 +46,5 @@ test "a bad setting is refused, with its place" {
   )
 
   expect (run_json(one_segment.replace(good, bad)) catch e { e.message }) == message
+  expect (advise_json(one_segment.replace(good, bad)) catch e { e.message }) == message
 }

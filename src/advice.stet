@@ -1,5 +1,7 @@
 // Finds what would shorten a night's waiting, by making one change at a time and running it again.
 
+import json { Json }
+
 import /fourscreens { run }
 import ./changes { Change, changed, preparations, raises }
 import ./jobs { Resource }
@@ -7,6 +9,8 @@ import ./scenario { Scenario }
 import ./score { Scores }
 
 pub data Advice { scores: Scores, remedies: List<Remedy> }
+
+pub Advice is Json
 
 // A change, the changed night's scores, and how much less waiting that night has. Without a viewer,
 // only the others' waiting counts, before and after.

@@ -7,7 +7,7 @@ import (
 	fs "fourscreens"
 )
 
-func ExampleRun() {
+func annAndBo() fs.Scenario {
 	watch := func(name string, atMs int64) fs.Viewer {
 		return fs.Viewer{
 			Name: name, Title: "Otters",
@@ -15,13 +15,17 @@ func ExampleRun() {
 			Actions: []fs.Action{{AtMs: atMs, Press: fs.Play}},
 		}
 	}
-	report, err := fs.Run(fs.Scenario{
+	return fs.Scenario{
 		Server: fs.Server{DiskBytesPerSecond: 50e6, UploadBytesPerSecond: 1e6, ConversionPower: 100},
 		Titles: []fs.Title{{Name: "Otters", SegmentMs: 4000, Formats: []fs.Format{
 			{Name: "HD", Codec: "h264", Height: 1080, SegmentBytes: []int64{3e6, 3e6}},
 		}}},
 		Viewers: []fs.Viewer{watch("Ann", 0), watch("Bo", 3060)},
-	})
+	}
+}
+
+func ExampleRun() {
+	report, err := fs.Run(annAndBo())
 	if err != nil {
 		log.Fatal(err)
 	}
@@ -31,4 +35,19 @@ func ExampleRun() {
 	// Output:
 	// start at 0 for 3060 ms: upload
 	// stall at 7060 for 2120 ms: upload
+}
+
+func ExampleAdvise() {
+	advice, err := fs.Advise(annAndBo())
+	if err != nil {
+		log.Fatal(err)
+	}
+	for _, remedy := range advice.Remedies {
+		if name := remedy.Change.Without; name != nil {
+			fmt.Println(*name, "costs the others", remedy.SavedMs, "ms")
+		}
+	}
+	// Output:
+	// Ann costs the others 3060 ms
+	// Bo costs the others 2120 ms
 }

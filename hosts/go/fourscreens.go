@@ -32,26 +32,44 @@ func (r *Refusal) Error() string { return r.Message }
 // Run simulates a scenario, and always gives the same report for the same one. If the scenario
 // makes no sense, the error is a *Refusal. Any number of goroutines may call it at once.
 func Run(scenario Scenario) (Report, error) {
+	return call[Report](scenario, func(heap *C.fourscreens_Heap, input C.fourscreens_Bytes, result *C.fourscreens_TextOrRefusal) bool {
+		return C.fourscreens_try_run_json(heap, input, result) == C.fourscreens_RETURNED
+	})
+}
+
+// Advise says which changes to a night would save some of its waiting. It runs the night once for
+// each change that it tries, and refuses exactly what Run refuses. Any number of goroutines may call
+// it at once.
+func Advise(scenario Scenario) (Advice, error) {
+	return call[Advice](scenario, func(heap *C.fourscreens_Heap, input C.fourscreens_Bytes, result *C.fourscreens_TextOrRefusal) bool {
+		return C.fourscreens_try_advise_json(heap, input, result) == C.fourscreens_RETURNED
+	})
+}
+
+// An export calls one of the library's functions, and says whether it returned.
+type export func(*C.fourscreens_Heap, C.fourscreens_Bytes, *C.fourscreens_TextOrRefusal) bool
+
+func call[Answer any](scenario Scenario, function export) (Answer, error) {
+	var answer, nothing Answer
 	if err := checkText(reflect.ValueOf(scenario)); err != nil {
-		return Report{}, err
+		return nothing, err
 	}
 	input, err := json.Marshal(scenario)
 	if err != nil {
-		return Report{}, err
+		return nothing, err
 	}
-	output, err := runJSON(input)
+	output, err := callJSON(input, function)
 	if err != nil {
-		return Report{}, err
+		return nothing, err
 	}
 
 	// Being strict catches a field that the library has and this package lacks.
 	decoder := json.NewDecoder(bytes.NewReader(output))
 	decoder.DisallowUnknownFields()
-	var report Report
-	if err := decoder.Decode(&report); err != nil {
-		return Report{}, fmt.Errorf("reading the library's report: %w", err)
+	if err := decoder.Decode(&answer); err != nil {
+		return nothing, fmt.Errorf("reading the library's answer: %w", err)
 	}
-	return report, nil
+	return answer, nil
 }
 
 // Refuses any string in value that isn't UTF-8, which json.Marshal would silently change.
@@ -75,7 +93,7 @@ func checkText(value reflect.Value) (err error) {
 	return err
 }
 
-func runJSON(input []byte) ([]byte, error) {
+func callJSON(input []byte, function export) ([]byte, error) {
 	// The reason that a call stopped is kept for each thread.
 	runtime.LockOSThread()
 	defer runtime.UnlockOSThread()
@@ -90,7 +108,7 @@ func runJSON(input []byte) ([]byte, error) {
 
 	scenario := C.fourscreens_Bytes{data: (*C.uint8_t)(unsafe.SliceData(input)), size: C.size_t(len(input))}
 	var result C.fourscreens_TextOrRefusal
-	if C.fourscreens_try_run_json(heap, scenario, &result) != C.fourscreens_RETURNED {
+	if !function(heap, scenario, &result) {
 		return nil, fmt.Errorf("the simulation stopped: %s", C.GoString(C.fourscreens_stopped()))
 	}
 

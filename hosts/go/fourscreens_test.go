@@ -84,6 +84,24 @@ func TestAReadySegmentIsNotConverted(t *testing.T) {
 	expectEqual(t, mustRun(t, withReady(1)).Conversions, []Conversion{{"film", "hd", 1, 110, &finished, true}})
 }
 
+// Zoë watches only the segment that isn't ready.
+func TestAWholeAdvice(t *testing.T) {
+	scenario := withReady(1)
+	scenario.Viewers[0].Actions = []Action{{0, Seek(1000)}, {0, Play}}
+	scores := func(waitedMs int64) Scores {
+		score := Score{WaitedMs: waitedMs, AverageHeight: 1080}
+		return Scores{score, []ViewerScore{{"Zoë", score}}}
+	}
+	advice, err := Advise(scenario)
+	expectEqual(t, err, nil)
+	expectEqual(t, advice, Advice{scores(660), []Remedy{
+		{Change{Prepare: &Preparation{"film", "hd", 1000, 550}}, scores(110), 550},
+		{Change{Raise: &Raise{Converter, 400}}, scores(285), 375},
+		{Change{Raise: &Raise{Upload, 40_000}}, scores(585), 75},
+		{Change{Raise: &Raise{Disk, 400_000}}, scores(616), 44},
+	}})
+}
+
 func TestRefusals(t *testing.T) {
 	unsettled := smallNight()
 	unsettled.Viewers[0].Device.SettleMs = -1
@@ -101,6 +119,8 @@ func TestRefusals(t *testing.T) {
 		if !errors.As(err, &refusal) || refusal.Message != message {
 			t.Errorf("got %v, want %s", err, message)
 		}
+		_, err = Advise(scenario)
+		expectEqual[error](t, err, &Refusal{message})
 	}
 }
 
@@ -127,6 +147,9 @@ func TestCallsAtTheSameTimeDontMix(t *testing.T) {
 			defer calls.Done()
 			for range 50 {
 				expectEqual(t, mustRun(t, smallNight(Action{start, Play})).EndedMs, start+2660)
+				advice, err := Advise(smallNight(Action{0, Play}, Action{start + 1, Stop}))
+				expectEqual(t, err, nil)
+				expectEqual(t, advice.Scores.Night.WaitedMs, start+1)
 			}
 		}()
 	}
@@ -183,6 +206,8 @@ func TestTextArrivesUnchangedOrIsRefused(t *testing.T) {
 			*text = valid + suffix
 			_, err := Run(scenario)
 			expectEqual[error](t, err, &Refusal{fmt.Sprintf("%q isn't valid UTF-8", *text)})
+			_, adviceErr := Advise(scenario)
+			expectEqual(t, adviceErr, err)
 		}
 		*text = valid
 	}
