@@ -139,12 +139,14 @@ func summary(scenario fs.Scenario, report fs.Report) string {
 	}
 
 	wasted := report.Work.Wasted
-	fmt.Fprintf(&out, "Wasted: %.1f MB of disk traffic, %s of conversion, %.1f MB of upload\n",
-		float64(wasted.DiskBytes)/1e6,
+	fmt.Fprintf(&out, "Wasted: %s of disk traffic, %s of conversion, %s of upload\n",
+		megabytes(wasted.DiskBytes),
 		duration(wasted.ConversionWork/scenario.Server.ConversionPower),
-		float64(wasted.UploadBytes)/1e6)
+		megabytes(wasted.UploadBytes))
 	return out.String()
 }
+
+func megabytes(bytes int64) string { return fmt.Sprintf("%.1f MB", float64(bytes)/1e6) }
 
 func duration(ms int64) time.Duration {
 	exact := time.Duration(ms) * time.Millisecond

@@ -1,0 +1,172 @@
+package main
+
+import (
+	"fmt"
+	"slices"
+	"strings"
+	"testing"
+
+	fs "fourscreens"
+)
+
+// Ann can't play the stored format of "Otters". The recipe is for the one that she can.
+func ottersNight(t *testing.T, recipe string, untilMs int) string {
+	return saved(t, fmt.Sprintf(`{
+		"server": {"disk_bytes_per_second": 10000000, "upload_bytes_per_second": 1000000, "conversion_power": 100},
+		"titles": [{"name": "Otters", "segment_ms": 1000, "formats": [
+			{"name": "4K", "codec": "hevc", "height": 2160, "segment_bytes": [400000, 400000, 400000, 400000]},
+			{"name": "sd", "codec": "h264", "height": 480, "segment_bytes": [100000, 100000, 100000, 100000],
+				"recipe": {"from": "4K", %s}}]}],
+		"viewers": [{"name": "Ann", "title": "Otters",
+			"device": {"codecs": ["h264"], "max_height": 1080, "start_ms": 1000},
+			"actions": [{"at_ms": 0, "press": "play"}]}],
+		"until_ms": %d}`, recipe, untilMs))
+}
+
+func expectAdvice(t *testing.T, path, want string) {
+	t.Helper()
+	if got := output(t, "-advise", path); got != want {
+		t.Errorf("got\n%s\nwant\n%s", got, want)
+	}
+}
+
+func TestAdviceOnASlowConversion(t *testing.T) {
+	expectAdvice(t, ottersNight(t, `"cost": 150`, 0), `As it is: waited 3.64s, stalls: 3, average height: 480
+Prepare sd of Otters (0.4 MB, takes 6.2s): saves 3.53s, stalls: 0, average height: 480
+Raise conversion_power to 400: saves 3.105s, stalls: 0, average height: 480
+Raise upload_bytes_per_second to 4000000: saves 300ms, stalls: 3, average height: 480
+Raise disk_bytes_per_second to 40000000: saves 176ms, stalls: 3, average height: 480
+`)
+}
+
+func TestAdviceWhenNothingHelps(t *testing.T) {
+	expectAdvice(t, ottersNight(t, `"cost": 24999996`, 5000), `As it is: waited 5s, stalls: 0, average height: 0
+Nothing that was tried helps.
+`)
+}
+
+func TestAdviceOnTheNightInTheReadme(t *testing.T) {
+	expectAdvice(t, saved(t, `{
+		"server": {"disk_bytes_per_second": 50000000, "upload_bytes_per_second": 1000000, "conversion_power": 100},
+		"titles": [{"name": "Otters", "segment_ms": 4000, "formats": [
+			{"name": "HD", "codec": "h264", "height": 1080, "segment_bytes": [3000000, 3000000]}]}],
+		"viewers": [
+			{"name": "Ann", "title": "Otters", "device": {"codecs": ["h264"], "max_height": 1080},
+				"actions": [{"at_ms": 0, "press": "play"}]},
+			{"name": "Bo", "title": "Otters", "device": {"codecs": ["h264"], "max_height": 1080},
+				"actions": [{"at_ms": 3060, "press": "play"}]}]}`),
+		`As it is: waited 11.3s, stalls: 1, average height: 1080
+Raise upload_bytes_per_second to 4000000: saves 9.68s, stalls: 0, average height: 1080
+Without Ann: saves 3.06s, stalls: 0, average height: 1080
+Without Bo: saves 2.12s, stalls: 0, average height: 1080
+Raise disk_bytes_per_second to 200000000: saves 345ms, stalls: 1, average height: 1080
+`)
+}
+
+func TestAdviceOnTheSampleNight(t *testing.T) {
+	want := `As it is: waited 8m49s, stalls: 831, average height: 603
+Raise conversion_power to 120: saves 8m27s, stalls: 6, average height: 724
+Prepare 480p of The Long Thaw (1091.7 MB, takes 41m27s): saves 8m21s, stalls: 13, average height: 654
+Prepare 480p of Otters at Large (509.6 MB, takes 18m46s): saves 6m13s, stalls: 197, average height: 604
+`
+	if got := output(t, "-advise"); !strings.HasPrefix(got, want) {
+		t.Errorf("got\n%s\nwant\n%s", got, want)
+	}
+
+	advice, err := fs.Advise(sampleNight())
+	if err != nil || len(advice.Remedies) != 12 {
+		t.Fatalf("got %d remedies, and %v", len(advice.Remedies), err)
+	}
+	for i, want := range map[int]string{
+		5: "Without Uncle: 288603",
+		9: "Raise disk_bytes_per_second to 75000000: 170270",
+	} {
+		remedy := advice.Remedies[i]
+		if got := fmt.Sprintf("%s: %d", changeText(remedy.Change), remedy.SavedMs); got != want {
+			t.Errorf("got %s, want %s", got, want)
+		}
+	}
+}
+
+// Returns the sample night with the change made, as a caller would make it.
+func changedSample(change fs.Change) fs.Scenario {
+	scenario := sampleNight()
+	switch {
+	case change.Prepare != nil:
+		for _, title := range scenario.Titles {
+			for _, format := range title.Formats {
+				if title.Name == change.Prepare.Title && format.Name == change.Prepare.Format {
+					format.Recipe.ReadySegments = int64(len(format.SegmentBytes))
+				}
+			}
+		}
+	case change.Raise != nil:
+		*map[fs.Resource]*int64{
+			fs.Disk:      &scenario.Server.DiskBytesPerSecond,
+			fs.Converter: &scenario.Server.ConversionPower,
+			fs.Upload:    &scenario.Server.UploadBytesPerSecond,
+		}[change.Raise.Resource] = change.Raise.To
+	default:
+		scenario.Viewers = slices.DeleteFunc(scenario.Viewers, func(viewer fs.Viewer) bool {
+			return viewer.Name == *change.Without
+		})
+	}
+	return scenario
+}
+
+func waitsByViewer(t *testing.T, scenario fs.Scenario) map[string]int64 {
+	t.Helper()
+	report, err := fs.Run(scenario)
+	if err != nil {
+		t.Fatal(err)
+	}
+	waits := map[string]int64{}
+	for _, viewer := range report.Viewers {
+		waits[viewer.Name] = 0
+		for _, pause := range viewer.Pauses {
+			waits[viewer.Name] += pause.DurationMs
+		}
+	}
+	return waits
+}
+
+func TestFollowingTheSamplesAdviceSavesWhatItSays(t *testing.T) {
+	advice, err := fs.Advise(sampleNight())
+	if err != nil {
+		t.Fatal(err)
+	}
+	before := waitsByViewer(t, sampleNight())
+	for _, remedy := range advice.Remedies {
+		var waitedMs, savedMs int64
+		for name, ms := range waitsByViewer(t, changedSample(remedy.Change)) {
+			waitedMs += ms
+			savedMs += before[name] - ms
+		}
+		if waitedMs != remedy.Scores.Night.WaitedMs || savedMs != remedy.SavedMs {
+			t.Errorf("%s waits %d and saves %d, unlike %+v", changeText(remedy.Change), waitedMs, savedMs, remedy)
+		}
+	}
+}
+
+func TestAnImpossibleNumberOfReadySegmentsIsExplained(t *testing.T) {
+	for ready, message := range map[string]string{
+		"5":  `title "Otters" has more ready_segments of "sd" than it has segments`,
+		"-1": `"titles[0].formats[1].recipe.ready_segments": must be at least 0`,
+	} {
+		path := ottersNight(t, `"cost": 150, "ready_segments": `+ready, 0)
+		for _, args := range [][]string{{path}, {"-advise", path}} {
+			var out strings.Builder
+			if err := run(args, &out); err == nil || err.Error() != message || out.Len() > 0 {
+				t.Errorf("%v printed %q, and gave %v", args, out.String(), err)
+			}
+		}
+	}
+}
+
+func TestAdviseTakesAtMostAFile(t *testing.T) {
+	for _, args := range [][]string{{"-advise", "-sample"}, {"-advise", "-advise"}, {"-advise", "a", "b"}, {"a", "-advise"}} {
+		if err := run(args, new(strings.Builder)); err == nil || err.Error() != usage {
+			t.Errorf("%v gave %v", args, err)
+		}
+	}
+}
