@@ -75,19 +75,18 @@ pub fn Conversions.need_ahead(
   claim if result is some((next, stage)) { @by_piece.get(next)?.job.stage() == stage }
 
   source = try film.encodings[piece.encoding].source
-  next = @first_unfinished(Piece { ..piece, segment: max(piece.segment, source.ready_segments) })
+
+  // Ready segments are in no run, so from one of those the search starts at the first that isn't.
+  var next = Piece { ..piece, segment: max(piece.segment, source.ready_segments) }
+  if next == piece or @by_piece.get(next)?.finished_ms is not none {
+    end = @run_ends.iter().greater_than(next).next() else panic("the piece is in a run")
+    next.segment = end.segment
+  }
+
   if next.segment > piece.segment + count or next.segment >= film.segment_count { return none }
 
   stage = @need(next, film, now) else panic("a run ends at a piece that isn't finished")
   (next, stage)
-}
-
-// Returns the first piece from this one on that hasn't been converted during the night.
-fn Conversions.first_unfinished(self, piece: Piece) -> Piece {
-  if @by_piece.get(piece)?.finished_ms is none { return piece }
-
-  end = @run_ends.iter().greater_than(piece).next() else panic("the piece is in a run")
-  Piece { ..piece, segment: end.segment }
 }
 
 pub fn Conversions.advance(edit self, piece: Piece, share: Share, now: Millis, ms: Length) {
