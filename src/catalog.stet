@@ -172,8 +172,8 @@ fn refuse(take message: Text) -> never { fail Refusal { message } }
 
 // The rest of this file defines the terms that its claims use.
 
-pub spec fn Film.is_converted(self, encoding: Size) -> Bool {
-  encoding < @encodings.size and @encodings[encoding].source is not none
+pub spec fn Film.is_converted(self, encoding: Size, segment: Size) -> Bool {
+  encoding < @encodings.size and @encodings[encoding].needs_converting(segment)
 }
 
 // Says that checking the title lost and changed nothing.

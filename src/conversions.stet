@@ -132,7 +132,7 @@ pub spec fn Conversions.was_on_disk_before(self, piece: Piece, film: Film, at_ms
       or (@by_piece.get(piece)?.finished_ms is some(ms) and ms < at_ms))
 }
 
-// Says that each one's job is to read, convert and write the whole of its piece.
+// Says that each one's job is to read, convert and write the whole of a piece that wasn't ready.
 pub spec fn Conversions.follow_recipes(self, films: [Frozen<Film>]) -> Bool {
   every piece, conversion in @by_piece {
     piece.film < films.size and is_recipe(conversion.job, piece, films[piece.film])
@@ -152,7 +152,8 @@ spec fn is_recipe(job: Job, piece: Piece, film: Film) -> Bool {
   read_bytes =
     film.encodings.get(source.encoding)?.segment_bytes.get(piece.segment) else return false
   written_bytes = target.segment_bytes.get(piece.segment) else return false
-  job.stages.size == 3
+  piece.segment >= source.ready_segments
+    and job.stages.size == 3
     and job.stages[0].is_transfer(:disk, read_bytes)
     and job.stages[1].resource is :conversion
     and job.stages[1].amount == source.cost * film.segment_ms * parts

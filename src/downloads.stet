@@ -50,9 +50,9 @@ pub spec fn Download.suits(self, viewer: Viewer, film: Film) -> Bool {
     and (viewer.is_at_home or stages[1].is_transfer(:upload, @bytes))
 }
 
-// Says that it has only waited for a conversion, or had time hidden, if its format needs one.
+// Says that it has only waited for a conversion, or had time hidden, if its segment needs one.
 pub spec fn Download.hides_fairly(self, film: Film) -> Bool {
-  is_converted = film.is_converted(@encoding)
+  is_converted = film.is_converted(@encoding, @segment)
   (is_converted or @converting_ms == 0) and @delays.hide_fairly(is_converted)
 }
 

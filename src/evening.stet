@@ -96,10 +96,13 @@ fn Evening.step(edit self, limit_ms: Length) -> Bool {
   }
 
   plan = @plan()
-  prove every piece, _ in @conversions.by_piece { @films[piece.film].is_converted(piece.encoding) }
+  prove every piece, _ in @conversions.by_piece {
+    @films[piece.film].is_converted(piece.encoding, piece.segment)
+  }
+
   prove every i, player in @players {
     if player.download is some(download) and plan.awaited[i]?.is_converting == true {
-      player.film.is_converted(download.encoding)
+      player.film.is_converted(download.encoding, download.segment)
     }
   }
 

@@ -72,7 +72,7 @@ pub type Player {
 
   // Only a conversion can hide time, and never its own.
   claim if @download is some(download) {
-    download.hides_fairly(@film) and @chooser.history.last()?.encoding == download.encoding
+    download.hides_fairly(@film) and @chooser.history.last() == choice_of(download)
   }
   claim every pause in @pauses { pause.delays.hide_fairly(@has_needed_a_conversion()) }
 
@@ -218,7 +218,7 @@ fn Player.request(edit self, now: Millis, started: Conversions) {
   piece = Piece { film: @film_id, encoding, segment }
   head_start_ms = @head_start_ms(piece, now, started)
   @download = Download(@film, segment, encoding, @viewer.is_at_home, now, head_start_ms)
-  @chooser.record_request(encoding, @film, now)
+  @chooser.record_request(encoding, segment, @film, now)
 }
 
 // Returns how long ago the piece's conversion began, up to the time that it took to read and send
@@ -304,7 +304,7 @@ pub spec fn Player.times_requested(self, choice: Choice) -> Int {
 }
 
 pub spec fn Player.has_needed_a_conversion(self) -> Bool {
-  any choice in @chooser.history { @film.is_converted(choice.encoding) }
+  any choice in @chooser.history { @film.is_converted(choice.encoding, choice.segment) }
 }
 
 // Returns how much of a resource all of its downloads have had.
@@ -360,7 +360,7 @@ pub spec fn Player.can_use(self, service: Service?) -> Bool {
   download = @download else return true
   given = service else return false
   if given.is_converting {
-    @film.is_converted(download.encoding)
+    @film.is_converted(download.encoding, download.segment)
   } else {
     download.job.can_use(given.share)
   }

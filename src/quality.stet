@@ -40,9 +40,9 @@ pub fn Chooser.choose(
   picked
 }
 
-pub fn Chooser.record_request(edit self, encoding: Size, film: Film, now: Millis) {
+pub fn Chooser.record_request(edit self, encoding: Size, segment: Size, film: Film, now: Millis) {
   proved require every choice in @history { choice.at_ms <= now }
-  claim @history == old @history + [Choice { at_ms: now, encoding }]
+  claim @history == old @history + [Choice { at_ms: now, encoding, segment }]
   claim every device: Device {
     if (old self).is_steady(film, device) and (old self).allows(encoding, film, device, now) {
       @is_steady(film, device)
@@ -51,7 +51,7 @@ pub fn Chooser.record_request(edit self, encoding: Size, film: Film, now: Millis
 
   if @last is some(last) and is_better(film, last, encoding) { @stepped_down_ms = now }
   @last = encoding
-  @history = proof_only(@history + [Choice { at_ms: now, encoding }])
+  @history = proof_only(@history + [Choice { at_ms: now, encoding, segment }])
 }
 
 fn Chooser.is_settling(self, device: Device, now: Millis) -> Bool {
@@ -121,11 +121,11 @@ fn recent_speed(encoding: Encoding, segment: Size, arrived: [Download]) -> Speed
 
 // The rest of this file defines the terms that its claims use.
 
-// A request's time and format.
-pub data Choice { at_ms: Millis, encoding: Size }
+// A request's time, format and segment.
+pub data Choice { at_ms: Millis, encoding: Size, segment: Size }
 
 pub spec fn choice_of(download: Download) -> Choice {
-  Choice { at_ms: download.requested_ms, encoding: download.encoding }
+  Choice { at_ms: download.requested_ms, encoding: download.encoding, segment: download.segment }
 }
 
 // Says that it has only chosen what the device can play, that it remembers its choices rightly, and

@@ -97,7 +97,7 @@ test "a player that's waiting may step down again, which restarts the wait" {
   ] {
     chosen_now = chooser.choose(checked, tv(), 0, [arrival(speed)], 0, now)
     expect checked.encodings[chosen_now].name == name
-    chooser.record_request(chosen_now, checked, now)
+    chooser.record_request(chosen_now, 0, checked, now)
   }
 }
 

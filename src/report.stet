@@ -135,6 +135,7 @@ fn all_work(evening: Evening, shown: Set<Piece>) -> Tally {
 
 fn conversions(evening: Evening, shown: Set<Piece>) -> List<Conversion> {
   claim rules.converts_nothing_twice(result) and lists(result, evening)
+  claim rules.converts_nothing_ready(evening.scenario.titles, result)
   claim every each in result {
     any piece, _ in evening.conversions.by_piece {
       each.is_of(piece, evening) and each.was_shown == shown.has(piece)

@@ -52,6 +52,7 @@ spec fn is_playable(format: Format, device: Device) -> Bool {
 pub spec fn hold(scenario: Scenario, report: Report) -> Bool {
   has_distinct_names(scenario.titles)
     and converts_nothing_twice(report.conversions)
+    and converts_nothing_ready(scenario.titles, report.conversions)
     and fits_the_server(report.work.total, scenario.server, report.ended_ms)
     and cuts_nobody_off(scenario, report)
     and report.viewers.size == scenario.viewers.size
@@ -106,6 +107,21 @@ pub spec fn converts_nothing_twice(conversions: [Conversion]) -> Bool {
         or earlier.format != later.format
         or earlier.segment != later.segment
     }
+  }
+}
+
+pub spec fn converts_nothing_ready(titles: [Title], conversions: [Conversion]) -> Bool {
+  every conversion in conversions {
+    any title in titles {
+      title.name == conversion.title and lacks(title, conversion.format, conversion.segment)
+    }
+  }
+}
+
+// Says that the segment wasn't on the disk in that format when the night began.
+pub spec fn lacks(title: Title, name: Str, segment: Int) -> Bool {
+  any format in title.formats {
+    format.name == name and not is_stored_or_ready(format, segment)
   }
 }
 
@@ -224,19 +240,13 @@ pub spec fn name_their_bottlenecks(pauses: [Pause]) -> Bool {
   }
 }
 
-// Conversion's own delay is never hidden. A viewer who requests only stored formats has no hidden
-// time at all, so each of their pauses is blamed on its longest delay.
+// Conversion's own delay is never hidden. A viewer who requests only stored or ready segments has
+// no hidden time at all, so each of their pauses is blamed on its longest delay.
 pub spec fn hides_time_only_behind_conversions(title: Title, seen: ViewerReport) -> Bool {
   every pause in seen.pauses {
     pause.delays.conversion.hidden_ms == 0
       and ((pause.delays.disk.hidden_ms == 0 and pause.delays.upload.hidden_ms == 0)
-        or has_a_converted_format(title, seen.requests))
-  }
-}
-
-pub spec fn has_a_converted_format(title: Title, requests: [Request]) -> Bool {
-  any request in requests {
-    any format in title.formats { format.name == request.format and format.recipe is not none }
+        or any request in seen.requests { lacks(title, request.format, request.segment) })
   }
 }
 

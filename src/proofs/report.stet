@@ -89,6 +89,7 @@ spec fn are_chosen_by(requests: [Request], player: Player) -> Bool {
   requests.size == player.chooser.history.size and every i, request in requests {
     choice = player.chooser.history[i]
     request.at_ms == choice.at_ms
+      and request.segment == choice.segment
       and player.film.encodings.get(choice.encoding)?.name == request.format
   }
 }
