@@ -4,6 +4,7 @@ import json
 
 import ./src/advice { Advice }
 import ./src/catalog { Refusal }
+import ./src/changes { changed }
 import ./src/evening
 import ./src/report { Report }
 import ./src/rules
@@ -20,7 +21,13 @@ pub fn run(scenario: Scenario) -> Report fails Refusal {
 
 // Says which changes to the night would save some of its waiting. It runs the night once for each
 // change that it tries.
-pub fn advise(scenario: Scenario) -> Advice fails Refusal { Advice.of(scenario) }
+pub fn advise(scenario: Scenario) -> Advice fails Refusal {
+  claim terminates
+  claim succeeds == rules.makes_sense(scenario)
+  claim if succeeds { result.is_true(scenario) and result.is_in_order() }
+
+  Advice.of(scenario)
+}
 
 // Runs a Scenario that's written as JSON, and returns its Report as JSON.
 export fn run_json(scenario_json: [u8]) -> Text fails Refusal {

@@ -1,7 +1,8 @@
 // The changes to a night that advice tries.
 
 import ./catalog { Encoding, Film, can_play, check_titles }
-import ./jobs { Resource }
+import ./jobs { Resource, capacity, parts }
+import ./rules { makes_sense }
 import ./scenario {
   ByteCount, Format, Length, Recipe, Scenario, Server, Title, max_bytes, max_ms, max_power,
 }
@@ -25,6 +26,9 @@ fn limit(resource: Resource) -> Int {
 }
 
 pub fn changed(scenario: Scenario, change: Change) -> Scenario {
+  claim if makes_sense(scenario) { makes_sense(result) }
+  claim differs_only_by(change, scenario, result)
+
   match change {
     :prepare(preparation) => Scenario {
       ..scenario,
@@ -65,6 +69,8 @@ fn raised(server: Server, raise: Raise) -> Server {
 
 // Returns a change for each format that somebody could watch, and that can be prepared.
 pub fn preparations(scenario: Scenario) -> List<Change> {
+  claim if makes_sense(scenario) { succeeds }
+
   var changes = List<Change>()
   for film in check_titles(scenario.titles) {
     for encoding in film.encodings {
@@ -111,4 +117,43 @@ pub fn raises(server: Server, resource: Resource) -> List<Change> {
     .map(percent => (setting * percent).ceil_div(100))
     .filter(to => to <= limit(resource))
     .map(to => Change.raise(Raise { resource, to }))
+}
+
+// The rest of this file defines the terms that its claims use.
+
+spec fn differs_only_by(change: Change, before: Scenario, after: Scenario) -> Bool {
+  match change {
+    :prepare(preparation) => after == Scenario { ..before, titles: after.titles }
+      and after.titles.size == before.titles.size
+      and every i, title in before.titles { is_prepared(preparation, title, after.titles[i]) }
+    :raise(raise) => after == Scenario { ..before, server: after.server }
+      and after.server.convert_ahead == before.server.convert_ahead
+      and every resource: Resource {
+        capacity(after.server, resource)
+          == if resource == raise.resource {
+            raise.to * parts
+          } else {
+            capacity(before.server, resource)
+          }
+      }
+    :without(name) => after == Scenario { ..before, viewers: after.viewers }
+      and after.viewers == before.viewers.filter(viewer => viewer.name != name)
+  }
+}
+
+spec fn is_prepared(preparation: Preparation, before: Title, after: Title) -> Bool {
+  after == Title { ..before, formats: after.formats }
+    and after.formats.size == before.formats.size
+    and every i, format in before.formats {
+      if before.name == preparation.title
+          and format.name == preparation.format
+          and format.recipe is some(recipe) {
+        after.formats[i] == Format {
+          ..format,
+          recipe: Recipe { ..recipe, ready_segments: format.segment_bytes.size },
+        }
+      } else {
+        after.formats[i] == format
+      }
+    }
 }
