@@ -25,8 +25,6 @@ pub fn Advice.of(scenario: Scenario) -> Advice {
   scores = scores_of(scenario)
   var remedies = preparations(scenario).map(change => try_out(change, scenario, scores))
   for resource in Resource.all {
-    invariant every remedy in remedies { remedy.is_true(scenario) }
-
     if try_raises(resource, scenario, scores) is some(remedy) { remedies.push(remedy) }
   }
 

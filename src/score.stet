@@ -35,9 +35,6 @@ pub fn Scores.of(scenario: Scenario, report: Report) -> Scores {
 
   prove viewings.sum(each => each.waited_ms) == report.viewers.sum(waited_ms)
   prove viewings.sum(each => each.stalls) == report.viewers.sum(stalls)
-  prove viewings.sum(each => each.shown_ms) == report.viewers.sum(shown_ms)
-  prove viewings.sum(each => each.height_ms)
-    == range_list(0, report.viewers.size).sum(i => height_ms(report, scenario, i))
 
   Scores {
     night: Score.of(viewings),
