@@ -84,13 +84,14 @@ spec fn are_true(scores: Scores, scenario: Scenario) -> Bool {
 spec fn Remedy.is_true(self, scenario: Scenario) -> Bool {
   (if changed(scenario, @change) returns night { are_true(@scores, night) })
     and if run(scenario) returns before {
-      @saved_ms
-        == before.viewers.sum(seen => if @change is :without(name) and name == seen.name {
-          0
-        } else {
-          waited_ms(seen)
-        }) - @scores.night.waited_ms
+      @saved_ms == waited_by_those_who_stay(before, @change) - @scores.night.waited_ms
     }
+}
+
+spec fn waited_by_those_who_stay(report: Report, change: Change) -> Int {
+  report.viewers.sum(seen => {
+    if change is :without(name) and name == seen.name { 0 } else { waited_ms(seen) }
+  })
 }
 
 // Says that each remedy saves something, and at least as much as the next.
