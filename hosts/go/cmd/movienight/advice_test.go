@@ -148,6 +148,19 @@ func TestFollowingTheSamplesAdviceSavesWhatItSays(t *testing.T) {
 	}
 }
 
+func TestFourTimesTheSamplesDiskAddsToTheWaiting(t *testing.T) {
+	faster := sampleNight()
+	faster.Server.DiskBytesPerSecond *= 4
+	before := waitsByViewer(t, sampleNight())
+	var addedMs int64
+	for name, ms := range waitsByViewer(t, faster) {
+		addedMs += ms - before[name]
+	}
+	if addedMs <= 0 {
+		t.Errorf("it saves %d ms", -addedMs)
+	}
+}
+
 func TestAnImpossibleNumberOfReadySegmentsIsExplained(t *testing.T) {
 	for ready, message := range map[string]string{
 		"5":  `title "Otters" has more ready_segments of "sd" than it has segments`,
