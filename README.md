@@ -1,5 +1,5 @@
 # Four Screens, One Server
-A library that shows why movie night stalls. It simulates video players that buffer, seek and switch quality while they share a home server's conversion power, disk and upload speed. You give it invented titles, devices and viewers' actions, and it returns each pause with its bottleneck, each quality change, and the work that nobody saw. It's written in Stet, and called from Go.
+A library that shows why movie night stalls. It simulates video players that buffer, seek and switch quality while they share a home server's conversion power, disk and upload speed. You give it invented titles, devices and viewers' actions, and it returns each pause with its bottleneck, each quality change, and the work that nobody saw. It can also say what would end the stalls. It's written in Stet, and called from Go.
 
 ## Try it
 You need Stet, Go 1.24 or later, and a C compiler for cgo.
@@ -37,6 +37,23 @@ Every pause is put down to the server's disk, conversion or upload. A very small
 
 A player rides out a dip in its speed for as long as it can keep half of its buffer. Once it has stepped down in quality, it waits for its device's `settle_ms` before it steps up. That's a minute unless you set it.
 
+To convert some of a format before the night, set its recipe's `ready_segments`. That many of its first segments are then downloaded like stored ones.
+
+## Ask what would help
+```sh
+go run ./cmd/movienight -advise night.json
+```
+```text
+As it is: waited 8m49s, stalls: 831, average height: 603
+Raise conversion_power to 120: saves 8m27s, stalls: 6, average height: 724
+Prepare 480p of The Long Thaw (1091.7 MB, takes 41m27s): saves 8m21s, stalls: 13, average height: 654
+Prepare 480p of Otters at Large (509.6 MB, takes 18m46s): saves 6m13s, stalls: 197, average height: 604
+...
+```
+Without a file, it takes the sample. It tries preparing each format, raising the disk, the conversion power and the upload, and doing without each viewer, and lists the changes that save waiting. Each is tried alone, so savings don't add up. A remedy may also bring more stalls or a lower picture, which its line shows.
+
+Advice runs the night once as it is, once for each format that it could prepare, up to twelve times for the raises, and once for each viewer. So its time grows in step with the length of the titles and the number of such formats, and with the cube of the number of viewers. The sample takes a fifth of a second, 25 viewers of its titles about 7 seconds, and 50 about 40.
+
 ## Call it from Go
 The module in hosts/go is named `fourscreens`. From another module, point a `replace` at that folder. With `import fs "fourscreens"`:
 ```go
@@ -65,38 +82,43 @@ for _, pause := range report.Viewers[0].Pauses {
 start at 0 for 3060 ms: upload
 stall at 7060 for 2120 ms: upload
 ```
-[scenario.go](hosts/go/scenario.go) describes every setting, and [report.go](hosts/go/report.go) every result, including the requests and showings that a graph needs. [NOTES.md](NOTES.md) has the rules that the server and the players follow.
+`fs.Advise` takes the same scenario, and returns the night's scores and the remedies.
+
+[scenario.go](hosts/go/scenario.go) describes every setting, [report.go](hosts/go/report.go) every result of a run, including the requests and showings that a graph needs, and [advice.go](hosts/go/advice.go) the advice. [NOTES.md](NOTES.md) has the rules that the server, the players and advice follow.
 
 A scenario that makes no sense is refused with the reason, as when a viewer can't play any format of their title, or a name isn't UTF-8. So that totals fit in 64 bits, times go up to 10^9 ms (11 days), sizes and speeds up to 10^12 bytes, and conversion power up to 10^9. Four viewers of a film take under a tenth of a second. The time grows with the square of the number of viewers, and 50 who watch for three hours take several seconds.
 
 ## What's proved
-These hold for every scenario. [rules.stet](src/rules.stet) states those that can be read from a scenario and its report, and `run` claims them. The rest are claims on the players, the conversions and the server's plan.
+These hold for every scenario. [rules.stet](src/rules.stet) states those that can be read from a scenario and its report, and `run` claims them. The rest are claims on the players, the conversions, the server's plan and `advise`.
 - **Only what has arrived is shown.** Each showing lies within one segment, which had by then been read in full, and sent in full unless the viewer is at home. If the segment needed converting, none of it was read or sent until the whole conversion was done.
 - **A title is shown in order.** The first showing starts at 0, and each later one where the last one ended, unless the viewer pressed seek in between. Then it starts at the target of their last seek. No showing goes on past a seek.
 - **No unplayable format is requested.** Each request names a format of the viewer's title whose codec and height, as you gave them, suit the viewer's device.
 - **A player waits before stepping up again.** After a request for a worse format than the one before it, no request is for a better format than the one before it until `settle_ms` have passed. That counts requests that never arrived, and holds whatever buttons are pressed.
 - **A conversion is shared.** A segment is converted to a format at most once, and that's never dropped, set back or started again. It's one job on the server, and the viewers who are waiting for it have no jobs of their own.
+- **A ready segment is never converted during the night.**
 - **The server is divided evenly, and never overdrawn.** A resource that any job needs is handed out in full. Up to 16 jobs get exactly equal shares of it, however small its number is. Among more, shares differ by at most 1/720,720 of a unit, with the larger ones first. The work that's done never exceeds what the disk, the conversion power and the upload had time for.
 - **No wait goes unreported.** In each millisecond that a player is playing, it either shows video or is in a reported pause, and no other time is in a pause. A pause's delays add up to at least its length, and none is longer than its bottleneck's, once their `hidden_ms` is left out.
-- **Only a conversion hides time.** A pause's conversion delay is never hidden. A viewer who requests only stored formats has no hidden time, so each of their pauses is blamed on its longest delay.
+- **Only a conversion hides time.** A pause's conversion delay is never hidden. A viewer who requests only stored or ready segments has no hidden time, so each of their pauses is blamed on its longest delay.
 - **A download or a conversion is marked `was_shown` exactly when someone saw some of it.**
-- **A run ends.** It ends before `until_ms` only if nobody is playing and no action is still to come.
-- **A scenario is refused exactly when it makes no sense,** as `makes_sense` in rules.stet defines that.
+- **Advice is true.** The night's scores, for the whole night and for each viewer, are those of its report. Making a remedy's change, and no other, gives a night that isn't refused and has exactly the remedy's scores. Its viewers wait less than they did before by exactly the saving. Every saving is above zero, and none is larger than the one before it. Which remedies are found is only tested.
+- **A run ends, and so does advice.** A run ends before `until_ms` only if nobody is playing and no action is still to come.
+- **A scenario is refused exactly when it makes no sense,** as `makes_sense` in rules.stet defines that. That goes for a run and for advice.
 
-The proofs stop at `run`, which takes and returns Stet values, and they say nothing about a run that a failed check cuts short.
+The proofs stop at `run` and `advise`, which take and return Stet values, and they say nothing about a run that a failed check cuts short.
 
 ## What's only tested
 - What `play`, `hold` and `stop` do, which seek wins if two are in the same millisecond, and what a seek keeps of the buffer.
 - When a player makes a request, and when it has enough video to end a pause. So it's only tested that a viewer who just presses play sees the whole title.
 - That a job makes full use of its share, the order of the jobs, and which segments are converted ahead.
 - A pause's position and reason, which resource each delay is put down to, `most_jobs`, and ties for the bottleneck.
-- How much of the disk's and the upload's delays is hidden, for a viewer who requests any converted format.
+- How much of the disk's and the upload's delays is hidden, for a viewer who requests any segment that needs converting.
 - Which format a player picks, when it rides out a dip, that it does step up once its wait is over, and the list of quality changes.
 - Adding up the work, and the part of it that's wasted. Only the limit on the total is proved.
+- Which changes advice tries, which raise it keeps, that it leaves out no other remedy that helps, the order of ties, and the price of preparing a format.
 - That a run's time grows in step with the length of a title.
 - The rest of the report, such as outcomes and when conversions start, and the wording of refusals.
 
-Those are tested on examples worked by hand, and on made-up nights. A second simulator goes through each night one millisecond at a time, and has to give the same report in every field. Reading and writing JSON, the Go package and the command have their own tests.
+Those are tested on examples worked by hand, and on made-up nights. A second simulator goes through each night one millisecond at a time, and has to give the same report in every field. Advice has to match a plain version that edits the settings and reads each report. Reading and writing JSON, the Go package and the command have their own tests.
 
 ## What's checked as it runs
-Indexes and arithmetic that aren't proved safe are checked as they run, and so is the rule that a player shows no more than is left of its segment. If one of those checks failed, `Run` would return an error. The tests try numbers of every size, up to the ends of their ranges.
+Indexes and arithmetic that aren't proved safe are checked as they run, and so is the rule that a player shows no more than is left of its segment. If one of those checks failed, `Run` or `Advise` would return an error. The tests try numbers of every size, up to the ends of their ranges.
