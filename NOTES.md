@@ -1,7 +1,9 @@
 # Notes
 
 ## Open questions
-None.
+- When the cap leaves a viewer nothing to choose from, its ticket gives them "the title's shortest
+  format". Their device may lack that format's codec, and rule 3 forbids requesting it. So they get
+  the shortest that they can play. Is that what was meant?
 
 ## What must always hold
 1. A player shows only segments that have fully arrived.
@@ -18,6 +20,9 @@ None.
     ready segments has no hidden time.
 11. Advice is true: making a remedy's change and running that night gives exactly its score, and
     less waiting by exactly its saving.
+12. A viewer who's away never requests a format taller than the cap, unless the cap leaves them
+    nothing to choose from.
+13. A cap of 0 or more never causes a night to be refused.
 
 ## Other rules
 **The server**
@@ -39,6 +44,8 @@ None.
 - A ready segment is downloaded like a stored one, and converting ahead treats it as finished.
   Making it isn't among the report's conversions, work or waste. Its format still ranks as
   converted, and can't be a source.
+- `max_away_height` is the cap. Left out, or 0, there's none, and a negative number is refused. It
+  doesn't apply to viewers at home.
 
 **A player**
 - It has one download at a time, and doesn't abandon one for being slow.
@@ -46,6 +53,10 @@ None.
   it judges a stored format, or one in which the segment that it's about to request is ready, it
   leaves out time that it spent waiting for conversions.
 - A format's average segment is rounded down to a whole byte, wherever a player uses it.
+- It chooses among the formats that it can play and that are no taller than its viewer's cap, whether
+  they're stored, ready or converted. That goes for every request, including the first.
+- If the cap leaves it none, it gets the shortest format that it can play, for the whole night. Among
+  equally short ones, that's the one with the smallest average segment, and then the one listed first.
 - It picks the best format whose average segment needs at most 80% of that speed. The taller one is
   better, then the stored one, then the larger one, then the one listed first. If none fits, or
   nothing has arrived yet, the pick is the smallest. It then compares the pick with the format of
@@ -91,6 +102,7 @@ None.
 - Changes are tried one at a time: preparing each format, then raising the disk, the conversion
   power and the upload, then doing without each viewer. Titles, formats and viewers go in the
   scenario's order.
+- Every night that it tries keeps the cap, and it doesn't try changing that.
 - Preparing a format makes all its segments ready. It's tried if the format has segments left to
   convert, and some viewer of its title can play it. Its price is those segments' bytes, and the
   time that the idle server takes to read, convert and write them one after another, each stage
