@@ -27,6 +27,11 @@ test "a bad setting is refused, with its place" {
       `"conversion_power": 0`,
       `"server.conversion_power": must be 1 to 1000000000`,
     ),
+    (
+      `"conversion_power"`,
+      `"max_away_height": -1, "conversion_power"`,
+      `"server.max_away_height": must be at least 0`,
+    ),
     (`[1000]`, `[1000, -1]`, `"titles[0].formats[0].segment_bytes[1]": must be 1 to 1000000000000`),
     (
       `"codec"`,

@@ -68,8 +68,11 @@ fn Evening.new(scenario: Scenario) -> Evening {
 
   film_ids = check_viewers(scenario.viewers, checked)
   films = checked.map(film => Frozen.of(film))
-  players =
-    List.filled_by(film_ids.size, i => Player(scenario.viewers[i], film_ids[i], films[film_ids[i]]))
+  players = List.filled_by(film_ids.size, i => {
+    viewer = scenario.viewers[i]
+    Player(viewer, film_ids[i], films[film_ids[i]], scenario.server.cap_for(viewer))
+  })
+
   Evening {
     scenario: proof_only(scenario),
     server: scenario.server,

@@ -8,7 +8,7 @@ import ./jobs { Resource }
 import ./pauses { Pause, Reason, is_paused_at, record_wait }
 import ./playback { Playback }
 import ./quality { Choice, Chooser, choice_of }
-import ./scenario { Action, Length, Millis, Viewer }
+import ./scenario { Action, Height, Length, Millis, Viewer }
 
 pub type Mode = stopped | playing | on_hold
 
@@ -25,7 +25,7 @@ pub type Player {
   pub readonly abandoned: List<Download> = [],
   pub readonly playback: Playback,
   pub readonly pauses: List<Pause> = [],
-  pub readonly chooser: Chooser = Chooser(),
+  pub readonly chooser: Chooser,
 }
   claim if @download is some(download) { download.segment == @playback.next_segment() }
 
@@ -88,10 +88,17 @@ pub type Player {
 
   claim every method { @is_same_viewing_as(old self) }
 
-pub fn Player.new(viewer: Viewer, film_id: Size, take film: Frozen<Film>) -> Player {
+pub fn Player.new(viewer: Viewer, film_id: Size, take film: Frozen<Film>, cap: Height?) -> Player {
   proved require viewer.device.start_ms <= viewer.device.buffer_ms
 
-  Player { viewer, actions: in_order(viewer), playback: Playback(film.segment_ms), film_id, film }
+  Player {
+    viewer,
+    actions: in_order(viewer),
+    playback: Playback(film.segment_ms),
+    film_id,
+    film,
+    chooser: Chooser(cap),
+  }
 }
 
 // Makes the decisions that are due at this instant.

@@ -2,19 +2,20 @@
 
 import ./catalog { Encoding, Film, can_play }
 import ./downloads { Download }
-import ./scenario { Device, Millis }
+import ./scenario { Device, Height, Millis }
 
 const recent_count = 3   // How many downloads the speed is measured over.
 const safe_percent = 80  // How much of that speed a player counts on.
 
 // What a player remembers of its requests, so that it doesn't follow every change in its speed.
 pub type Chooser {
-  last: Size? = none,               // The format of the last one, whether or not it arrived.
-  stepped_down_ms: Millis? = none,  // When it requested its latest step down.
+  pub readonly cap: Height? = none,  // The server's limit on this viewer's picture.
+  last: Size? = none,                // The format of its last request, whether or not that arrived.
+  stepped_down_ms: Millis? = none,   // When it requested its latest step down.
   pub readonly history: ProofOnly<List<Choice>> = proof_only([]),
 }
 
-pub fn Chooser.new() -> Chooser { Chooser {} }
+pub fn Chooser.new(cap: Height? = none) -> Chooser { Chooser { cap } }
 
 // Returns the format in which to request `segment` now, for a player that holds `held_ms` of video.
 pub fn Chooser.choose(
@@ -29,7 +30,7 @@ pub fn Chooser.choose(
   proved require @is_steady(film, device)
   claim @allows(result, film, device, now)
 
-  picked = pick(film, device, segment, arrived)
+  picked = pick(film, device, @cap, segment, arrived)
   last = @last else return picked
   if is_better(film, picked, last) and @is_settling(device, now) { return last }
   if is_better(film, last, picked)
@@ -60,16 +61,29 @@ fn Chooser.is_settling(self, device: Device, now: Millis) -> Bool {
 
 // Returns the best format that recent downloads suggest will keep up. If there's none, or nothing
 // has arrived yet, returns the smallest.
-fn pick(film: Film, device: Device, segment: Size, arrived: [Download]) -> Size {
+fn pick(film: Film, device: Device, cap: Height?, segment: Size, arrived: [Download]) -> Size {
   claim result < film.encodings.size and can_play(device, film.encodings[result])
 
-  playable =
-    List.filled_by(film.encodings.size, i => i).filter(i => can_play(device, film.encodings[i]))
-  safe = playable.filter(i => keeps_up(film, film.encodings[i], segment, arrived))
+  offered = on_offer(film, device, cap)
+  safe = offered.filter(i => keeps_up(film, film.encodings[i], segment, arrived))
 
   safe.max_by(i => rank(film, i))
-    else playable.min_by(i => film.encodings[i].average_bytes)
+    else offered.min_by(i => film.encodings[i].average_bytes)
     else panic("a viewer who can't play any format is refused")
+}
+
+// Returns the formats that the device can play and the cap allows. The cap turns nobody away, so if
+// it allows none of them, returns just the shortest.
+fn on_offer(film: Film, device: Device, cap: Height?) -> List<Int> {
+  playable =
+    List.filled_by(film.encodings.size, i => i).filter(i => can_play(device, film.encodings[i]))
+  max_height = cap else return playable
+  allowed = playable.filter(i => film.encodings[i].height <= max_height)
+  if not allowed.is_empty() { return allowed }
+
+  shortest = playable.min_by(i => (film.encodings[i].height, film.encodings[i].average_bytes))
+    else panic("a viewer who can't play any format is refused")
+  [shortest]
 }
 
 fn is_better(film: Film, one: Size, other: Size) -> Bool {

@@ -12,7 +12,7 @@ fn arrival(bytes: ByteCount) -> Download {
 
 fn chosen(take formats: List<Format>, speeds: [ByteCount]) -> Text {
   checked = check_titles([film(formats)])[0]
-  checked.encodings[pick(checked, tv(), 0, speeds.map(arrival))].name
+  checked.encodings[pick(checked, tv(), none, 0, speeds.map(arrival))].name
 }
 
 const ladder: List<Format> = [

@@ -31,6 +31,13 @@ pub data Server {
 
   // How many segments past a download it converts, in the same format, while that's being sent.
   convert_ahead: Size = 0,
+
+  // The tallest picture for viewers who aren't at home. With 0, there's no cap.
+  max_away_height: Count = 0,
+}
+
+pub fn Server.cap_for(self, viewer: Viewer) -> Height? {
+  if viewer.is_at_home or @max_away_height == 0 { none } else { @max_away_height }
 }
 
 pub data Title { name: Text, segment_ms: Length, formats: List<Format> = [] }
