@@ -42,6 +42,7 @@ type Place { resource: Resource, jobs: Size, is_hidden: Bool }
 type Screen {
   viewer: Viewer,
   title: Title,
+  max_away_height: Int,
   is_on: Bool = false,
   is_held: Bool = false,
   reason: Reason? = none,
@@ -112,7 +113,11 @@ fn Screen.speed(self, format: Format, tasks: [Task]) -> (Int, Int) {
 
 fn Screen.pick(self, tasks: [Task]) -> Format {
   device = @viewer.device
-  options = @title.formats.filter(f => device.codecs.has(f.codec) and f.height <= device.max_height)
+  playable =
+    @title.formats.filter(f => device.codecs.has(f.codec) and f.height <= device.max_height)
+  options = playable.filter(f => @viewer.is_at_home or not 0 < @max_away_height < f.height)
+  if options.is_empty() { return playable.sorted_by(f => (f.height, average(f)))[0] }
+
   for format in best_first(options) {
     (bytes, ms) = @speed(format, tasks)
     if bytes > 0 and 5 * average(format) * ms <= 4 * bytes * @title.segment_ms { return format }
@@ -453,7 +458,8 @@ test "the library agrees with the model" (seed: u64) {
   var model = Model {
     scenario,
     screens: scenario.viewers.map(viewer => {
-      Screen { viewer, title: scenario.titles.filter(title => title.name == viewer.title)[0] }
+      title = scenario.titles.filter(each => each.name == viewer.title)[0]
+      Screen { viewer, title, max_away_height: scenario.server.max_away_height }
     }),
   }
 

@@ -8,7 +8,7 @@ import /src/scenario {
 
 pub fn random_night(seed: u64) -> Scenario {
   var rng = random.new(seed)
-  server = Server {
+  var server = Server {
     disk_bytes_per_second: 1000 + rng.below(20_000),
     upload_bytes_per_second: 500 + rng.below(6000),
     conversion_power: 1 + rng.below(12),
@@ -24,6 +24,9 @@ pub fn random_night(seed: u64) -> Scenario {
   if rng.below(2) == 0 {
     for edit title in titles { make_some_ready(edit rng, edit title) }
   }
+
+  // Heights go up to 3, so a cap may allow all of a viewer's formats, some of them or none.
+  if rng.below(2) == 0 { server.max_away_height = 1 + rng.below(3) }
 
   Scenario { server, titles, viewers, until_ms }
 }

@@ -68,6 +68,67 @@ test "a player never requests a format that it can't play" (seed: u64) {
   }
 }
 
+fn Scenario.playable_by(self, viewer: Viewer) -> List<Format> {
+  @title_of(viewer).formats.filter(
+    format => viewer.device.codecs.has(format.codec) and format.height <= viewer.device.max_height
+  )
+}
+
+fn Scenario.is_capped(self, viewer: Viewer) -> Bool {
+  @server.max_away_height > 0 and not viewer.is_at_home
+}
+
+test "a viewer who's away gets nothing taller than the cap, unless it leaves them nothing" (
+  seed: u64,
+) {
+  scenario = random_night(seed)
+  cap = scenario.server.max_away_height
+  for i, seen in run(scenario).viewers {
+    viewer = scenario.viewers[i]
+    if not scenario.is_capped(viewer) { continue }
+    for request in seen.requests {
+      height = scenario.title_of(viewer).format(request.format).height
+      if height <= cap { continue }
+      expect scenario.playable_by(viewer).all(format => format.height >= height)
+      expect request.format == seen.requests[0].format
+    }
+  }
+}
+
+test "a cap is like lowering the device of each viewer who's away, wherever that isn't refused" (
+  seed: u64,
+) {
+  scenario = random_night(seed)
+  var by_hand = copy scenario
+  by_hand.server.max_away_height = 0
+  for edit viewer in by_hand.viewers {
+    if not scenario.is_capped(viewer) { continue }
+    viewer.device.max_height = min(viewer.device.max_height, scenario.server.max_away_height)
+  }
+
+  report = run(scenario)
+  expect report == (run(by_hand) catch _ { return })
+}
+
+test "the made-up nights have caps that leave a viewer some formats, and none" {
+  var with_some = 0, with_none = 0, without_the_shortest = 0
+  for seed in 0..300 {
+    scenario = random_night(u64(seed))
+    for viewer in scenario.viewers.filter(each => scenario.is_capped(each)) {
+      heights = scenario.playable_by(viewer).map(format => format.height)
+      allowed = heights.count(height => height <= scenario.server.max_away_height)
+      if 0 < allowed < heights.size { with_some += 1 }
+      if allowed > 0 { continue }
+      with_none += 1
+      if scenario.title_of(viewer).formats.any(format => heights.all(h => format.height < h)) {
+        without_the_shortest += 1
+      }
+    }
+  }
+
+  expect with_some >= 10 and with_none >= 10 and without_the_shortest >= 5
+}
+
 test "a segment is converted once, before anyone gets it" (seed: u64) {
   scenario = random_night(seed)
   report = run(scenario)
