@@ -105,8 +105,11 @@ func TestAWholeAdvice(t *testing.T) {
 func TestRefusals(t *testing.T) {
 	unsettled := smallNight()
 	unsettled.Viewers[0].Device.SettleMs = -1
+	belowZero := smallNight()
+	belowZero.Server.MaxAwayHeight = -1
 	for message, scenario := range map[string]Scenario{
 		`"viewers[0].device.settle_ms": must be 1 to 1000000000`:     unsettled,
+		`"server.max_away_height": must be at least 0`:               belowZero,
 		`viewer "Zoë" seeks to 2001 ms, past the end of "film"`:      smallNight(Action{0, Seek(2001)}),
 		`"viewers[0].actions[0].at_ms": must be 0 to 1000000000`:     smallNight(Action{-1, Play}),
 		`"server.disk_bytes_per_second": must be 1 to 1000000000000`: {},

@@ -21,6 +21,9 @@ type Server struct {
 	ConversionPower int64 `json:"conversion_power"`
 	// How many segments past a download it converts, in the same format, while that's being sent.
 	ConvertAhead int64 `json:"convert_ahead,omitempty"`
+	// The tallest picture for viewers who aren't at home. Zero means no cap. A viewer who can't play
+	// anything that short gets the shortest format that they can play.
+	MaxAwayHeight int64 `json:"max_away_height,omitempty"`
 }
 
 // A Title has the same number of segments in each of its formats.
