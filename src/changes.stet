@@ -128,6 +128,7 @@ spec fn differs_only_by(change: Change, before: Scenario, after: Scenario) -> Bo
       and every i, title in before.titles { is_prepared(preparation, title, after.titles[i]) }
     :raise(raise) => after == Scenario { ..before, server: after.server }
       and after.server.convert_ahead == before.server.convert_ahead
+      and after.server.max_away_height == before.server.max_away_height
       and every resource: Resource {
         capacity(after.server, resource)
           == if resource == raise.resource {

@@ -28,6 +28,7 @@ pub type Evening {
       and player.film_id < @films.size
       and player.film == @films[player.film_id]
       and player.film.name == player.viewer.title
+      and player.chooser.cap == @server.cap_for(player.viewer)
   }
   claim has_distinct_names(@scenario.titles)
   claim every player in @players { player.clock_ms == @now }

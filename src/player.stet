@@ -301,7 +301,10 @@ pub fn Player.downloads(self) -> List<Download> {
 // The rest of this file defines the terms that its claims use.
 
 pub spec fn Player.is_same_viewing_as(self, other: Player) -> Bool {
-  @viewer == other.viewer and @film_id == other.film_id and @film == other.film
+  @viewer == other.viewer
+    and @film_id == other.film_id
+    and @film == other.film
+    and @chooser.cap == other.chooser.cap
 }
 
 pub spec fn Player.times_requested(self, choice: Choice) -> Int {

@@ -62,7 +62,7 @@ fn Chooser.is_settling(self, device: Device, now: Millis) -> Bool {
 // Returns the best format that recent downloads suggest will keep up. If there's none, or nothing
 // has arrived yet, returns the smallest.
 fn pick(film: Film, device: Device, cap: Height?, segment: Size, arrived: [Download]) -> Size {
-  claim result < film.encodings.size and can_play(device, film.encodings[result])
+  claim is_on_offer(result, film, device, cap)
 
   offered = on_offer(film, device, cap)
   safe = offered.filter(i => keeps_up(film, film.encodings[i], segment, arrived))
@@ -75,6 +75,8 @@ fn pick(film: Film, device: Device, cap: Height?, segment: Size, arrived: [Downl
 // Returns the formats that the device can play and the cap allows. The cap turns nobody away, so if
 // it allows none of them, returns just the shortest.
 fn on_offer(film: Film, device: Device, cap: Height?) -> List<Int> {
+  claim every i in result { is_on_offer(i, film, device, cap) }
+
   playable =
     List.filled_by(film.encodings.size, i => i).filter(i => can_play(device, film.encodings[i]))
   max_height = cap else return playable
@@ -142,12 +144,28 @@ pub spec fn choice_of(download: Download) -> Choice {
   Choice { at_ms: download.requested_ms, encoding: download.encoding, segment: download.segment }
 }
 
-// Says that it has only chosen what the device can play, that it remembers its choices rightly, and
-// that it has always waited to step up.
+// Says that the device can play the format, and that it's within the cap or else the shortest that
+// the device can play.
+pub spec fn is_on_offer(i: Int, film: Film, device: Device, cap: Height?) -> Bool {
+  encoding = film.encodings.get(i) else return false
+  can_play(device, encoding)
+    and (encoding.height <= (cap else encoding.height) or is_the_shortest(i, film, device))
+}
+
+spec fn is_the_shortest(i: Int, film: Film, device: Device) -> Bool {
+  opaque
+  encoding = film.encodings.get(i) else return false
+  every j, other in film.encodings {
+    if can_play(device, other) {
+      (encoding.height, encoding.average_bytes, i) <= (other.height, other.average_bytes, j)
+    }
+  }
+}
+
+// Says that it has only chosen what's on offer, that it remembers its choices rightly, and that it
+// has always waited to step up.
 pub spec fn Chooser.is_steady(self, film: Film, device: Device) -> Bool {
-  (every choice in @history {
-    choice.encoding < film.encodings.size and can_play(device, film.encodings[choice.encoding])
-  })
+  (every choice in @history { is_on_offer(choice.encoding, film, device, @cap) })
     and @last == @history.last()?.encoding
     and (every down in 1..@history.size {
       if outranks(film, @history[down - 1].encoding, @history[down].encoding) {
@@ -158,8 +176,7 @@ pub spec fn Chooser.is_steady(self, film: Film, device: Device) -> Bool {
 }
 
 pub spec fn Chooser.allows(self, encoding: Size, film: Film, device: Device, now: Millis) -> Bool {
-  encoding < film.encodings.size
-    and can_play(device, film.encodings[encoding])
+  is_on_offer(encoding, film, device, @cap)
     and not (@last is some(last) and outranks(film, encoding, last) and @is_settling(device, now))
 }
 

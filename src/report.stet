@@ -12,7 +12,7 @@ import ./pauses { Delays, Reason }
 import ./player { Player }
 import ./quality { Choice, choice_of, outranks }
 import ./rules
-import ./scenario { Title }
+import ./scenario { Server, Title }
 import ./waste { Tally, has_shown, shown_pieces }
 
 part proofs/report
@@ -85,6 +85,7 @@ pub fn Report.of(evening: Evening) -> Report {
   listed = conversions(evening, shown)
   prove every i, player in evening.players {
     rules.hold_for_viewer(
+      evening.scenario.server,
       evening.scenario.viewers[i],
       evening.scenario.titles[player.film_id],
       viewers[i],
@@ -92,6 +93,12 @@ pub fn Report.of(evening: Evening) -> Report {
     )
   } by {
     converted_first(evening, i, viewers[i].requests, listed)
+    kept_to_the_cap(
+      player,
+      evening.scenario.server,
+      evening.scenario.titles[player.film_id],
+      viewers[i].requests,
+    )
     waited_to_step_up(player, evening.scenario.titles[player.film_id], viewers[i].requests)
     hid_fairly(player, evening.scenario.titles[player.film_id], viewers[i])
   }

@@ -17,6 +17,14 @@ pub spec fn makes_sense(scenario: Scenario) -> Bool {
     }
 }
 
+// No cap causes a night to be refused.
+claim every scenario: Scenario {
+  makes_sense(scenario) == makes_sense(Scenario {
+    ..scenario,
+    server: Server { ..scenario.server, max_away_height: 0 },
+  })
+}
+
 pub spec fn is_watchable(title: Title) -> Bool {
   has_no_repeats(title.formats.map(format => format.name))
     and 0 < length_ms(title) <= max_ms
@@ -62,12 +70,13 @@ pub spec fn hold(scenario: Scenario, report: Report) -> Bool {
     and every i, viewer in scenario.viewers {
       any title in scenario.titles {
         title.name == viewer.title
-          and hold_for_viewer(viewer, title, report.viewers[i], report.conversions)
+          and hold_for_viewer(scenario.server, viewer, title, report.viewers[i], report.conversions)
       }
     }
 }
 
 pub spec fn hold_for_viewer(
+  server: Server,
   viewer: Viewer,
   title: Title,
   seen: ViewerReport,
@@ -76,6 +85,7 @@ pub spec fn hold_for_viewer(
   opaque
   seen.name == viewer.name
     and requests_only_what_it_can_play(viewer, title, seen.requests)
+    and keeps_to_the_cap(server, viewer, title, seen.requests)
     and waits_after_a_step_down(viewer, title, seen.requests)
     and is_converted_before_it_arrives(title, seen.requests, conversions)
     and marks_only_what_was_shown(seen)
@@ -133,6 +143,34 @@ pub spec fn requests_only_what_it_can_play(
   every request in requests {
     any format in title.formats {
       format.name == request.format and is_playable(format, viewer.device)
+    }
+  }
+}
+
+// A viewer who's away only requests a format taller than the cap if they can play nothing shorter,
+// and then it's always the same one.
+pub spec fn keeps_to_the_cap(
+  server: Server,
+  viewer: Viewer,
+  title: Title,
+  requests: [Request],
+) -> Bool {
+  if viewer.is_at_home or server.max_away_height == 0 { return true }
+  every request in requests {
+    any i, format in title.formats {
+      format.name == request.format
+        and (format.height <= server.max_away_height or is_the_shortest(i, title, viewer.device))
+    }
+  }
+}
+
+// Of the formats that the device can play, the shortest comes first, then the smallest, then the
+// one listed first.
+spec fn is_the_shortest(i: Int, title: Title, device: Device) -> Bool {
+  format = title.formats[i]
+  every j, other in title.formats {
+    if is_playable(other, device) {
+      (format.height, average_bytes(format), i) <= (other.height, average_bytes(other), j)
     }
   }
 }

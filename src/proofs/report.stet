@@ -113,6 +113,12 @@ proof fn in_the_order_chosen(downloads: [Download], history: [Choice]) {
   permutation_sorted(downloads.map(choice_of), history, (a, b) => a.at_ms < b.at_ms)
 }
 
+proof fn kept_to_the_cap(player: Player, server: Server, title: Title, requests: [Request]) {
+  require player.film.is_from(title), player.chooser.cap == server.cap_for(player.viewer)
+  require are_chosen_by(requests, player)
+  claim rules.keeps_to_the_cap(server, player.viewer, title, requests)
+}
+
 proof fn waited_to_step_up(player: Player, title: Title, requests: [Request]) {
   require player.film.is_from(title), has_no_repeats(title.formats.map(format => format.name))
   require are_chosen_by(requests, player)
