@@ -39,6 +39,12 @@ A player rides out a dip in its speed for as long as it can keep half of its buf
 
 To convert some of a format before the night, set its recipe's `ready_segments`. That many of its first segments are then downloaded like stored ones.
 
+To cap the picture that the server sends out of the house, set its `max_away_height` (`MaxAwayHeight` in Go):
+```json
+"server": {"disk_bytes_per_second": 50000000, "upload_bytes_per_second": 625000, "conversion_power": 80, "max_away_height": 480}
+```
+Viewers who aren't at home then choose only among formats that are no taller, even if that means waiting for conversions. Anyone who can play nothing that short gets the shortest format that they can play, for the whole night. Left out, or 0, there's no cap. Advice keeps the cap as you set it.
+
 ## Ask what would help
 ```sh
 go run ./cmd/movienight -advise night.json
@@ -93,6 +99,7 @@ These hold for every scenario. [rules.stet](src/rules.stet) states those that ca
 - **Only what has arrived is shown.** Each showing lies within one segment, which had by then been read in full, and sent in full unless the viewer is at home. If the segment needed converting, none of it was read or sent until the whole conversion was done.
 - **A title is shown in order.** The first showing starts at 0, and each later one where the last one ended, unless the viewer pressed seek in between. Then it starts at the target of their last seek. No showing goes on past a seek.
 - **No unplayable format is requested.** Each request names a format of the viewer's title whose codec and height, as you gave them, suit the viewer's device.
+- **A viewer who's away keeps to the cap.** None of their requests is for a format taller than `max_away_height`, unless they can play none that's within it. Then every request is for the shortest that they can play, with a tie going to the smallest average segment, and then to the one listed first.
 - **A player waits before stepping up again.** After a request for a worse format than the one before it, no request is for a better format than the one before it until `settle_ms` have passed. That counts requests that never arrived, and holds whatever buttons are pressed.
 - **A conversion is shared.** A segment is converted to a format at most once, and that's never dropped, set back or started again. It's one job on the server, and the viewers who are waiting for it have no jobs of their own.
 - **A ready segment is never converted during the night.**
@@ -102,7 +109,7 @@ These hold for every scenario. [rules.stet](src/rules.stet) states those that ca
 - **A download or a conversion is marked `was_shown` exactly when someone saw some of it.**
 - **Advice is true.** The night's scores, for the whole night and for each viewer, are those of its report. Making a remedy's change, and no other, gives a night that isn't refused and has exactly the remedy's scores. Its viewers wait less than they did before by exactly the saving. Every saving is above zero, and none is larger than the one before it. Which remedies are found is only tested.
 - **A run ends, and so does advice.** A run ends before `until_ms` only if nobody is playing and no action is still to come.
-- **A scenario is refused exactly when it makes no sense,** as `makes_sense` in rules.stet defines that. That goes for a run and for advice.
+- **A scenario is refused exactly when it makes no sense,** as `makes_sense` in rules.stet defines that. That goes for a run and for advice, and no cap of 0 or more makes any difference to it.
 
 The proofs stop at `run` and `advise`, which take and return Stet values, and they say nothing about a run that a failed check cuts short.
 
@@ -112,11 +119,11 @@ The proofs stop at `run` and `advise`, which take and return Stet values, and th
 - That a job makes full use of its share, the order of the jobs, and which segments are converted ahead.
 - A pause's position and reason, which resource each delay is put down to, `most_jobs`, and ties for the bottleneck.
 - How much of the disk's and the upload's delays is hidden, for a viewer who requests any segment that needs converting.
-- Which format a player picks, when it rides out a dip, that it does step up once its wait is over, and the list of quality changes.
+- Which format a player picks, when it rides out a dip, that it does step up once its wait is over, and the list of quality changes. So it's only tested that a cap takes away no format that's within it, and none from a viewer at home.
 - Adding up the work, and the part of it that's wasted. Only the limit on the total is proved.
 - Which changes advice tries, which raise it keeps, that it leaves out no other remedy that helps, the order of ties, and the price of preparing a format.
 - That a run's time grows in step with the length of a title.
-- The rest of the report, such as outcomes and when conversions start, and the wording of refusals.
+- The rest of the report, such as outcomes and when conversions start, the refusal of a number that's out of its range, and the wording of refusals.
 
 Those are tested on examples worked by hand, and on made-up nights. A second simulator goes through each night one millisecond at a time, and has to give the same report in every field. Advice has to match a plain version that edits the settings and reads each report. Reading and writing JSON, the Go package and the command have their own tests.
 
