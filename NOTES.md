@@ -53,10 +53,11 @@
   it judges a stored format, or one in which the segment that it's about to request is ready, it
   leaves out time that it spent waiting for conversions.
 - A format's average segment is rounded down to a whole byte, wherever a player uses it.
-- It chooses among the formats that it can play and that are no taller than its viewer's cap, whether
-  they're stored, ready or converted. That goes for every request, including the first.
-- If the cap leaves it none, it gets the shortest format that it can play, for the whole night. Among
-  equally short ones, that's the one with the smallest average segment, and then the one listed first.
+- It chooses among the formats that it can play and that are no taller than its viewer's cap,
+  whether they're stored, ready or converted. That goes for every request, including the first.
+- If the cap leaves it none, it gets the shortest format that it can play, for the whole night.
+  Among equally short ones, that's the one with the smallest average segment, and then the one
+  listed first.
 - It picks the best format whose average segment needs at most 80% of that speed. The taller one is
   better, then the stored one, then the larger one, then the one listed first. If none fits, or
   nothing has arrived yet, the pick is the smallest. It then compares the pick with the format of
