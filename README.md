@@ -95,23 +95,27 @@ stall at 7060 for 2120 ms: upload
 A scenario that makes no sense is refused with the reason, as when a viewer can't play any format of their title, or a name isn't UTF-8. So that totals fit in 64 bits, times go up to 10^9 ms (11 days), sizes and speeds up to 10^12 bytes, and conversion power up to 10^9. Four viewers of a film take under a tenth of a second. The time grows with the square of the number of viewers, and 50 who watch for three hours take several seconds.
 
 ## What's proved
-These hold for every scenario. [rules.stet](src/rules.stet) states those that can be read from a scenario and its report, and `run` claims them. The rest are claims on the players, the conversions, the server's plan and `advise`.
+These hold for every scenario. [rules.stet](src/rules.stet) states those that can be read from a scenario and its report, and the rest are stated beside the code that keeps them. A *showing* is an unbroken stretch of video on the screen, and a *job* is a download or a conversion that the server is working on.
 - **Only what has arrived is shown.** Each showing lies within one segment, which had by then been read in full, and sent in full unless the viewer is at home. If the segment needed converting, none of it was read or sent until the whole conversion was done.
 - **A title is shown in order.** The first showing starts at 0, and each later one where the last one ended, unless the viewer pressed seek in between. Then it starts at the target of their last seek. No showing goes on past a seek.
 - **No unplayable format is requested.** Each request names a format of the viewer's title whose codec and height, as you gave them, suit the viewer's device.
 - **A viewer who's away keeps to the cap.** None of their requests is for a format taller than `max_away_height`, unless they can play none that's within it. Then every request is for the shortest that they can play, with a tie going to the smallest average segment, and then to the one listed first.
-- **A player waits before stepping up again.** After a request for a worse format than the one before it, no request is for a better format than the one before it until `settle_ms` have passed. That counts requests that never arrived, and holds whatever buttons are pressed.
-- **A conversion is shared.** A segment is converted to a format at most once, and that's never dropped, set back or started again. It's one job on the server, and the viewers who are waiting for it have no jobs of their own.
+- **A player waits before stepping up again.** Once it has stepped down to a worse format, it doesn't step up until `settle_ms` have passed. That holds whatever buttons are pressed. A step is a change from one request to the next, even if either never arrived, and NOTES.md says which format is better.
+- **A conversion is shared.** A segment is converted to a format at most once, and the conversion is never dropped, set back or started again. It's one job on the server, and the viewers who are waiting for it have no jobs of their own.
 - **A ready segment is never converted during the night.**
 - **The server is divided evenly, and never overdrawn.** A resource that any job needs is handed out in full. Up to 16 jobs get exactly equal shares of it, however small its number is. Among more, shares differ by at most 1/720,720 of a unit, with the larger ones first. The work that's done never exceeds what the disk, the conversion power and the upload had time for.
-- **No wait goes unreported.** In each millisecond that a player is playing, it either shows video or is in a reported pause, and no other time is in a pause. A pause's delays add up to at least its length, and none is longer than its bottleneck's, once their `hidden_ms` is left out.
-- **Only a conversion hides time.** A pause's conversion delay is never hidden. A viewer who requests only stored or ready segments has no hidden time, so each of their pauses is blamed on its longest delay.
-- **A download or a conversion is marked `was_shown` exactly when someone saw some of it.**
+- **No wait goes unreported.** In each millisecond that a player is playing, it either shows video or is in a reported pause, and no other time is in a pause.
+- **A pause is blamed on its longest delay, leaving out hidden time.** Its delays are the time spent on the disk, conversion and the upload, and they add up to at least its length. Hidden time (`hidden_ms`) is reading or sending that's excused because a conversion was late anyway. Conversion's own delay is never hidden, and a viewer who requests only stored or ready segments has no hidden time. For anyone else, how much is hidden is only tested, so it isn't proved that the right resource is blamed.
+- **A download or a conversion is marked `was_shown` exactly when someone saw some of it.** If a viewer downloads a segment twice in the same format, it's only tested that the report marks the right one.
 - **Advice is true.** The night's scores, for the whole night and for each viewer, are those of its report. Making a remedy's change, and no other, gives a night that isn't refused and has exactly the remedy's scores. Its viewers wait less than they did before by exactly the saving. Every saving is above zero, and none is larger than the one before it. Which remedies are found is only tested.
 - **A run ends, and so does advice.** A run ends before `until_ms` only if nobody is playing and no action is still to come.
-- **A scenario is refused exactly when it makes no sense,** as `makes_sense` in rules.stet defines that. That goes for a run and for advice, and no cap of 0 or more makes any difference to it.
+- **A scenario whose numbers are in range is refused exactly when it makes no sense,** by a run and by advice alike. No cap of 0 or more causes a refusal. It makes no sense if:
+  - two titles, two viewers or two formats of a title have the same name
+  - a title is empty or over 10^9 ms long, or its formats have different numbers of segments
+  - a recipe's source isn't a stored format of its title, or it has more segments ready than the title has
+  - a viewer's title is missing or has nothing that they can play, they seek past its end, or their `start_ms` is above their `buffer_ms`
 
-The proofs stop at `run` and `advise`, which take and return Stet values, and they say nothing about a run that a failed check cuts short.
+The proofs cover the simulation and the advice, but not the JSON and Go code that carries a scenario in and an answer out. They say nothing about a run that a failed check cuts short (see the last section).
 
 ## What's only tested
 - What `play`, `hold` and `stop` do, which seek wins if two are in the same millisecond, and what a seek keeps of the buffer.
