@@ -56,6 +56,13 @@ pub spec fn Download.hides_fairly(self, film: Film) -> Bool {
   (is_converted or @converting_ms == 0) and @delays.hide_fairly(is_converted)
 }
 
+// Says that neither its reading nor its sending has been hidden for longer than `ms`, or will be.
+pub spec fn Download.hides_at_most(self, ms: Int) -> Bool {
+  @head_start_ms <= ms
+    and @delays.disk.hidden_ms <= @head_start_ms
+    and @delays.upload.hidden_ms <= @head_start_ms
+}
+
 // Returns when it arrived or was abandoned, or else the present time.
 pub spec fn Download.ended_ms(self) -> Int {
   @requested_ms + @delays.disk.ms + @delays.conversion.ms + @delays.upload.ms

@@ -76,6 +76,11 @@ pub type Player {
   }
   claim every pause in @pauses { pause.delays.hide_fairly(@has_needed_a_conversion()) }
 
+  // A resource that takes longer than a segment lasts can't keep up, so that's never excused.
+  claim if @download is some(download) { download.hides_at_most(@film.segment_ms) }
+  claim every download in @playback.arrived { download.hides_at_most(@film.segment_ms) }
+  claim every download in @abandoned { download.hides_at_most(@film.segment_ms) }
+
   // Time only passes in `advance`.
   claim every method except [advance] {
     @clock_ms == old @clock_ms

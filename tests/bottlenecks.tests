@@ -89,12 +89,9 @@ test "nothing is hidden by a conversion that has rested since the player's last 
   expect delays.map(delay => delay.hidden_ms) == hidden_ms
 }
 
-// Every segment is alike, and the `slow` resource needs over a second for each second of video.
-// Another one keeps up, but perhaps only just, and the third is fast.
-fn steady_night(edit rng: Rng, slow: Resource) -> Scenario {
-  var busy_ms = [10, 10, 10]
-  busy_ms[rng.below(3)] = 10 + rng.below(890)
-  busy_ms[Int(slow)] = 1100 + rng.below(900)
+// Every segment is alike, and `busy_ms` says how long the disk, conversion and the upload each need
+// for a second of video.
+fn steady_night(edit rng: Rng, busy_ms: [Int; 3]) -> Scenario {
   [disk_ms, conversion_ms, upload_ms] = busy_ms
 
   // The disk's time goes on reading the source. NOTES.md has the case in which downloads crowd it.
@@ -120,6 +117,27 @@ fn steady_night(edit rng: Rng, slow: Resource) -> Scenario {
 
 test "if just one resource can't keep up, it's blamed for every stall" (seed: u64, slow: Resource) {
   var rng = random.new(seed)
-  blamed = stalls(steady_night(edit rng, slow)).map(stall => stall.bottleneck)
+
+  // Another one keeps up, but perhaps only just, and the third is fast.
+  var busy_ms = [10, 10, 10]
+  busy_ms[rng.below(3)] = 10 + rng.below(890)
+  busy_ms[Int(slow)] = 1100 + rng.below(900)
+  blamed = stalls(steady_night(edit rng, busy_ms)).map(stall => stall.bottleneck)
   expect Set.of(blamed).keys() == [slow]
+}
+
+test "if two resources can't keep up, an idle one is blamed for no stall" (
+  seed: u64,
+  idle: Resource,
+) {
+  var rng = random.new(seed)
+
+  // The two often take about as long as each other, which is when they overlap the most.
+  slow_ms = 1100 + rng.below(900)
+  spread_ms = [20, 900][rng.below(2)]
+  var busy_ms = [slow_ms; 3]
+  for edit ms in busy_ms { ms += rng.below(spread_ms) }
+  busy_ms[Int(idle)] = 10
+  blamed = stalls(steady_night(edit rng, busy_ms)).map(stall => stall.bottleneck)
+  expect not blamed.is_empty() and not blamed.has(idle)
 }

@@ -160,7 +160,12 @@ fn Screen.head_start_ms(
   conversion = tasks[conversions.get((@title.name, format.name, @next())) else return 0]
   before = tasks[@arrivals[@arrivals.size - 1]]
   if conversion.last_ran_ms < before.started_ms { return 0 }
-  min(now - conversion.started_ms, before.spent.size - before.converting_ms)
+  limits = [
+    now - conversion.started_ms,
+    before.spent.size - before.converting_ms,
+    @title.segment_ms,
+  ]
+  limits.sorted()[0]
 }
 
 fn Screen.decide(edit self, now: Int, edit tasks: List<Task>, conversions: Conversions) {
