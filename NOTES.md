@@ -23,6 +23,7 @@
 12. A viewer who's away never requests a format taller than the cap, unless the cap leaves them
     nothing to choose from.
 13. A cap of 0 or more never causes a night to be refused.
+14. A download's reading or sending is never hidden for longer than a segment lasts.
 
 ## Other rules
 **The server**
@@ -82,7 +83,8 @@
 - A pause's bottleneck is its longest delay, leaving out hidden time. Reading and sending are hidden
   if a segment had to wait for a conversion that was already under way, since getting the segment
   before it sooner would only have meant a longer wait. Each is hidden for as long as that conversion
-  had been under way, and at most as long as the segment before took to read and send. Nothing is
+  had been under way, at most as long as the segment before took to read and send, and at most for
+  the title's `segment_ms`, since a resource that takes longer can't keep up by itself. Nothing is
   hidden for the first segment after a `play` or a seek, or by a conversion that has rested since
   the player's last request.
 - Conversion's own delay is never hidden.

@@ -35,6 +35,8 @@ go run ./cmd/movienight night.json
 ```
 Every pause is put down to the server's disk, conversion or upload. A very small `buffer_ms`, such as less than a segment, can cause stalls by itself, and those are put down to the server too.
 
+The blame won't always name what to upgrade. When two resources can't keep up, only one is named, and a crowded disk's stalls can be put down to conversion or the upload. [`-advise`](#ask-what-would-help) is what says which change helps.
+
 A player rides out a dip in its speed for as long as it can keep half of its buffer. Once it has stepped down in quality, it waits for its device's `settle_ms` before it steps up. That's a minute unless you set it.
 
 To convert some of a format before the night, set its recipe's `ready_segments`. That many of its first segments are then downloaded like stored ones.

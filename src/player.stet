@@ -234,7 +234,7 @@ fn Player.request(edit self, now: Millis, started: Conversions) {
 }
 
 // Returns how long ago the piece's conversion began, up to the time that it took to read and send
-// the segment before it.
+// the segment before it, and up to the time that a segment lasts.
 fn Player.head_start_ms(self, piece: Piece, now: Millis, started: Conversions) -> Size {
   // The first request after a press doesn't wait for an earlier download.
   if @playback.is_empty() and @waiting_for != :stall { return 0 }
@@ -244,7 +244,8 @@ fn Player.head_start_ms(self, piece: Piece, now: Millis, started: Conversions) -
 
   // One that was left resting would start again as soon as it was requested.
   if conversion.ran_until_ms <= before.requested_ms { return 0 }
-  min(now - conversion.started_ms, before.delays.total_ms() - before.converting_ms)
+  fetching_ms = before.delays.total_ms() - before.converting_ms
+  min(now - conversion.started_ms, min(fetching_ms, @film.segment_ms))
 }
 
 fn Player.take_action(edit self) {
