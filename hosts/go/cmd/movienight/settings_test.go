@@ -1,8 +1,13 @@
 package main
 
 import (
+	"encoding/json"
+	"fmt"
+	"reflect"
 	"strings"
 	"testing"
+
+	fs "fourscreens"
 )
 
 // Saves overloadedNight, with the first `old` in it replaced.
@@ -49,5 +54,78 @@ func TestAValueIsNotMistakenForAKey(t *testing.T) {
 func TestAKeyThatIsWrittenOnceMayBeInCapitals(t *testing.T) {
 	if got, want := output(t, edited(t, `"cost"`, `"Cost"`)), output(t, saved(t, overloadedNight)); got != want {
 		t.Errorf("got\n%s\nwant\n%s", got, want)
+	}
+}
+
+// Returns a file that has every setting, including any that's added later. Each list has two items,
+// each string is "x" and each number is 7.
+func everySetting(t *testing.T) string {
+	var fill func(value reflect.Value)
+	fill = func(value reflect.Value) {
+		switch kind := value.Kind(); {
+		case value.Type() == reflect.TypeFor[fs.Button]():
+			value.Set(reflect.ValueOf(fs.Seek(7)))
+		case kind == reflect.Struct:
+			for i := range value.NumField() {
+				fill(value.Field(i))
+			}
+		case kind == reflect.Slice:
+			value.Set(reflect.MakeSlice(value.Type(), 2, 2))
+			fill(value.Index(0))
+			fill(value.Index(1))
+		case kind == reflect.Pointer:
+			value.Set(reflect.New(value.Type().Elem()))
+			fill(value.Elem())
+		case kind == reflect.String:
+			value.SetString("x")
+		case kind == reflect.Bool:
+			value.SetBool(true)
+		default:
+			value.SetInt(7)
+		}
+	}
+	var scenario fs.Scenario
+	fill(reflect.ValueOf(&scenario).Elem())
+	settings, err := json.Marshal(scenario)
+	if err != nil {
+		t.Fatal(err)
+	}
+	if loaded, err := load(saved(t, string(settings))); err != nil || !reflect.DeepEqual(loaded, scenario) {
+		t.Fatalf("%s was read as %+v, and gave %v", settings, loaded, err)
+	}
+	return string(settings)
+}
+
+// Returns ways to write a key that Go reads as that key. They include the long s and the Kelvin sign.
+func spellings(key string) []string {
+	return []string{
+		key,
+		strings.ToUpper(key),
+		fmt.Sprintf(`\u%04x%s`, key[0], key[1:]),
+		strings.NewReplacer("s", "\u017f", "k", "\u212a").Replace(key),
+	}
+}
+
+func TestNoSettingCanBeGivenTwice(t *testing.T) {
+	settings := everySetting(t)
+	for at, char := range settings {
+		if char != '{' {
+			continue
+		}
+		var object map[string]json.RawMessage
+		if err := json.NewDecoder(strings.NewReader(settings[at:])).Decode(&object); err != nil {
+			t.Fatal(err)
+		}
+		for key, value := range object {
+			for _, spelling := range spellings(key) {
+				for _, first := range []string{string(value), "null"} {
+					path := saved(t, fmt.Sprintf(`%s"%s":%s,%s`, settings[:at+1], spelling, first, settings[at+1:]))
+					_, err := load(path)
+					if message, ok := strings.CutPrefix(fmt.Sprint(err), path); !ok || !strings.Contains(message, key) {
+						t.Errorf(`"%s":%.20s before "%s" gave %v`, spelling, first, key, err)
+					}
+				}
+			}
+		}
 	}
 }
