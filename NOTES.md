@@ -24,6 +24,8 @@
     nothing to choose from.
 13. A cap of 0 or more never causes a night to be refused.
 14. A download's reading or sending is never hidden for longer than a segment lasts.
+15. movienight never silently drops a number or a list that a settings file gives, or puts another
+    in its place.
 
 ## Other rules
 **The server**
@@ -117,6 +119,10 @@
   order tried.
 
 **movienight**
+- It refuses a settings file that has the same key twice in one object, at any depth, even with
+  equal values. Spellings that are read as one setting, such as `cost` and `Cost`, are the same key.
+- That refusal names the file and the key on standard error, prints nothing else, and exits with 1,
+  with or without `-advise`. Only the first such fault in a file is named.
 - Under each viewer, it counts and times their pauses by bottleneck: starts first, then seeks, then
   stalls, each in the order disk, conversion, upload. A line whose count is zero is left out.
 - `-advise` prints the advice alone: the night as it is, and then a line for each remedy, or else

@@ -33,6 +33,8 @@ To try another server, save the settings, edit them, and run that file:
 go run ./cmd/movienight -sample > night.json
 go run ./cmd/movienight night.json
 ```
+A file is refused if it has the same key twice in one object, even as `cost` and `Cost`.
+
 Every pause is put down to the server's disk, conversion or upload. A very small `buffer_ms`, such as less than a segment, can cause stalls by itself, and those are put down to the server too.
 
 The blame won't always name what to upgrade. When two resources can't keep up, only one is named, and a crowded disk's stalls can be put down to conversion or the upload. [`-advise`](#ask-what-would-help) is what says which change helps.

@@ -60,6 +60,9 @@ func load(path string) (fourscreens.Scenario, error) {
 	if !utf8.Valid(settings) {
 		return scenario, fmt.Errorf("%s isn't valid UTF-8", path)
 	}
+	if err := checkSettings(settings); err != nil {
+		return scenario, fmt.Errorf("%s: %w", path, err)
+	}
 
 	decoder := json.NewDecoder(bytes.NewReader(settings))
 	decoder.DisallowUnknownFields()

@@ -188,6 +188,7 @@ func TestBadSettingsAreExplained(t *testing.T) {
 		`{"sever": {}}`: `unknown field "sever"`,
 		`{} {}`:         "there's more after the settings",
 		`{}`:            "must be 1 to",
+		`{"server": {`:  "unexpected EOF",
 		"{\"titles\": [{\"name\": \"Am\xe9lie\"}]}": "isn't valid UTF-8",
 	} {
 		err := run([]string{saved(t, settings)}, new(strings.Builder))

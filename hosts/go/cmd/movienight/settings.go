@@ -1,0 +1,78 @@
+package main
+
+import (
+	"bytes"
+	"encoding/json"
+	"fmt"
+	"strings"
+)
+
+// checkSettings refuses what would otherwise be run as a night that the file doesn't describe. It
+// leaves every other fault, such as broken JSON, for decoding to explain.
+func checkSettings(settings []byte) error {
+	if !json.Valid(settings) {
+		return nil
+	}
+	decoder := json.NewDecoder(bytes.NewReader(settings))
+	decoder.UseNumber()
+	return checkValue(decoder, nil, "")
+}
+
+// A place is the way to a value from the top of the file, in steps such as ".viewers" and "[0]".
+type place []string
+
+func (p place) String() string { return strings.TrimPrefix(strings.Join(p, ""), ".") }
+
+// checkValue reads the next value. If that has a key, `setting` is the key's usual spelling.
+func checkValue(decoder *json.Decoder, at place, setting string) error {
+	// Most of a large file is these plain numbers, which are slow to read one token at a time.
+	if setting == "segment_bytes" {
+		return decoder.Decode(new(json.RawMessage))
+	}
+
+	token, err := decoder.Token()
+	switch {
+	case err != nil:
+		return err
+	case token == json.Delim('{'):
+		return checkObject(decoder, at)
+	case token == json.Delim('['):
+		return checkList(decoder, at)
+	}
+	return nil
+}
+
+// Decoding would merge the values of a key that's repeated.
+func checkObject(decoder *json.Decoder, at place) error {
+	seen := map[string]bool{}
+	for decoder.More() {
+		token, err := decoder.Token()
+		if err != nil {
+			return err
+		}
+		key := token.(string)
+		atKey := append(at, "."+key)
+
+		// Decoding ignores case, even that of a long s, which only ToUpper turns into a plain one.
+		setting := strings.ToLower(strings.ToUpper(key))
+		if seen[setting] {
+			return fmt.Errorf("%q: %s is written twice", atKey, setting)
+		}
+		seen[setting] = true
+		if err := checkValue(decoder, atKey, setting); err != nil {
+			return err
+		}
+	}
+	_, err := decoder.Token()
+	return err
+}
+
+func checkList(decoder *json.Decoder, at place) error {
+	for i := 0; decoder.More(); i++ {
+		if err := checkValue(decoder, append(at, fmt.Sprintf("[%d]", i)), ""); err != nil {
+			return err
+		}
+	}
+	_, err := decoder.Token()
+	return err
+}
