@@ -129,3 +129,28 @@ func TestNoSettingCanBeGivenTwice(t *testing.T) {
 		}
 	}
 }
+
+func TestAZeroThatWouldBecomeTheDefaultIsRefused(t *testing.T) {
+	const remedy = " can't be 0. Write at least 1, or leave it out for the default"
+	for _, c := range []struct{ before, added, message string }{
+		{`"max_height"`, `"settle_ms": 0`, `"viewers[0].device.settle_ms": settle_ms`},
+		{`"max_height"`, `"Settle_Ms": 0`, `"viewers[0].device.Settle_Ms": settle_ms`},
+		{`"max_height"`, `"start_ms": 0`, `"viewers[0].device.start_ms": start_ms`},
+		{`"max_height"`, `"buffer_ms": 0`, `"viewers[0].device.buffer_ms": buffer_ms`},
+		{`"server"`, `"until_ms": 0`, `"until_ms": until_ms`},
+	} {
+		expectRefusal(t, edited(t, c.before, c.added+", "+c.before), c.message+remedy)
+	}
+}
+
+func TestOtherSmallSettingsAreAccepted(t *testing.T) {
+	for _, c := range []struct{ old, replacement string }{
+		{`"max_height"`, `"settle_ms": 1, "max_height"`},
+		{`"max_height"`, `"settle_ms": null, "max_height"`},
+		{`"play"}`, `"play"}, {"at_ms": 0, "press": {"seek": 0}}`},
+		{`"convert_ahead": 1`, `"convert_ahead": 0, "max_away_height": 0`},
+		{`"cost"`, `"ready_segments": 0, "cost"`},
+	} {
+		output(t, edited(t, c.old, c.replacement))
+	}
+}
