@@ -4,6 +4,8 @@ import (
 	"encoding/json"
 	"fmt"
 	"reflect"
+	"regexp"
+	"slices"
 	"strings"
 	"testing"
 
@@ -152,5 +154,27 @@ func TestOtherSmallSettingsAreAccepted(t *testing.T) {
 		{`"cost"`, `"ready_segments": 0, "cost"`},
 	} {
 		output(t, edited(t, c.old, c.replacement))
+	}
+}
+
+// The library refuses or obeys any number that it's sent, but takes its default for one that isn't.
+func TestEveryNumberIsRefusedOrSentAsItWasWritten(t *testing.T) {
+	defaultsToZero := []string{"convert_ahead", "max_away_height", "ready_segments"}
+	settings := everySetting(t)
+	for _, match := range regexp.MustCompile(`"(\w+)":\[?(7)`).FindAllStringSubmatchIndex(settings, -1) {
+		key := settings[match[2]:match[3]]
+		with := func(number string) string { return settings[:match[4]] + number + settings[match[5]:] }
+		for written, meant := range map[string]string{
+			"0": "0", "-0": "0", "0.0": "0", "1": "1", "-1": "-1", "0.5": "0.5",
+			"9007199254740993": "9007199254740993", "18446744073709551616": "18446744073709551616",
+		} {
+			scenario, err := load(saved(t, with(written)))
+			if err != nil || meant == "0" && slices.Contains(defaultsToZero, key) {
+				continue
+			}
+			if sent, err := json.Marshal(scenario); err != nil || string(sent) != with(meant) {
+				t.Errorf(`"%s": %s was accepted, but isn't sent to the library`, key, written)
+			}
+		}
 	}
 }
