@@ -121,7 +121,10 @@
 **movienight**
 - It refuses a settings file that has the same key twice in one object, at any depth, even with
   equal values. Spellings that are read as one setting, such as `cost` and `Cost`, are the same key.
-- That refusal names the file and the key on standard error, prints nothing else, and exits with 1,
+- It refuses a file that has 0 for `buffer_ms`, `start_ms`, `settle_ms` or `until_ms`, and says to
+  write at least 1, or to leave it out for the default. A `null` counts as left out. A program that
+  passes zero in Go gets the default.
+- Both refusals name the file and the key on standard error, print nothing else, and exit with 1,
   with or without `-advise`. Only the first such fault in a file is named.
 - Under each viewer, it counts and times their pauses by bottleneck: starts first, then seeks, then
   stalls, each in the order disk, conversion, upload. A line whose count is zero is left out.

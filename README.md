@@ -33,7 +33,7 @@ To try another server, save the settings, edit them, and run that file:
 go run ./cmd/movienight -sample > night.json
 go run ./cmd/movienight night.json
 ```
-A file is refused if it has the same key twice in one object, even as `cost` and `Cost`.
+A file is refused if it has the same key twice in one object, even as `cost` and `Cost`. So is one that has 0 for `buffer_ms`, `start_ms`, `settle_ms` or `until_ms`. Write at least 1, or leave it out for the default. In a Go program, zero does mean the default.
 
 Every pause is put down to the server's disk, conversion or upload. A very small `buffer_ms`, such as less than a segment, can cause stalls by itself, and those are put down to the server too.
 

@@ -9,6 +9,8 @@ import (
 	fs "fourscreens"
 )
 
+const longestRunMs = 1_000_000_000
+
 // Ann can't play the stored format of "Otters". The recipe is for the one that she can.
 func ottersNight(t *testing.T, recipe string, untilMs int) string {
 	return saved(t, fmt.Sprintf(`{
@@ -31,7 +33,7 @@ func expectAdvice(t *testing.T, path, want string) {
 }
 
 func TestAdviceOnASlowConversion(t *testing.T) {
-	expectAdvice(t, ottersNight(t, `"cost": 150`, 0), `As it is: waited 3.64s, stalls: 3, average height: 480
+	expectAdvice(t, ottersNight(t, `"cost": 150`, longestRunMs), `As it is: waited 3.64s, stalls: 3, average height: 480
 Prepare sd of Otters (0.4 MB, takes 6.2s): saves 3.53s, stalls: 0, average height: 480
 Raise conversion_power to 400: saves 3.105s, stalls: 0, average height: 480
 Raise upload_bytes_per_second to 4000000: saves 300ms, stalls: 3, average height: 480
@@ -166,7 +168,7 @@ func TestAnImpossibleNumberOfReadySegmentsIsExplained(t *testing.T) {
 		"5":  `title "Otters" has more ready_segments of "sd" than it has segments`,
 		"-1": `"titles[0].formats[1].recipe.ready_segments": must be at least 0`,
 	} {
-		path := ottersNight(t, `"cost": 150, "ready_segments": `+ready, 0)
+		path := ottersNight(t, `"cost": 150, "ready_segments": `+ready, longestRunMs)
 		for _, args := range [][]string{{path}, {"-advise", path}} {
 			var out strings.Builder
 			if err := run(args, &out); err == nil || err.Error() != message || out.Len() > 0 {

@@ -4,8 +4,12 @@ import (
 	"bytes"
 	"encoding/json"
 	"fmt"
+	"slices"
 	"strings"
 )
+
+// A Scenario can't tell a zero in one of these from one that was left out, and takes the default.
+var nonzeroSettings = []string{"buffer_ms", "start_ms", "settle_ms", "until_ms"}
 
 // checkSettings refuses what would otherwise be run as a night that the file doesn't describe. It
 // leaves every other fault, such as broken JSON, for decoding to explain.
@@ -38,8 +42,16 @@ func checkValue(decoder *json.Decoder, at place, setting string) error {
 		return checkObject(decoder, at)
 	case token == json.Delim('['):
 		return checkList(decoder, at)
+	case slices.Contains(nonzeroSettings, setting) && isZero(token):
+		return fmt.Errorf("%q: %s can't be 0. Write at least 1, or leave it out for the default", at, setting)
 	}
 	return nil
+}
+
+func isZero(token json.Token) bool {
+	number, _ := token.(json.Number)
+	value, err := number.Float64()
+	return err == nil && value == 0
 }
 
 // Decoding would merge the values of a key that's repeated.
