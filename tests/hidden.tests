@@ -3,10 +3,13 @@
 import /fourscreens { run }
 import /src/jobs { Resource }
 import /src/report { Pause }
-import /src/samples { converted, film, stored, viewer }
+import /src/samples { at, converted, film, server, stored, viewer }
 import /src/scenario { ByteCount, Device, Format, Power, Scenario, Server, Title, Viewer }
 
 const device = Device { codecs: ["h264"], max_height: 1080 }
+
+// No segment here takes it over 1 ms to read or write.
+const fast_disk = Server { ..server, disk_bytes_per_second: 1_000_000_000 }
 
 // These two list the disk, conversion and the upload.
 fn Pause.delays_ms(self) -> List<Int> { Resource.all.map(resource => Int(@delays.at(resource).ms)) }
@@ -24,12 +27,7 @@ fn overloaded_night(upload_bytes_per_second: ByteCount, conversion_power: Power)
   ]
 
   Scenario {
-    server: Server {
-      disk_bytes_per_second: 1_000_000_000,
-      upload_bytes_per_second,
-      conversion_power,
-      convert_ahead: 1,
-    },
+    server: Server { ..fast_disk, upload_bytes_per_second, conversion_power, convert_ahead: 1 },
     titles: [Title { ..film(formats), segment_ms: 4000 }],
     viewers: [Viewer { ..viewer("ann"), device }],
   }
@@ -53,4 +51,26 @@ test "sending is hidden for no longer than a segment lasts" {
   stall = run(overloaded_night(upload, power)).viewers[0].pauses[1]
   expect stall.delays_ms() == [3, conversion_ms, upload_ms] and stall.hidden_ms() == [2, 0, 4000]
   expect (stall.reason, stall.bottleneck) == (:stall, bottleneck)
+}
+
+test "the time that a conversion spent resting hides nothing" {
+  // A segment takes 1 s to convert, and 10 s to send.
+  formats: List<Format> = [
+    stored("4k", 2160, 1000, 2),
+    converted(stored("hd", 720, 100_000, 2), "4k", 25),
+  ]
+
+  // Bo runs the second one's conversion for 100 ms, and again from 3 ms before Ann requests it.
+  bo = viewer("bo", [at(0, :seek(4000)), at(0, :play), at(100, :stop), at(71_000, :play)])
+  ann = viewer("ann", [at(60_000, :play)])
+  scenario = Scenario {
+    server: fast_disk,
+    titles: [Title { ..film(formats), segment_ms: 4000 }],
+    viewers: [Viewer { ..bo, device, is_at_home: true }, Viewer { ..ann, device }],
+  }
+
+  stall = run(scenario).viewers[1].pauses[1]
+  expect (stall.reason, stall.at_ms, stall.duration_ms) == (:stall, 75_003, 6900)
+  expect stall.delays_ms() == [2, 898, 10_000] and stall.hidden_ms() == [1, 0, 103]
+  expect stall.bottleneck == :upload
 }
