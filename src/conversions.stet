@@ -13,6 +13,7 @@ Piece is Ordered
 pub data Conversion {
   started_ms: Millis,
   ran_until_ms: Int = 0,
+  worked_ms: Size = 0,  // The time spent reading, converting and writing, which leaves out rests.
   finished_ms: Int? = none,
   job: Job,
 }
@@ -34,6 +35,11 @@ pub type Conversions {
         and after.started_ms == before.started_ms
         and after.job.amount_done() >= before.job.amount_done()
     }
+  }
+
+  // Only `advance` works on a conversion.
+  claim every method except [advance] {
+    every piece: Piece { @worked_ms(piece) == (old self).worked_ms(piece) }
   }
 
 pub fn Conversions.new() -> Conversions { Conversions { by_piece: Map(), run_ends: SortedSet() } }
@@ -95,6 +101,7 @@ pub fn Conversions.advance(edit self, piece: Piece, share: Share, now: Millis, m
     @used(resource) <= (old self).used(resource) + share.rate_of(resource) * ms
   }
 
+  claim @worked_ms(piece) == (old self).worked_ms(piece) + ms
   claim every other: Piece {
     other == piece or @by_piece.get(other) == (old @by_piece).get(other)
   }
@@ -106,6 +113,7 @@ pub fn Conversions.advance(edit self, piece: Piece, share: Share, now: Millis, m
   edit conversion = @by_piece.get(piece) else panic("only a conversion that was needed runs")
   conversion.job.advance(share, ms)
   conversion.ran_until_ms = now + ms
+  conversion.worked_ms += ms
   if not conversion.job.is_done() { return }
 
   conversion.finished_ms = now + ms
@@ -118,6 +126,10 @@ pub fn Conversions.advance(edit self, piece: Piece, share: Share, now: Millis, m
 
 pub spec fn Conversions.used(self, resource: Resource) -> Int {
   @by_piece.entry_list().sum(entry => entry.value.job.used(resource))
+}
+
+pub spec fn Conversions.worked_ms(self, piece: Piece) -> Int {
+  @by_piece.get(piece)?.worked_ms else 0
 }
 
 pub spec fn Conversions.is_on_disk(self, piece: Piece, film: Film) -> Bool {

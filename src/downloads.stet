@@ -93,6 +93,10 @@ pub fn Download.advance(edit self, service: Service, ms: Length) {
     @job.used(resource) <= (old @job).used(resource) + own_rate(service, resource) * ms
   }
 
+  claim every limit_ms: Int {
+    if (old self).hides_at_most(limit_ms) { @hides_at_most(limit_ms) }
+  }
+
   claim @ended_ms() == (old self).ended_ms() + ms
   claim service.is_converting or @converting_ms == old @converting_ms
   claim every resource: Resource {

@@ -224,6 +224,9 @@ fn Player.ms_until_request(self) -> Int? {
 fn Player.request(edit self, now: Millis, started: Conversions) {
   proved require now == @clock_ms and @download is none and @has_no_action_before(now + 1)
 
+  // A conversion can't excuse more time than it has been worked on.
+  claim @download is some(download) and download.hides_at_most(started.worked_ms(@piece(download)))
+
   segment = @playback.next_segment()
   held_ms = @playback.buffered_ms()
   encoding = @chooser.choose(@film, @viewer.device, segment, @playback.arrived, held_ms, now)

@@ -10,7 +10,7 @@ import /src/report {
 }
 import /src/scenario { Button, Format, Scenario, Title, Viewer }
 import /src/waste { Tally, Work }
-import ./nights { random_night }
+import ./nights { random_night, restless_night }
 
 type Frame = blank | picture(Int, Text) | frozen(Int, Reason)
 
@@ -25,7 +25,7 @@ type Task {
   spent: List<Place> = [],  // For a download, where it was in each millisecond.
   converting_ms: Int = 0,
   head_start_ms: Int = 0,
-  last_ran_ms: Int = -1,
+  ran_at_ms: List<Int> = [],  // Each millisecond in which it was worked on.
   was_shown: Bool = false,
 }
 
@@ -149,22 +149,12 @@ fn Screen.next_format(self, now: Int, tasks: [Task]) -> Format {
   pick
 }
 
-fn Screen.head_start_ms(
-  self,
-  format: Format,
-  now: Int,
-  tasks: [Task],
-  conversions: Conversions,
-) -> Int {
+fn Screen.head_start_ms(self, format: Format, tasks: [Task], conversions: Conversions) -> Int {
   if @buffer.is_empty() and @reason is some(:start | :seek) { return 0 }
   conversion = tasks[conversions.get((@title.name, format.name, @next())) else return 0]
   before = tasks[@arrivals[@arrivals.size - 1]]
-  if conversion.last_ran_ms < before.started_ms { return 0 }
-  limits = [
-    now - conversion.started_ms,
-    before.spent.size - before.converting_ms,
-    @title.segment_ms,
-  ]
+  if conversion.ran_at_ms.all(ms => ms < before.started_ms) { return 0 }
+  limits = [conversion.ran_at_ms.size, before.spent.size - before.converting_ms, @title.segment_ms]
   limits.sorted()[0]
 }
 
@@ -183,7 +173,7 @@ fn Screen.decide(edit self, now: Int, edit tasks: List<Task>, conversions: Conve
     needed = byte * format.segment_bytes[@next()]
     var steps: List<Step> = [Step { resource: :disk, needed }]
     if not @viewer.is_at_home { steps.push(Step { resource: :upload, needed }) }
-    head_start_ms = @head_start_ms(format, now, tasks, conversions)
+    head_start_ms = @head_start_ms(format, tasks, conversions)
     @download = tasks.size
     @requests.push(tasks.size)
     tasks.push(Task {
@@ -294,7 +284,7 @@ fn Model.tick(edit self, now: Int) {
       edit step = @step_of(id)
       share = fraction * speed / groups[r].size
       step.done = min(step.done + share, step.needed)
-      @tasks[id].last_ran_ms = now
+      @tasks[id].ran_at_ms.push(now)
       if @tasks[id].step() is none { @tasks[id].finished_ms = now + 1 }
       @busy_until_ms = now + 1
     }
@@ -458,7 +448,7 @@ fn ViewerReport.frames(self, until_ms: Int) -> List<Frame> {
 }
 
 test "the library agrees with the model" (seed: u64) {
-  scenario = random_night(seed)
+  scenario = each(random_night(seed), restless_night(seed))
   report = run(scenario)
   var model = Model {
     scenario,

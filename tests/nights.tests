@@ -92,3 +92,47 @@ fn random_viewer(edit rng: Rng, name: Str, title: Title) -> Viewer {
 
   Viewer { name, title: title.name, device, is_at_home: rng.below(3) == 0, actions }
 }
+
+// Everyone needs the same few conversions, and keeps stopping and seeking. So a conversion often
+// rests and resumes, and a seek often lands in the segment that's on its way.
+pub fn restless_night(seed: u64) -> Scenario {
+  var rng = random.new(seed)
+  server = Server {
+    disk_bytes_per_second: 10_000 + rng.below(30_000),
+    upload_bytes_per_second: 500 + rng.below(3000),
+    conversion_power: 1 + rng.below(3),
+    convert_ahead: rng.below(3),
+  }
+
+  count = 4 + rng.below(8)
+  stored = Format { name: "4k", codec: "hevc", height: 2, segment_bytes: random_sizes(edit rng, count) }
+  converted = Format {
+    name: "hd",
+    codec: "h264",
+    height: 1,
+    segment_bytes: List.filled(count, 10 + rng.below(20)),
+    recipe: Recipe { from: "4k", cost: 1 + rng.below(3) },
+  }
+
+  title = Title { name: "title", segment_ms: 10 + rng.below(10), formats: [stored, converted] }
+  viewers = List.filled_by(2 + rng.below(3), i => restless_viewer(edit rng, "viewer {i}", title))
+  Scenario { server, titles: [title], viewers, until_ms: 2000 }
+}
+
+fn restless_viewer(edit rng: Rng, name: Str, title: Title) -> Viewer {
+  var actions = List<Action>(), at_ms = rng.below(20)
+  for _ in 0..8 {
+    to_ms = rng.below(title.formats[0].segment_bytes.size * title.segment_ms)
+    actions.push(Action { at_ms, press: :seek(to_ms) })
+    actions.push(Action { at_ms, press: :play })
+
+    // A short visit leaves a conversion resting, and a long one reaches the next segment.
+    at_ms += rng.below([5, 150][rng.below(2)])
+    press = [Button.stop, Button.stop, Button.hold, Button.play][rng.below(4)]
+    actions.push(Action { at_ms, press })
+    at_ms += rng.below(10)
+  }
+
+  device = Device { codecs: ["h264"], max_height: 1, start_ms: 1 + rng.below(30) }
+  Viewer { name, title: title.name, device, is_at_home: rng.below(4) == 0, actions }
+}
