@@ -23,7 +23,8 @@
 12. A viewer who's away never requests a format taller than the cap, unless the cap leaves them
     nothing to choose from.
 13. A cap of 0 or more never causes a night to be refused.
-14. A download's reading or sending is never hidden for longer than a segment lasts.
+14. A download's reading or sending is never hidden for longer than a segment lasts, or than its
+    conversion had been worked on when it was requested.
 15. movienight never silently drops a number or a list that a settings file gives, or puts another
     in its place.
 
@@ -85,8 +86,10 @@
 - A pause's bottleneck is its longest delay, leaving out hidden time. Reading and sending are hidden
   if a segment had to wait for a conversion that was already under way, since getting the segment
   before it sooner would only have meant a longer wait. Each is hidden for as long as that conversion
-  had been under way, at most as long as the segment before took to read and send, and at most for
-  the title's `segment_ms`, since a resource that takes longer can't keep up by itself. Nothing is
+  had been under way, which is all the time that it had been reading, converting or writing before
+  the request, and none of its rests.
+- Each is hidden at most as long as the segment before took to read and send, and at most for the
+  title's `segment_ms`, since a resource that takes longer can't keep up by itself. Nothing is
   hidden for the first segment after a `play` or a seek, or by a conversion that has rested since
   the player's last request.
 - Conversion's own delay is never hidden.

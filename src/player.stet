@@ -231,14 +231,14 @@ fn Player.request(edit self, now: Millis, started: Conversions) {
   held_ms = @playback.buffered_ms()
   encoding = @chooser.choose(@film, @viewer.device, segment, @playback.arrived, held_ms, now)
   piece = Piece { film: @film_id, encoding, segment }
-  head_start_ms = @head_start_ms(piece, now, started)
+  head_start_ms = @head_start_ms(piece, started)
   @download = Download(@film, segment, encoding, @viewer.is_at_home, now, head_start_ms)
   @chooser.record_request(encoding, segment, @film, now)
 }
 
-// Returns how long ago the piece's conversion began, up to the time that it took to read and send
-// the segment before it, and up to the time that a segment lasts.
-fn Player.head_start_ms(self, piece: Piece, now: Millis, started: Conversions) -> Size {
+// Returns how long the piece's conversion has been worked on, up to the time that it took to read
+// and send the segment before it, and up to the time that a segment lasts.
+fn Player.head_start_ms(self, piece: Piece, started: Conversions) -> Size {
   // The first request after a press doesn't wait for an earlier download.
   if @playback.is_empty() and @waiting_for != :stall { return 0 }
 
@@ -248,7 +248,7 @@ fn Player.head_start_ms(self, piece: Piece, now: Millis, started: Conversions) -
   // One that was left resting would start again as soon as it was requested.
   if conversion.ran_until_ms <= before.requested_ms { return 0 }
   fetching_ms = before.delays.total_ms() - before.converting_ms
-  min(now - conversion.started_ms, min(fetching_ms, @film.segment_ms))
+  min(conversion.worked_ms, min(fetching_ms, @film.segment_ms))
 }
 
 fn Player.take_action(edit self) {

@@ -105,7 +105,13 @@ pub fn restless_night(seed: u64) -> Scenario {
   }
 
   count = 4 + rng.below(8)
-  stored = Format { name: "4k", codec: "hevc", height: 2, segment_bytes: random_sizes(edit rng, count) }
+  stored = Format {
+    name: "4k",
+    codec: "hevc",
+    height: 2,
+    segment_bytes: random_sizes(edit rng, count),
+  }
+
   converted = Format {
     name: "hd",
     codec: "h264",
