@@ -447,8 +447,7 @@ fn ViewerReport.frames(self, until_ms: Int) -> List<Frame> {
   frames
 }
 
-test "the library agrees with the model" (seed: u64) {
-  scenario = each(random_night(seed), restless_night(seed))
+fn expect_agreement(scenario: Scenario) {
   report = run(scenario)
   var model = Model {
     scenario,
@@ -465,3 +464,7 @@ test "the library agrees with the model" (seed: u64) {
   for i, seen in report.viewers { expect seen.frames(until_ms) == model.screens[i].frames }
   expect report == model.report()
 }
+
+test "the library agrees with the model" (seed: u64) { expect_agreement(random_night(seed)) }
+
+test "they agree when viewers are restless" (seed: u64) { expect_agreement(restless_night(seed)) }
