@@ -3,8 +3,8 @@
 import /fourscreens { run }
 import /src/jobs { Resource }
 import /src/report { Pause }
-import /src/samples { at, converted, film, server, stored, viewer }
-import /src/scenario { ByteCount, Device, Format, Power, Scenario, Server, Title, Viewer }
+import /src/samples { at, converted, film, night, server, stored, viewer }
+import /src/scenario { Action, ByteCount, Device, Format, Power, Scenario, Server, Title, Viewer }
 
 const device = Device { codecs: ["h264"], max_height: 1080 }
 
@@ -73,4 +73,51 @@ test "the time that a conversion spent resting hides nothing" {
   expect (stall.reason, stall.at_ms, stall.duration_ms) == (:stall, 75_003, 6900)
   expect stall.delays_ms() == [2, 898, 10_000] and stall.hidden_ms() == [1, 0, 103]
   expect stall.bottleneck == :upload
+}
+
+// Returns Ann's pauses after her start. She requests the second segment at 2,403, when its
+// conversion is under way. It's sent from 3,005 to 3,905, and she runs dry at 3,403.
+fn pauses_after(presses: List<Action>) -> List<Pause> {
+  formats: List<Format> = [
+    stored("4k", 2160, 9000, 2),
+    converted(stored("hd", 720, 9000, 2), "4k", 150),
+  ]
+
+  ann = Viewer {
+    ..viewer("ann", [at(0, :play)] + presses),
+    device: Device { ..device, start_ms: 1000 },
+  }
+
+  scenario = Scenario { ..night(formats, [ann]), server: Server { ..fast_disk, convert_ahead: 1 } }
+  copy run(scenario).viewers[0].pauses[1..]
+}
+
+test "nothing is hidden after a seek to the segment that's on its way" {
+  [seek] = pauses_after([at(2500, :seek(1000))]) else panic("she waits once")
+  expect (seek.reason, seek.at_ms, seek.duration_ms) == (:seek, 2500, 1405)
+  expect seek.delays_ms() == [2, 600, 900] and seek.hidden_ms() == [0, 0, 0]
+  expect seek.bottleneck == :upload
+}
+
+test "time that was hidden before such a seek only stays hidden in a pause that had ended" {
+  [stall, seek] = pauses_after([at(3500, :seek(1000))]) else panic("she waits twice")
+  expect (stall.reason, stall.at_ms, stall.duration_ms) == (:stall, 3403, 97)
+  expect stall.delays_ms() == [2, 600, 495] and stall.hidden_ms() == [1, 0, 495]
+  expect stall.bottleneck == :conversion
+
+  expect (seek.reason, seek.at_ms, seek.duration_ms) == (:seek, 3500, 405)
+  expect seek.delays_ms() == [2, 600, 900] and seek.hidden_ms() == [0, 0, 0]
+  expect seek.bottleneck == :upload
+}
+
+test "time stays hidden after a seek into the buffer, or a play that ends a hold" {
+  (pauses, at_ms, duration_ms) = each(
+    (pauses_after([at(2500, :seek(0))]), 3500, 405),
+    (pauses_after([at(3500, :hold), at(3600, :play)]), 3600, 305),
+  )
+
+  stall = pauses.last() else panic("she stalls")
+  expect (stall.reason, stall.at_ms, stall.duration_ms) == (:stall, at_ms, duration_ms)
+  expect stall.delays_ms() == [2, 600, 900] and stall.hidden_ms() == [1, 0, 900]
+  expect stall.bottleneck == :conversion
 }
