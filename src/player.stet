@@ -28,6 +28,7 @@ pub type Player {
   pub readonly chooser: Chooser,
 }
   claim if @download is some(download) { download.segment == @playback.next_segment() }
+  claim if @mode is :stopped { @download is none }
 
   // It never requests a format that it can't play, or less than a whole segment.
   claim if @download is some(download) { download.suits(@viewer, @film) }
@@ -80,6 +81,13 @@ pub type Player {
   claim if @download is some(download) { download.hides_at_most(@film.segment_ms) }
   claim every download in @playback.arrived { download.hides_at_most(@film.segment_ms) }
   claim every download in @abandoned { download.hides_at_most(@film.segment_ms) }
+
+  // Nothing is hidden for the first segment after a `play` or a seek, whenever it was requested.
+  claim if @download is some(download)
+      and @playback.is_empty()
+      and @waiting_for is some(:start | :seek) {
+        download.hides_at_most(0)
+      }
 
   // Time only passes in `advance`.
   claim every method except [advance] {
@@ -223,6 +231,7 @@ fn Player.ms_until_request(self) -> Int? {
 
 fn Player.request(edit self, now: Millis, started: Conversions) {
   proved require now == @clock_ms and @download is none and @has_no_action_before(now + 1)
+  proved require @mode is not :stopped
 
   // A conversion can't excuse more time than it has been worked on.
   claim @download is some(download) and download.hides_at_most(started.worked_ms(@piece(download)))

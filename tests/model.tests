@@ -75,7 +75,7 @@ fn Screen.next(self) -> Int { @position / @title.segment_ms + @buffer.size }
 
 fn Screen.buffered(self) -> Int { max(@next() * @title.segment_ms - @position, 0) }
 
-fn Screen.press(edit self, button: Button, tasks: [Task]) {
+fn Screen.press(edit self, button: Button, edit tasks: List<Task>) {
   match button {
     :play => {
       if not @is_on { @reason = :start }
@@ -88,6 +88,11 @@ fn Screen.press(edit self, button: Button, tasks: [Task]) {
       is_near = @position / @title.segment_ms <= target <= @next()
       @buffer.retain(id => is_near and tasks[id].segment >= target)
       if not is_near { @download = none }
+      if @download is some(id) and tasks[id].segment == target {
+        tasks[id].head_start_ms = 0
+        for edit place in tasks[id].spent { place.is_hidden = false }
+      }
+
       (@position, @reason) = (to, :seek)
     }
   }
@@ -160,7 +165,7 @@ fn Screen.head_start_ms(self, format: Format, tasks: [Task], conversions: Conver
 
 fn Screen.decide(edit self, now: Int, edit tasks: List<Task>, conversions: Conversions) {
   for action in copy @viewer.actions {
-    if action.at_ms == now { @press(action.press, tasks) }
+    if action.at_ms == now { @press(action.press, edit tasks) }
   }
 
   if @position == @count() * @title.segment_ms { @is_on = false }

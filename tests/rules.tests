@@ -4,7 +4,7 @@ import /fourscreens { run }
 import /src/jobs { Resource }
 import /src/report { Outcome, Report, Request, Showing, ViewerReport }
 import /src/scenario { Format, Scenario, Title, Viewer }
-import ./nights { random_night }
+import ./nights { random_night, restless_night }
 
 fn Scenario.title_of(self, viewer: Viewer) -> Title {
   @titles.first_where(title => title.name == viewer.title) else panic("no such title")
@@ -228,6 +228,24 @@ test "a viewer who waited for no conversion has each pause blamed on its longest
       expect delays.all(
         delay => delay.hidden_ms == 0 and delay.ms <= pause.delays.at(pause.bottleneck).ms
       )
+    }
+  }
+}
+
+test "each download hides at most a segment's length, and the first after a press nothing" (
+  seed: u64,
+) {
+  scenario = each(random_night(seed), restless_night(seed))
+  for i, seen in run(scenario).viewers {
+    segment_ms = scenario.title_of(scenario.viewers[i]).segment_ms
+    for pause in seen.pauses {
+      excused = seen.requests.count(request => {
+        request.at_ms < pause.at_ms + pause.duration_ms
+          and pause.at_ms < request.at_ms + request.duration_ms
+          and (pause.reason is :stall or request.segment != pause.position_ms / segment_ms)
+      })
+
+      expect Resource.all.all(each => pause.delays.at(each).hidden_ms <= excused * segment_ms)
     }
   }
 }
