@@ -92,6 +92,10 @@
   title's `segment_ms`, since a resource that takes longer can't keep up by itself. Nothing is
   hidden for the first segment after a `play` or a seek, or by a conversion that has rested since
   the player's last request.
+- When a seek's target is in the segment that's on its way, none of that download's time is hidden
+  in the pauses that follow, including time spent before the seek. A pause that had already ended
+  stays as it was. A seek into the buffer, or a `play` that only ends a hold, leaves hidden time
+  alone.
 - Conversion's own delay is never hidden.
 - A bottleneck isn't advice on what to upgrade. When downloads and conversions crowd the same disk,
   for example, faster sending only adds to the crowd.

@@ -87,6 +87,13 @@ pub fn Download.hidden_ms(self, service: Service, ms: Length) -> Size {
   min(ms, @head_start_ms - @delays.at(service.share.resource).hidden_ms)
 }
 
+// Takes back the time that has been hidden so far, and hides no more.
+pub fn Download.hide_nothing(edit self) {
+  @head_start_ms = 0
+  @delays.disk.hidden_ms = 0
+  @delays.upload.hidden_ms = 0
+}
+
 pub fn Download.advance(edit self, service: Service, ms: Length) {
   proved require service.is_converting or @job.can_use(service.share)
   claim every resource: Resource {

@@ -274,6 +274,9 @@ fn Player.take_action(edit self) {
       @playback.seek(to_ms)
       @waiting_for = :seek
       if @download?.segment != @playback.next_segment() { abandon(edit @download, edit @abandoned) }
+
+      // A download that's kept without any buffer is now the first segment after the seek.
+      if @playback.is_empty() and edit @download is some(download) { download.hide_nothing() }
     }
     :stop => {
       @mode = :stopped
