@@ -32,6 +32,10 @@ pub fn Encoding.needs_converting(self, segment: Int) -> Bool {
 
 pub fn Film.length_ms(self) -> Int { @segment_count * @segment_ms }
 
+pub spec fn Film.formats_line_up(self) -> Bool {
+  every encoding in @encodings { encoding.segment_bytes.size == @segment_count }
+}
+
 pub fn can_play(device: Device, encoding: Encoding) -> Bool {
   claim if result {
     any codec in device.codecs { codec == encoding.codec }

@@ -28,6 +28,9 @@ pub type Player {
   pub readonly chooser: Chooser,
 }
   claim if @download is some(download) { download.segment == @playback.next_segment() }
+
+  // The title has no segment past its end, so a player that stops there has no download either.
+  claim @film.formats_line_up()
   claim if @mode is :stopped { @download is none }
 
   // It never requests a format that it can't play, or less than a whole segment.
@@ -102,7 +105,7 @@ pub type Player {
   claim every method { @is_same_viewing_as(old self) }
 
 pub fn Player.new(viewer: Viewer, film_id: Size, take film: Frozen<Film>, cap: Height?) -> Player {
-  proved require viewer.device.start_ms <= viewer.device.buffer_ms
+  proved require viewer.device.start_ms <= viewer.device.buffer_ms and film.formats_line_up()
 
   Player {
     viewer,
