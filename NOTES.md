@@ -1,9 +1,7 @@
 # Notes
 
 ## Open questions
-- When the cap leaves a viewer nothing to choose from, its ticket gives them "the title's shortest
-  format". Their device may lack that format's codec, and rule 3 forbids requesting it. So they get
-  the shortest that they can play. Is that what was meant?
+None.
 
 ## What must always hold
 1. A player shows only segments that have fully arrived.

@@ -109,7 +109,8 @@ These hold for every scenario. [rules.stet](src/rules.stet) states those that ca
 - **A ready segment is never converted during the night.**
 - **The server is divided evenly, and never overdrawn.** A resource that any job needs is handed out in full. Up to 16 jobs get exactly equal shares of it, however small its number is. Among more, shares differ by at most 1/720,720 of a unit, with the larger ones first. The work that's done never exceeds what the disk, the conversion power and the upload had time for.
 - **No wait goes unreported.** In each millisecond that a player is playing, it either shows video or is in a reported pause, and no other time is in a pause.
-- **A pause is blamed on its longest delay, leaving out hidden time.** Its delays are the time spent on the disk, conversion and the upload, and they add up to at least its length. Hidden time (`hidden_ms`) is reading or sending that's excused because a conversion was late anyway. Conversion's own delay is never hidden, and a viewer who requests only stored or ready segments has no hidden time. For anyone else, how much is hidden is only tested, so it isn't proved that the right resource is blamed.
+- **A pause is blamed on its longest delay, leaving out hidden time.** Its delays are the time spent on the disk, conversion and the upload, and they add up to at least its length. Hidden time (`hidden_ms`) is reading or sending that's excused because a conversion was late anyway. Conversion's own delay is never hidden, and a viewer who requests only stored or ready segments has no hidden time. For anyone else, only the limits below are proved, so it isn't proved that the right resource is blamed.
+- **A download's hidden time has limits.** Its reading and its sending are each hidden for no longer than a segment lasts, and no longer than its conversion had been worked on when it was requested. While a player waits for its first segment after starting or seeking, none of that download's time is hidden, even if it was requested before the seek. Counting the time that a conversion is worked on, and carrying a download's hidden time into the report's pauses, are only tested.
 - **A download or a conversion is marked `was_shown` exactly when someone saw some of it.** If a viewer downloads a segment twice in the same format, it's only tested that the report marks the right one.
 - **Advice is true.** The night's scores, for the whole night and for each viewer, are those of its report. Making a remedy's change, and no other, gives a night that isn't refused and has exactly the remedy's scores. Its viewers wait less than they did before by exactly the saving. Every saving is above zero, and none is larger than the one before it. Which remedies are found is only tested.
 - **A run ends, and so does advice.** A run ends before `until_ms` only if nobody is playing and no action is still to come.
@@ -126,14 +127,14 @@ The proofs cover the simulation and the advice, but not the JSON and Go code tha
 - When a player makes a request, and when it has enough video to end a pause. So it's only tested that a viewer who just presses play sees the whole title.
 - That a job makes full use of its share, the order of the jobs, and which segments are converted ahead.
 - A pause's position and reason, which resource each delay is put down to, `most_jobs`, and ties for the bottleneck.
-- How much of the disk's and the upload's delays is hidden, for a viewer who requests any segment that needs converting.
+- How much of the disk's and the upload's delays is hidden within those limits, for a viewer who requests any segment that needs converting.
 - Which format a player picks, when it rides out a dip, that it does step up once its wait is over, and the list of quality changes. So it's only tested that a cap takes away no format that's within it, and none from a viewer at home.
 - Adding up the work, and the part of it that's wasted. Only the limit on the total is proved.
 - Which changes advice tries, which raise it keeps, that it leaves out no other remedy that helps, the order of ties, and the price of preparing a format.
 - That a run's time grows in step with the length of a title.
 - The rest of the report, such as outcomes and when conversions start, the refusal of a number that's out of its range, and the wording of refusals.
 
-Those are tested on examples worked by hand, and on made-up nights. A second simulator goes through each night one millisecond at a time, and has to give the same report in every field. Advice has to match a plain version that edits the settings and reads each report. Reading and writing JSON, the Go package and the command have their own tests.
+Those are tested on examples worked by hand, and on made-up nights. A second simulator goes through each night one millisecond at a time, and has to give the same report in every field. Advice has to match a plain version that edits the settings and reads each report. Reading and writing JSON, the Go package and the command have their own tests, which try every setting twice over and as 0.
 
 ## What's checked as it runs
 Indexes and arithmetic that aren't proved safe are checked as they run, and so is the rule that a player shows no more than is left of its segment. If one of those checks failed, `Run` or `Advise` would return an error. The tests try numbers of every size, up to the ends of their ranges.

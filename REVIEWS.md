@@ -1,4 +1,5 @@
 # Reviews
+Bugs 1 to 4 have since been fixed, a 0 that would become the default is refused, and NOTES.md's open question is settled.
 
 ## 2027-01-09, at 0091ace
 I called the library from Go, and ran movienight. There are two bugs, both in what a pause is blamed on. Neither changes any timing, or the advice.
