@@ -3,6 +3,7 @@ package main
 
 import (
 	"bytes"
+	"cmp"
 	"encoding/json"
 	"errors"
 	"fmt"
@@ -60,13 +61,14 @@ func load(path string) (fourscreens.Scenario, error) {
 	if !utf8.Valid(settings) {
 		return scenario, fmt.Errorf("%s isn't valid UTF-8", path)
 	}
-	if err := checkSettings(settings); err != nil {
-		return scenario, fmt.Errorf("%s: %w", path, err)
-	}
 
+	// The check runs beside the decoding, so that a large file takes no longer to read.
+	checked := make(chan error)
+	go func() { checked <- checkSettings(settings) }()
 	decoder := json.NewDecoder(bytes.NewReader(settings))
 	decoder.DisallowUnknownFields()
-	if err := decoder.Decode(&scenario); err != nil {
+	decodeErr := decoder.Decode(&scenario)
+	if err := cmp.Or(<-checked, decodeErr); err != nil {
 		return scenario, fmt.Errorf("%s: %w", path, err)
 	}
 	if _, err := decoder.Token(); err != io.EOF {
