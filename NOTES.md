@@ -13,17 +13,15 @@ None.
 7. A download or a conversion is called wasted exactly when nobody saw any of it.
 8. After a player steps down, it requests nothing better than its last format until `settle_ms` have
    passed.
-9. A viewer who needed no conversion has each pause blamed on its longest delay.
-10. A ready segment is never converted during the night, and a viewer who requests only stored or
-    ready segments has no hidden time.
-11. Advice is true: making a remedy's change and running that night gives exactly its score, and
-    less waiting by exactly its saving.
-12. A viewer who's away never requests a format taller than the cap, unless the cap leaves them
-    nothing to choose from.
-13. A cap of 0 or more never causes a night to be refused.
-14. A download's reading or sending is never hidden for longer than a segment lasts, or than its
+9. A ready segment is never converted during the night. A viewer who requests only stored or ready
+   segments has no hidden time, so each of their pauses is blamed on its longest delay.
+10. A download's reading or sending is never hidden for longer than a segment lasts, or than its
     conversion had been worked on when it was requested.
-15. movienight never silently drops a number or a list that a settings file gives, or puts another
+11. A viewer who's away never requests a format taller than the cap, unless the cap leaves them
+    nothing to choose from. A cap of 0 or more never causes a night to be refused.
+12. Advice is true: making a remedy's change and running that night gives exactly its score, and
+    less waiting by exactly its saving.
+13. movienight never silently drops a number or a list that a settings file gives, or puts another
     in its place.
 
 ## Other rules
@@ -74,27 +72,20 @@ None.
 - `settle_ms` has the same range as `buffer_ms`. Left out, or zero in Go, it's 60,000.
 - Actions are taken by their time, and then in the order given. `hold` does nothing unless the
   player is playing. `stop` keeps the position. A seek neither starts nor stops a player.
-- A seek keeps the buffer from its target on, and the download too if the target is in the buffer
-  or is that download's segment. Segments behind the current one aren't kept.
+- A seek to a segment that's in the buffer keeps that one, those after it and the download. A seek
+  to the download's segment keeps only the download. Any other seek keeps nothing, and that includes
+  every seek to an earlier segment, since the buffer starts at the current one.
 - At the end of the title it stops, so watching again takes a seek and a `play`.
 
 **The report**
 - Time on hold or stopped isn't a pause, so it splits one in two. So does a press that changes the
   pause's position or reason. A hold that's undone in the same millisecond doesn't.
-- A pause's bottleneck is its longest delay, leaving out hidden time. Reading and sending are hidden
-  if a segment had to wait for a conversion that was already under way, since getting the segment
-  before it sooner would only have meant a longer wait. Each is hidden for as long as that conversion
-  had been under way, which is all the time that it had been reading, converting or writing before
-  the request, and none of its rests.
-- Each is hidden at most as long as the segment before took to read and send, and at most for the
-  title's `segment_ms`, since a resource that takes longer can't keep up by itself. Nothing is
-  hidden for the first segment after a `play` or a seek, or by a conversion that has rested since
-  the player's last request.
-- When a seek's target is in the segment that's on its way, none of that download's time is hidden
-  in the pauses that follow, including time spent before the seek. A pause that had already ended
-  stays as it was. A seek into the buffer, or a `play` that only ends a hold, leaves hidden time
-  alone.
-- Conversion's own delay is never hidden.
+- A download has hidden time only if it had to wait for its conversion. Its reading and its sending
+  are then each hidden up to the least of three times: how long the conversion had been reading,
+  converting or writing before the request, how long the segment before took to read and send, and
+  the title's `segment_ms`. It has none if the conversion has rested since the player's last
+  request, or if it's the first segment after a start or a seek. So a seek to the segment that's on
+  its way takes back all of that download's hidden time, except in pauses that had already ended.
 - A bottleneck isn't advice on what to upgrade. When downloads and conversions crowd the same disk,
   for example, faster sending only adds to the crowd.
 - There's no "player" bottleneck, so a stall that a very small buffer causes is put down to the
