@@ -1,6 +1,5 @@
 import /fourscreens { run }
-import ./samples { converted, night, otters, otters_with_hd, stored, viewer }
-import ./scenario { Viewer }
+import ./samples { needing_conversion, night, otters, otters_with_hd, stored, viewer }
 
 fn prices(scenario: Scenario) -> List<(Text, Int, Int)> {
   preparations(scenario).map(change => {
@@ -16,7 +15,7 @@ test "a price is for the segments that are left to convert" {
 
 test "each stage of each segment is rounded up, as it is during a night" {
   // Reading takes 40.01 ms, converting 3 1/3 and writing 10.01.
-  formats: List<Format> = [stored("4k", 2160, 4001), converted(stored("hd", 1080, 1001), "4k", 1)]
+  formats = needing_conversion(4001, 1001, cost: 1)
   var scenario = night(formats, [viewer("ann")])
   scenario.server.conversion_power = 300
   expect prices(scenario) == [("hd", 4004, 4 * (41 + 4 + 11))]
@@ -38,10 +37,7 @@ test "a format isn't prepared unless a viewer of its own title can play it" {
 
 test "a price that doesn't fit in 64 bits is just too long" {
   most = 1_000_000_000_000
-  formats: List<Format> = [
-    stored("4k", 2160, most, 10_000),
-    converted(stored("hd", 1080, most, 10_000), "4k", 1_000_000_000),
-  ]
+  formats = needing_conversion(most, most, cost: 1_000_000_000, count: 10_000)
   var scenario = night(formats, [viewer("ann")])
   scenario.server.disk_bytes_per_second = 1
   expect prices(scenario) == []

@@ -13,6 +13,21 @@ pub fn converted(format: Format, from: Str, cost: Power, ready_segments: Count =
   Format { ..format, recipe: Recipe { from, cost, ready_segments } }
 }
 
+// An original that's too tall for `tv`, and a conversion of it that isn't. So every segment that's
+// watched has to be converted.
+pub fn needing_conversion(
+  original_bytes: ByteCount,
+  bytes: ByteCount,
+  cost: Power,
+  count: Size = 4,
+  ready_segments: Count = 0,
+) -> List<Format> {
+  [
+    stored("4k", 2160, original_bytes, count),
+    converted(stored("hd", 1080, bytes, count), "4k", cost, ready_segments),
+  ]
+}
+
 // Each segment lasts a second.
 pub fn film(take formats: List<Format>) -> Title {
   Title { name: "film", segment_ms: 1000, formats }

@@ -5,8 +5,8 @@ import random { Rng }
 import /fourscreens { run }
 import /src/jobs { Resource }
 import /src/report { Pause }
-import /src/samples { at, converted, night, server, stored, tv, viewer }
-import /src/scenario { Device, Format, Scenario, Server, Viewer }
+import /src/samples { at, needing_conversion, night, server, tv, viewer }
+import /src/scenario { Device, Scenario, Server, Viewer }
 
 // Returns the last viewer's stalls.
 fn stalls(scenario: Scenario) -> List<Pause> {
@@ -27,7 +27,7 @@ fn upgraded(scenario: Scenario, resource: Resource) -> Scenario {
 // A second of video takes 1,500 ms to convert, 900 to send, and 1 each time that it's read or
 // written.
 fn slow_night(take viewers: List<Viewer>, convert_ahead: Size = 0) -> Scenario {
-  formats: List<Format> = [stored("4k", 2160, 9000), converted(stored("hd", 1080, 9000), "4k", 150)]
+  formats = needing_conversion(9000, 9000, cost: 150)
   Scenario {
     ..night(formats, viewers),
     server: Server { ..server, disk_bytes_per_second: 1_000_000_000, convert_ahead },
@@ -70,10 +70,7 @@ test "sending is blamed if a conversion was nearly done when an earlier viewer l
 }
 
 test "nothing is hidden by a conversion that has rested since the player's last request" {
-  formats: List<Format> = [
-    stored("4k", 2160, 4000, 2),
-    converted(stored("hd", 1080, 1000, 2), "4k", 150),
-  ]
+  formats = needing_conversion(4000, 1000, cost: 150, count: 2)
 
   // Bo begins the second segment's conversion, and Ann requests the first segment at 100.
   (stop_ms, stall_ms, conversion_ms, hidden_ms) =
@@ -95,10 +92,7 @@ fn steady_night(edit rng: Rng, busy_ms: [Int; 3]) -> Scenario {
   [disk_ms, conversion_ms, upload_ms] = busy_ms
 
   // The disk's time goes on reading the source. NOTES.md has the case in which downloads crowd it.
-  formats: List<Format> = [
-    stored("4k", 2160, 100 * disk_ms, 60),
-    converted(stored("hd", 1080, 100, 60), "4k", conversion_ms / 10),
-  ]
+  formats = needing_conversion(100 * disk_ms, 100, cost: conversion_ms / 10, count: 60)
 
   // A buffer of less than a segment would cause stalls of its own.
   start_ms = 1 + rng.below(3000)

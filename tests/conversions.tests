@@ -1,13 +1,11 @@
 import /fourscreens { run }
 import /src/report { Report }
-import /src/samples { at, converted, film, night, server, stored, viewer }
+import /src/samples { at, converted, film, needing_conversion, night, server, stored, viewer }
 import /src/scenario { Format, Power, Scenario, Server, Title, Viewer }
 
 // Nobody can play the original. At a cost of 50, a conversion reads for 40 ms, converts for 500 and
 // writes for 10.
-fn formats(cost: Power = 50) -> List<Format> {
-  [stored("4k", 2160, 4000), converted(stored("hd", 1080, 1000), "4k", cost)]
-}
+fn formats(cost: Power = 50) -> List<Format> { needing_conversion(4000, 1000, cost) }
 
 fn Report.first_pictures(self) -> List<Int> { @viewers.map(each => each.showings[0].at_ms) }
 

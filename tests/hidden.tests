@@ -3,8 +3,8 @@
 import /fourscreens { run }
 import /src/jobs { Resource }
 import /src/report { Pause }
-import /src/samples { at, converted, film, night, server, stored, viewer }
-import /src/scenario { Action, ByteCount, Device, Format, Power, Scenario, Server, Title, Viewer }
+import /src/samples { at, film, needing_conversion, night, server, viewer }
+import /src/scenario { Action, ByteCount, Device, Power, Scenario, Server, Title, Viewer }
 
 const device = Device { codecs: ["h264"], max_height: 1080 }
 
@@ -21,10 +21,7 @@ fn Pause.hidden_ms(self) -> List<Int> {
 // A segment lasts 4 s, and takes 1 ms to read or write. With an upload of 200,000 it takes 5 s to
 // send, and with a power of 40 it takes 5 s to convert.
 fn overloaded_night(upload_bytes_per_second: ByteCount, conversion_power: Power) -> Scenario {
-  formats: List<Format> = [
-    stored("4k", 2160, 1_000_000),
-    converted(stored("hd", 720, 1_000_000), "4k", 50),
-  ]
+  formats = needing_conversion(1_000_000, 1_000_000, cost: 50)
 
   Scenario {
     server: Server { ..fast_disk, upload_bytes_per_second, conversion_power, convert_ahead: 1 },
@@ -55,10 +52,7 @@ test "sending is hidden for no longer than a segment lasts" {
 
 test "the time that a conversion spent resting hides nothing" {
   // A segment takes 1 s to convert, and 10 s to send.
-  formats: List<Format> = [
-    stored("4k", 2160, 1000, 2),
-    converted(stored("hd", 720, 100_000, 2), "4k", 25),
-  ]
+  formats = needing_conversion(1000, 100_000, cost: 25, count: 2)
 
   // Bo runs the second one's conversion for 100 ms, and again from 3 ms before Ann requests it.
   bo = viewer("bo", [at(0, :seek(4000)), at(0, :play), at(100, :stop), at(71_000, :play)])
@@ -78,10 +72,7 @@ test "the time that a conversion spent resting hides nothing" {
 // Returns Ann's pauses after her start. She requests the second segment at 2,403, when its
 // conversion is under way. It's sent from 3,005 to 3,905, and she runs dry at 3,403.
 fn pauses_after(presses: List<Action>) -> List<Pause> {
-  formats: List<Format> = [
-    stored("4k", 2160, 9000, 2),
-    converted(stored("hd", 720, 9000, 2), "4k", 150),
-  ]
+  formats = needing_conversion(9000, 9000, cost: 150, count: 2)
 
   ann = Viewer {
     ..viewer("ann", [at(0, :play)] + presses),

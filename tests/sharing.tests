@@ -1,12 +1,12 @@
 // The server plays no favorites, however small the numbers that describe it.
 
 import /fourscreens { run }
-import /src/samples { converted, film, server, stored, viewer }
+import /src/samples { film, needing_conversion, server, viewer }
 import /src/scenario { Scenario, Server, Title, Viewer }
 import ./nights { random_night }
 
 test "three conversions that each need two of four cores are equally slow" {
-  title = film([stored("4k", 2160, 100), converted(stored("hd", 1080, 100), "4k", 2)])
+  title = film(needing_conversion(100, 100, cost: 2))
   names = ["ann", "bo", "cy"]
   report = run(Scenario {
     server: Server { ..server, conversion_power: 4 },

@@ -2,17 +2,14 @@
 // title's length, many times a test's limit.
 
 import /fourscreens { run }
-import /src/samples { at, converted, night, stored, viewer }
+import /src/samples { at, needing_conversion, night, viewer }
 import /src/scenario { Action, Count, Format, max_ms }
 
 const segments = 100_000
 
 // Nobody can play the original. Converting a segment takes 60 ms, and fetching it 110.
 fn formats(ready_segments: Count = 0) -> List<Format> {
-  [
-    stored("4k", 2160, 4000, segments),
-    converted(stored("hd", 1080, 1000, segments), "4k", 1, ready_segments),
-  ]
+  needing_conversion(4000, 1000, cost: 1, count: segments, ready_segments: ready_segments)
 }
 
 test "a server can be told to convert the whole of a long title ahead" {

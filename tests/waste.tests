@@ -1,14 +1,11 @@
 import /fourscreens { run }
-import /src/samples { at, converted, night, stored, viewer }
+import /src/samples { at, needing_conversion, night, stored, viewer }
 import /src/scenario { Format }
 import /src/waste { Tally, Work }
 
 const on_disk: List<Format> = [stored("hd", 1080, 1000)]
 
-const to_convert: List<Format> = [
-  stored("4k", 2160, 4000),
-  converted(stored("hd", 1080, 1000), "4k", 50),
-]
+const to_convert: List<Format> = needing_conversion(4000, 1000, cost: 50)
 
 test "a title that's watched through wastes nothing, and its conversions are counted once" {
   report = run(night(to_convert, [viewer("ann"), viewer("bo")]))
