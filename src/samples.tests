@@ -47,6 +47,9 @@ pub const server = Server {
   conversion_power: 100,
 }
 
+// It reads or writes a segment of up to 1,000,000 bytes in 1 ms.
+pub const fast_disk = Server { ..server, disk_bytes_per_second: 1_000_000_000 }
+
 pub fn night(take formats: List<Format>, take viewers: List<Viewer>) -> Scenario {
   Scenario { server, titles: [film(formats)], viewers }
 }
@@ -78,4 +81,17 @@ pub fn otters_with_hd(ready_segments: Count) -> Scenario {
   var scenario = otters()
   scenario.titles[0].formats.push(converted(stored("hd", 1080, 300_000), "4k", 300, ready_segments))
   scenario
+}
+
+// A second of video takes 1,500 ms to convert, 900 to send, and 1 each time that it's read or
+// written.
+pub fn slow_night(
+  take viewers: List<Viewer>,
+  convert_ahead: Size = 0,
+  count: Size = 4,
+) -> Scenario {
+  Scenario {
+    ..night(needing_conversion(9000, 9000, cost: 150, count: count), viewers),
+    server: Server { ..fast_disk, convert_ahead },
+  }
 }

@@ -1,17 +1,12 @@
-// A stall's bottleneck has to be something that's worth upgrading.
+// What stalls are blamed on, in nights where it's plain which resources can keep up. In others, the
+// blame may not name what to upgrade. hidden.tests has the limits on hidden time.
 
 import random { Rng }
 
-import /fourscreens { run }
 import /src/jobs { Resource }
-import /src/report { Pause }
-import /src/samples { at, needing_conversion, night, server, tv, viewer }
+import /src/samples { needing_conversion, night, server, slow_night, tv, viewer }
 import /src/scenario { Device, Scenario, Server, Viewer }
-
-// Returns the last viewer's stalls.
-fn stalls(scenario: Scenario) -> List<Pause> {
-  run(scenario).viewers[scenario.viewers.size - 1].pauses.filter(pause => pause.reason is :stall)
-}
+import ./reading { stalls }
 
 fn upgraded(scenario: Scenario, resource: Resource) -> Scenario {
   var better = copy scenario
@@ -24,16 +19,6 @@ fn upgraded(scenario: Scenario, resource: Resource) -> Scenario {
   better
 }
 
-// A second of video takes 1,500 ms to convert, 900 to send, and 1 each time that it's read or
-// written.
-fn slow_night(take viewers: List<Viewer>, convert_ahead: Size = 0) -> Scenario {
-  formats = needing_conversion(9000, 9000, cost: 150)
-  Scenario {
-    ..night(formats, viewers),
-    server: Server { ..server, disk_bytes_per_second: 1_000_000_000, convert_ahead },
-  }
-}
-
 test "a conversion that can't keep up is blamed, even if most of it overlaps with sending" {
   // What starts each conversion early is the server's setting, or a viewer who gets there first.
   at_home = Viewer { ..viewer("ann"), is_at_home: true }
@@ -43,47 +28,6 @@ test "a conversion that can't keep up is blamed, even if most of it overlaps wit
     == stalls(scenario).map(stall => stall.duration_ms)
   expect stalls(upgraded(scenario, :conversion)) == []
   expect stalls(scenario).map(stall => stall.bottleneck) == List.filled(3, Resource.conversion)
-}
-
-test "sending is hidden for no longer than the segment before took" {
-  var scenario = slow_night([viewer("bo")], convert_ahead: 1)
-  scenario.titles[0].formats[1].segment_bytes[1] = 30_000
-  stall = stalls(scenario)[0]
-  expect (stall.delays.conversion.ms, stall.delays.upload.ms, stall.delays.upload.hidden_ms)
-    == (600, 3000, 901)
-  expect stall.bottleneck == :upload
-}
-
-test "sending is blamed if a viewer presses play when a conversion is nearly done" {
-  bo = viewer("bo", [at(1400, :play)])
-  at_home = Viewer { ..viewer("ann"), is_at_home: true }
-  start = run(slow_night([at_home, bo])).viewers[1].pauses[0]
-  expect (start.delays.conversion.ms, start.delays.upload.ms, start.bottleneck)
-    == (101, 900, :upload)
-}
-
-test "sending is blamed if a conversion was nearly done when an earlier viewer left" {
-  ann = viewer("ann", [at(0, :seek(1000)), at(0, :play), at(1200, :stop)])
-  stall = stalls(slow_night([ann, viewer("bo", [at(5000, :play)])]))[0]
-  expect (stall.delays.conversion.ms, stall.delays.upload.ms, stall.bottleneck)
-    == (301, 900, :upload)
-}
-
-test "nothing is hidden by a conversion that has rested since the player's last request" {
-  formats = needing_conversion(4000, 1000, cost: 150, count: 2)
-
-  // Bo begins the second segment's conversion, and Ann requests the first segment at 100.
-  (stop_ms, stall_ms, conversion_ms, hidden_ms) =
-    each((100, 560, 1440, [0, 0, 0]), (101, 559, 1439, [10, 0, 100]))
-  device = Device { ..tv(), start_ms: 1000 }
-  bo = Viewer { ..viewer("bo", [at(0, :seek(1000)), at(0, :play), at(stop_ms, :stop)]), device }
-  ann = Viewer { ..viewer("ann", [at(100, :play)]), device }
-
-  [stall] = stalls(night(formats, [bo, ann])) else panic("she stalls once")
-  delays = Resource.all.map(resource => stall.delays.at(resource))
-  expect (stall.at_ms, stall.duration_ms) == (2760, stall_ms)
-  expect delays.map(delay => delay.ms) == [20, conversion_ms, 100]
-  expect delays.map(delay => delay.hidden_ms) == hidden_ms
 }
 
 // Every segment is alike, and `busy_ms` says how long the disk, conversion and the upload each need

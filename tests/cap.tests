@@ -1,11 +1,10 @@
 // The server's cap on the picture of viewers who are away.
 
 import /fourscreens { run }
-import /src/jobs { Resource }
-import /src/pauses { Reason }
 import /src/report { ViewerReport }
-import /src/samples { at, converted, otters, stored }
+import /src/samples { converted, otters, stored }
 import /src/scenario { Count, Format, Scenario, Viewer }
+import ./reading { waits }
 
 // Ann is away, and can play all three stored formats. The `extra` ones are listed after those.
 fn capped(max_away_height: Count, extra: [Format] = []) -> Scenario {
@@ -21,10 +20,6 @@ fn capped(max_away_height: Count, extra: [Format] = []) -> Scenario {
 }
 
 fn ViewerReport.formats(self) -> Text { @requests.map(each => each.format).join(" ") }
-
-fn ViewerReport.waits(self) -> List<(Reason, Int, Int)> {
-  @pauses.map(pause => (pause.reason, pause.at_ms, pause.duration_ms))
-}
 
 fn anns_formats(scenario: Scenario) -> Text { run(scenario).viewers[0].formats() }
 
@@ -42,13 +37,13 @@ test "a viewer who's away chooses among the formats that are no taller than the 
 
   report = run(capped(cap))
   expect report.viewers[0].formats() == formats and report.work.total.upload_bytes == upload_bytes
-  expect report.viewers[0].waits() == [(:start, 0, 110)]
+  expect waits(report.viewers[0]) == [(:start, 0, 110)]
 }
 
 test "the cap doesn't apply at home" {
   var scenario = capped(480)
   scenario.viewers.push(Viewer { ..scenario.viewers[0], name: "Bo", is_at_home: true })
-  expect run(scenario).viewers.map(seen => (seen.formats(), seen.waits()))
+  expect run(scenario).viewers.map(seen => (seen.formats(), waits(seen)))
     == [("sd sd sd sd", [(:start, 0, 120)]), ("sd hd hd hd", [(:start, 0, 20)])]
 }
 
@@ -97,7 +92,7 @@ fn capped_to_a_conversion() -> Scenario {
 test "a viewer keeps to the cap even if that means stalling on conversions" {
   ann = run(capped_to_a_conversion()).viewers[0]
   expect ann.formats() == "tiny tiny tiny tiny"
-  expect ann.waits()
+  expect waits(ann)
     == [(:start, 0, 1620), (:stall, 2620, 620), (:stall, 4240, 620), (:stall, 5860, 620)]
   expect ann.pauses.all(pause => pause.bottleneck is :conversion)
 }

@@ -3,13 +3,12 @@
 import /fourscreens { run }
 import /src/jobs { Resource }
 import /src/report { Pause }
-import /src/samples { at, film, needing_conversion, night, server, viewer }
+import /src/samples { at, fast_disk, film, needing_conversion, night, slow_night, tv, viewer }
 import /src/scenario { Action, ByteCount, Device, Power, Scenario, Server, Title, Viewer }
+import ./reading { stalls }
 
-const device = Device { codecs: ["h264"], max_height: 1080 }
-
-// No segment here takes it over 1 ms to read or write.
-const fast_disk = Server { ..server, disk_bytes_per_second: 1_000_000_000 }
+// It waits for the usual 4 s of video before it starts.
+const usual = Device { codecs: ["h264"], max_height: 1080 }
 
 // These two list the disk, conversion and the upload.
 fn Pause.delays_ms(self) -> List<Int> { Resource.all.map(resource => Int(@delays.at(resource).ms)) }
@@ -26,7 +25,7 @@ fn overloaded_night(upload_bytes_per_second: ByteCount, conversion_power: Power)
   Scenario {
     server: Server { ..fast_disk, upload_bytes_per_second, conversion_power, convert_ahead: 1 },
     titles: [Title { ..film(formats), segment_ms: 4000 }],
-    viewers: [Viewer { ..viewer("ann"), device }],
+    viewers: [Viewer { ..viewer("ann"), device: usual }],
   }
 }
 
@@ -50,6 +49,15 @@ test "sending is hidden for no longer than a segment lasts" {
   expect (stall.reason, stall.bottleneck) == (:stall, bottleneck)
 }
 
+test "sending is hidden for no longer than the segment before took" {
+  var scenario = slow_night([viewer("bo")], convert_ahead: 1)
+  scenario.titles[0].formats[1].segment_bytes[1] = 30_000
+  stall = stalls(scenario)[0]
+  expect (stall.delays.conversion.ms, stall.delays.upload.ms, stall.delays.upload.hidden_ms)
+    == (600, 3000, 901)
+  expect stall.bottleneck == :upload
+}
+
 test "the time that a conversion spent resting hides nothing" {
   // A segment takes 1 s to convert, and 10 s to send.
   formats = needing_conversion(1000, 100_000, cost: 25, count: 2)
@@ -60,7 +68,7 @@ test "the time that a conversion spent resting hides nothing" {
   scenario = Scenario {
     server: fast_disk,
     titles: [Title { ..film(formats), segment_ms: 4000 }],
-    viewers: [Viewer { ..bo, device, is_at_home: true }, Viewer { ..ann, device }],
+    viewers: [Viewer { ..bo, device: usual, is_at_home: true }, Viewer { ..ann, device: usual }],
   }
 
   stall = run(scenario).viewers[1].pauses[1]
@@ -69,18 +77,45 @@ test "the time that a conversion spent resting hides nothing" {
   expect stall.bottleneck == :upload
 }
 
-// Returns Ann's pauses after her start. She requests the second segment at 2,403, when its
-// conversion is under way. It's sent from 3,005 to 3,905, and she runs dry at 3,403.
-fn pauses_after(presses: List<Action>) -> List<Pause> {
-  formats = needing_conversion(9000, 9000, cost: 150, count: 2)
+test "sending is blamed if a conversion was nearly done when an earlier viewer left" {
+  ann = viewer("ann", [at(0, :seek(1000)), at(0, :play), at(1200, :stop)])
+  stall = stalls(slow_night([ann, viewer("bo", [at(5000, :play)])]))[0]
+  expect (stall.delays.conversion.ms, stall.delays.upload.ms, stall.bottleneck)
+    == (301, 900, :upload)
+}
 
+test "nothing is hidden by a conversion that has rested since the player's last request" {
+  formats = needing_conversion(4000, 1000, cost: 150, count: 2)
+
+  // Bo begins the second segment's conversion, and Ann requests the first segment at 100.
+  (stop_ms, stall_ms, conversion_ms, hidden_ms) =
+    each((100, 560, 1440, [0, 0, 0]), (101, 559, 1439, [10, 0, 100]))
+  device = Device { ..tv(), start_ms: 1000 }
+  bo = Viewer { ..viewer("bo", [at(0, :seek(1000)), at(0, :play), at(stop_ms, :stop)]), device }
+  ann = Viewer { ..viewer("ann", [at(100, :play)]), device }
+
+  [stall] = stalls(night(formats, [bo, ann])) else panic("she stalls once")
+  expect (stall.at_ms, stall.duration_ms) == (2760, stall_ms)
+  expect stall.delays_ms() == [20, conversion_ms, 100] and stall.hidden_ms() == hidden_ms
+}
+
+test "sending is blamed if a viewer presses play when a conversion is nearly done" {
+  bo = viewer("bo", [at(1400, :play)])
+  at_home = Viewer { ..viewer("ann"), is_at_home: true }
+  start = run(slow_night([at_home, bo])).viewers[1].pauses[0]
+  expect (start.delays.conversion.ms, start.delays.upload.ms, start.bottleneck)
+    == (101, 900, :upload)
+}
+
+// Returns Ann's pauses after her start. She requests the second of `count` segments at 2,403, when
+// its conversion is under way. It's sent from 3,005 to 3,905, and she runs dry at 3,403.
+fn pauses_after(presses: List<Action>, count: Size = 2) -> List<Pause> {
   ann = Viewer {
     ..viewer("ann", [at(0, :play)] + presses),
-    device: Device { ..device, start_ms: 1000 },
+    device: Device { ..tv(), start_ms: 1000 },
   }
 
-  scenario = Scenario { ..night(formats, [ann]), server: Server { ..fast_disk, convert_ahead: 1 } }
-  copy run(scenario).viewers[0].pauses[1..]
+  copy run(slow_night([ann], convert_ahead: 1, count: count)).viewers[0].pauses[1..]
 }
 
 test "nothing is hidden after a seek to the segment that's on its way" {

@@ -2,15 +2,11 @@
 
 import /fourscreens { run }
 import /src/catalog { Refusal }
-import /src/pauses { Reason }
 import /src/report { Report }
 import /src/samples { at, otters, otters_with_hd }
 import /src/scenario { Action, Viewer }
 import /src/waste { Tally, Work }
-
-fn Report.first_viewers_pauses(self) -> List<(Reason, Int, Int)> {
-  @viewers[0].pauses.map(pause => (pause.reason, pause.at_ms, pause.duration_ms))
-}
+import ./reading { waits }
 
 fn Report.conversion_starts(self) -> List<(Int, Int)> {
   @conversions.map(each => (each.segment, each.started_ms))
@@ -18,7 +14,7 @@ fn Report.conversion_starts(self) -> List<(Int, Int)> {
 
 test "only the segments that aren't ready are converted, and counted as work" {
   report = run(otters(ready_segments: 2))
-  expect report.first_viewers_pauses() == [(:start, 0, 110), (:stall, 3110, 430)]
+  expect waits(report.viewers[0]) == [(:start, 0, 110), (:stall, 3110, 430)]
   expect report.conversion_starts() == [(2, 220), (3, 1880)]
   expect report.work == Tally {
     total: Work { disk_bytes: 1_400_000, conversion_work: 300_000, upload_bytes: 400_000 },
@@ -30,7 +26,7 @@ test "converting ahead treats a ready segment as finished" {
   scenario.server.convert_ahead = 1
   report = run(scenario)
   expect report.conversion_starts() == [(2, 110), (3, 1670)]
-  expect report.first_viewers_pauses() == [(:start, 0, 110), (:stall, 3110, 230)]
+  expect waits(report.viewers[0]) == [(:start, 0, 110), (:stall, 3110, 230)]
 }
 
 test "converting ahead from a ready segment goes past those that were converted since" {
@@ -48,7 +44,7 @@ test "nothing is converted if all of a format is ready" {
   var scenario = otters(ready_segments: 4)
   scenario.server.convert_ahead = each(0, 1, 9)
   report = run(scenario)
-  expect report.conversions == [] and report.first_viewers_pauses() == [(:start, 0, 110)]
+  expect report.conversions == [] and waits(report.viewers[0]) == [(:start, 0, 110)]
 }
 
 test "a player judges a format like a stored one just while the next segment is ready in it" {
@@ -58,7 +54,7 @@ test "a player judges a format like a stored one just while the next segment is 
 }
 
 test "a player that has used up the ready segments stalls on the next conversions" {
-  expect run(otters_with_hd(2)).first_viewers_pauses() == [(:start, 0, 1660), (:stall, 4660, 650)]
+  expect waits(run(otters_with_hd(2)).viewers[0]) == [(:start, 0, 1660), (:stall, 4660, 650)]
 }
 
 test "more ready segments than the title has are refused" {

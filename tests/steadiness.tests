@@ -1,15 +1,14 @@
 // A player doesn't follow every change in its speed.
 
 import /fourscreens { run }
-import /src/report { ViewerReport }
-import /src/samples { at, film, night, server, stored, tv, viewer }
-import /src/scenario { ByteCount, Device, Format, Scenario, Server, Title, Viewer }
+import /src/samples { at, fast_disk, film, stored, tv, viewer }
+import /src/scenario { ByteCount, Device, Scenario, Title, Viewer }
 
 // Ann watches a long title. At 40,000 Bo takes half of the upload, for one segment of another.
 fn dip_night(bo_bytes: ByteCount = 150_000) -> Scenario {
   ann = Viewer { ..viewer("ann"), device: Device { ..tv(), buffer_ms: 10_000, start_ms: 1000 } }
   Scenario {
-    server: Server { ..server, disk_bytes_per_second: 1_000_000_000 },
+    server: fast_disk,
     titles: [
       film([stored("hd", 1080, 6000, 150), stored("sd", 480, 1000, 150)]),
       Title { ..film([stored("hd", 1080, bo_bytes, 1)]), name: "clip" },
