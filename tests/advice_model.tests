@@ -6,7 +6,7 @@ import /src/advice { Advice, Remedy }
 import /src/changes { Change, Preparation, Raise }
 import /src/jobs { Resource }
 import /src/report { Report }
-import /src/scenario { Format, Scenario, Title }
+import /src/scenario { Scenario }
 import /src/score { Score, Scores, ViewerScore }
 import ./nights { random_night }
 
@@ -131,17 +131,4 @@ fn advice_by_hand(scenario: Scenario) -> Advice {
 test "advice agrees with trying each change by hand" (seed: u64) {
   scenario = random_night(seed)
   expect advise(scenario) == advice_by_hand(scenario)
-}
-
-test "the made-up nights have every kind of remedy, and ties" {
-  lists = List.filled_by(50, seed => advise(random_night(u64(seed))).remedies)
-  changes = lists.flat_map(remedies => remedies.map(each => each.change))
-  expect changes.count(change => change is :prepare(_)) >= 10
-  expect changes.count(change => change is :without(_)) >= 10
-  for resource in Resource.all {
-    expect changes.count(change => change is :raise(raise) and raise.resource == resource) >= 10
-  }
-
-  expect lists.count(remedies => Set.of(remedies.map(each => each.saved_ms)).size < remedies.size)
-    >= 5
 }

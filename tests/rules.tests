@@ -2,13 +2,10 @@
 
 import /fourscreens { run }
 import /src/jobs { Resource }
-import /src/report { Outcome, Report, Request, Showing, ViewerReport }
-import /src/scenario { Format, Scenario, Title, Viewer }
+import /src/report { Request, Showing }
+import /src/scenario { Format, Scenario, Title }
 import ./nights { random_night, restless_night }
-
-fn Scenario.title_of(self, viewer: Viewer) -> Title {
-  @titles.first_where(title => title.name == viewer.title) else panic("no such title")
-}
+import ./reading { is_capped, playable_by, steps, title_of }
 
 fn Title.format(self, name: Str) -> Format {
   @formats.first_where(format => format.name == name) else panic("no such format")
@@ -26,7 +23,7 @@ fn Request.is_for(self, showing: Showing) -> Bool {
 test "a player shows only segments that have fully arrived" (seed: u64) {
   scenario = random_night(seed)
   for i, seen in run(scenario).viewers {
-    segment_ms = scenario.title_of(scenario.viewers[i]).segment_ms
+    segment_ms = title_of(scenario, scenario.viewers[i]).segment_ms
     for showing in seen.showings {
       expect showing.position_ms / segment_ms == showing.segment
       expect (showing.position_ms + showing.duration_ms - 1) / segment_ms == showing.segment
@@ -62,20 +59,10 @@ test "a player never requests a format that it can't play" (seed: u64) {
   for i, seen in run(scenario).viewers {
     viewer = scenario.viewers[i]
     for request in seen.requests {
-      format = scenario.title_of(viewer).format(request.format)
+      format = title_of(scenario, viewer).format(request.format)
       expect viewer.device.codecs.has(format.codec) and format.height <= viewer.device.max_height
     }
   }
-}
-
-fn Scenario.playable_by(self, viewer: Viewer) -> List<Format> {
-  @title_of(viewer).formats.filter(
-    format => viewer.device.codecs.has(format.codec) and format.height <= viewer.device.max_height
-  )
-}
-
-fn Scenario.is_capped(self, viewer: Viewer) -> Bool {
-  @server.max_away_height > 0 and not viewer.is_at_home
 }
 
 test "a viewer who's away gets nothing taller than the cap, unless it leaves them nothing" (
@@ -85,11 +72,11 @@ test "a viewer who's away gets nothing taller than the cap, unless it leaves the
   cap = scenario.server.max_away_height
   for i, seen in run(scenario).viewers {
     viewer = scenario.viewers[i]
-    if not scenario.is_capped(viewer) { continue }
+    if not is_capped(scenario, viewer) { continue }
     for request in seen.requests {
-      height = scenario.title_of(viewer).format(request.format).height
+      height = title_of(scenario, viewer).format(request.format).height
       if height <= cap { continue }
-      expect scenario.playable_by(viewer).all(format => format.height >= height)
+      expect playable_by(scenario, viewer).all(format => format.height >= height)
       expect request.format == seen.requests[0].format
     }
   }
@@ -102,7 +89,7 @@ test "a cap is like lowering the device of each viewer who's away, wherever that
   var by_hand = copy scenario
   by_hand.server.max_away_height = 0
   for edit viewer in by_hand.viewers {
-    if not scenario.is_capped(viewer) { continue }
+    if not is_capped(scenario, viewer) { continue }
     viewer.device.max_height = min(viewer.device.max_height, scenario.server.max_away_height)
   }
 
@@ -110,30 +97,11 @@ test "a cap is like lowering the device of each viewer who's away, wherever that
   expect report == (run(by_hand) catch _ { return })
 }
 
-test "the made-up nights have caps that leave a viewer some formats, and none" {
-  var with_some = 0, with_none = 0, without_the_shortest = 0
-  for seed in 0..300 {
-    scenario = random_night(u64(seed))
-    for viewer in scenario.viewers.filter(each => scenario.is_capped(each)) {
-      heights = scenario.playable_by(viewer).map(format => format.height)
-      allowed = heights.count(height => height <= scenario.server.max_away_height)
-      if 0 < allowed < heights.size { with_some += 1 }
-      if allowed > 0 { continue }
-      with_none += 1
-      if scenario.title_of(viewer).formats.any(format => heights.all(h => format.height < h)) {
-        without_the_shortest += 1
-      }
-    }
-  }
-
-  expect with_some >= 10 and with_none >= 10 and without_the_shortest >= 5
-}
-
 test "a segment is converted once, before anyone gets it" (seed: u64) {
   scenario = random_night(seed)
   report = run(scenario)
   for i, seen in report.viewers {
-    title = scenario.title_of(scenario.viewers[i])
+    title = title_of(scenario, scenario.viewers[i])
     for request in seen.requests {
       conversions = report.conversions.filter(each => {
         each.title == title.name
@@ -184,7 +152,7 @@ test "a viewer who only presses play sees it all, and is always watching or in a
       now += duration_ms
     }
 
-    title = scenario.title_of(viewer)
+    title = title_of(scenario, viewer)
     expect seen.showings.sum(each => each.duration_ms)
       == title.segment_ms * title.formats[0].segment_bytes.size
     expect seen.outcome == :finished and seen.work.wasted.disk_bytes == 0
@@ -237,7 +205,7 @@ test "each download hides at most a segment's length, and the first after a pres
 ) {
   scenario = each(random_night(seed), restless_night(seed))
   for i, seen in run(scenario).viewers {
-    segment_ms = scenario.title_of(scenario.viewers[i]).segment_ms
+    segment_ms = title_of(scenario, scenario.viewers[i]).segment_ms
     for pause in seen.pauses {
       excused = seen.requests.count(request => {
         request.at_ms < pause.at_ms + pause.duration_ms
@@ -250,68 +218,13 @@ test "each download hides at most a segment's length, and the first after a pres
   }
 }
 
-// Returns when the viewer requested a worse format than before, and when a better one.
-fn ViewerReport.steps(self, title: Title) -> (List<Int>, List<Int>) {
-  best_first = title.formats
-    .sorted_by(
-      f => (
-        -f.height,
-        f.recipe is not none,
-        -(f.segment_bytes.sum(b => Int(b)) / f.segment_bytes.size),
-      )
-    )
-    .map(format => format.name)
-  places = @requests.map(request => best_first.find(request.format) else panic("no such format"))
-
-  var downs = List<Int>(), ups = List<Int>()
-  for i in 1..places.size {
-    if places[i] > places[i - 1] { downs.push(@requests[i].at_ms) }
-    if places[i] < places[i - 1] { ups.push(@requests[i].at_ms) }
-  }
-
-  (downs, ups)
-}
-
 test "after a step down, there's no step up until settle_ms have passed" (seed: u64) {
   scenario = random_night(seed)
   for i, seen in run(scenario).viewers {
     viewer = scenario.viewers[i]
-    (downs, ups) = seen.steps(scenario.title_of(viewer))
+    (downs, ups) = steps(seen, title_of(scenario, viewer))
     for down_ms in downs {
       expect not ups.any(up_ms => down_ms <= up_ms < down_ms + viewer.device.settle_ms)
     }
   }
-}
-
-test "the made-up nights have players that step down and then up again" {
-  var count = 0
-  for seed in 0..100 {
-    scenario = random_night(u64(seed))
-    for i, seen in run(scenario).viewers {
-      (downs, ups) = seen.steps(scenario.title_of(scenario.viewers[i]))
-      if downs.any(down_ms => ups.any(up_ms => up_ms > down_ms)) { count += 1 }
-    }
-  }
-
-  expect count >= 10
-}
-
-fn ViewerReport.changes_format_across_a_seek(self) -> Bool {
-  any i in 1..@showings.size {
-    @showings[i].format != @showings[i - 1].format
-      and @showings[i].position_ms != @showings[i - 1].position_ms + @showings[i - 1].duration_ms
-  }
-}
-
-test "the made-up nights reach the cases that the rules are about" {
-  reports = List.filled_by(100, seed => run(random_night(u64(seed))))
-  viewers = reports.flat_map(report => report.viewers)
-  stalls = viewers.flat_map(viewer => viewer.pauses).filter(pause => pause.reason is :stall)
-  expect Resource.all.all(resource => stalls.any(stall => stall.bottleneck == resource))
-  expect stalls.count(stall => stall.delays.upload.hidden_ms > 0) >= 10
-  expect viewers.count(viewer => not viewer.quality_changes.is_empty()) >= 20
-  expect viewers.count(viewer => viewer.requests.any(request => not request.has_arrived)) >= 20
-  expect reports.count(report => report.work.wasted.conversion_work > 0) >= 20
-  expect viewers.count(viewer => viewer.changes_format_across_a_seek()) >= 10
-  for outcome in Outcome.all { expect viewers.any(viewer => viewer.outcome == outcome) }
 }
