@@ -4,7 +4,6 @@ import json
 
 import ./src/advice { Advice }
 import ./src/catalog { Refusal }
-import ./src/changes { changed }
 import ./src/evening
 import ./src/report { Report }
 import ./src/rules

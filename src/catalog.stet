@@ -1,6 +1,6 @@
 // Checks a scenario's titles and viewers, and resolves the names that link them.
 
-import ./rules { average_bytes, can_be_made, can_watch, is_watchable }
+import ./rules { average_bytes, can_be_made, is_watchable }
 import ./scenario { ByteCount, Count, Device, Format, Height, Length, Power, Title, Viewer, max_ms }
 
 // Why a scenario can't be run, in words for whoever wrote it.
