@@ -45,6 +45,13 @@ test "a seek back replays the current segment, but downloads an earlier one agai
   expect ann.requests.size == 8
 }
 
+test "a seek to an earlier segment keeps nothing, not even the segments after its target" {
+  ann = ann_after([at(1500, :seek(999))])
+  expect ann.requests.map(each => each.segment) == [0, 1, 2, 3, 0, 1, 2, 3]
+  expect ann.requests.map(each => each.was_shown)
+    == [true, true, false, false, true, true, true, true]
+}
+
 test "a seek to the end finishes the title" {
   ann = ann_after([at(150, :seek(4000))])
   expect ann.outcome == :finished and ann.asked() == [(0, true), (1, false)]

@@ -107,6 +107,15 @@ test "sending is blamed if a viewer presses play when a conversion is nearly don
     == (101, 900, :upload)
 }
 
+test "the second segment of a start may hide time" {
+  ann = Viewer { ..viewer("ann"), device: Device { ..tv(), start_ms: 2000 } }
+  [start] = run(slow_night([ann], convert_ahead: 1, count: 3)).viewers[0].pauses
+    else panic("she waits once")
+  expect (start.reason, start.at_ms, start.duration_ms) == (:start, 0, 3905)
+  expect start.delays_ms() == [5, 2100, 1800] and start.hidden_ms() == [1, 0, 900]
+  expect start.bottleneck == :conversion
+}
+
 // Returns Ann's pauses after her start. She requests the second of `count` segments at 2,403, when
 // its conversion is under way. It's sent from 3,005 to 3,905, and she runs dry at 3,403.
 fn pauses_after(presses: List<Action>, count: Size = 2) -> List<Pause> {
@@ -145,5 +154,30 @@ test "time stays hidden after a seek into the buffer, or a play that ends a hold
   stall = pauses.last() else panic("she stalls")
   expect (stall.reason, stall.at_ms, stall.duration_ms) == (:stall, at_ms, duration_ms)
   expect stall.delays_ms() == [2, 600, 900] and stall.hidden_ms() == [1, 0, 900]
+  expect stall.bottleneck == :conversion
+}
+
+test "a seek on hold also hides nothing of its first segment, but the next hides time again" {
+  presses: List<Action> = [at(2500, :hold), at(3200, :seek(1000)), at(3500, :play)]
+  [seek, stall] = pauses_after(presses, count: 3) else panic("she waits twice")
+  expect (seek.reason, seek.at_ms, seek.duration_ms) == (:seek, 3500, 405)
+  expect seek.delays_ms() == [2, 600, 900] and seek.hidden_ms() == [0, 0, 0]
+  expect seek.bottleneck == :upload
+
+  expect (stall.reason, stall.at_ms, stall.duration_ms) == (:stall, 4905, 502)
+  expect stall.delays_ms() == [2, 600, 900] and stall.hidden_ms() == [1, 0, 900]
+  expect stall.bottleneck == :conversion
+}
+
+test "a play after a stop hides nothing of its first segment, but the next hides time again" {
+  // The first of these pauses is the stall that she stops in.
+  [_, start, stall] =
+    pauses_after([at(3500, :stop), at(3500, :play)], count: 3) else panic("she waits three times")
+  expect (start.reason, start.at_ms, start.duration_ms) == (:start, 3500, 901)
+  expect start.delays_ms() == [1, 0, 900] and start.hidden_ms() == [0, 0, 0]
+  expect start.bottleneck == :upload
+
+  expect (stall.reason, stall.at_ms, stall.duration_ms) == (:stall, 5401, 6)
+  expect stall.delays_ms() == [2, 104, 900] and stall.hidden_ms() == [1, 0, 900]
   expect stall.bottleneck == :conversion
 }
