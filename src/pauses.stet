@@ -1,5 +1,6 @@
 // The times that a viewer was kept waiting, and what kept them.
 
+import ./hidden
 import ./jobs { Resource, Share }
 import ./scenario { Length, Millis }
 
@@ -12,7 +13,7 @@ pub data Delay {
   most_jobs: Size = 0,
 
   // How much of `ms` a faster resource wouldn't have saved, because the player would only have
-  // waited that much longer for a conversion.
+  // waited that much longer for a conversion. hidden.stet has the rule.
   hidden_ms: Size = 0,
 } where hidden_ms <= ms
 
@@ -42,12 +43,6 @@ pub fn Delays.bottleneck(self) -> Resource {
 
   if @disk.blamed_ms() >= max(@conversion.blamed_ms(), @upload.blamed_ms()) { return :disk }
   if @conversion.blamed_ms() >= @upload.blamed_ms() { :conversion } else { :upload }
-}
-
-// Says that conversion's own delay isn't hidden, and that nothing is unless something was
-// converted.
-pub spec fn Delays.hide_fairly(self, is_converted: Bool) -> Bool {
-  @conversion.hidden_ms == 0 and (is_converted or (@disk.hidden_ms == 0 and @upload.hidden_ms == 0))
 }
 
 pub data Pause {
@@ -87,10 +82,14 @@ pub fn record_wait(
   }
 
   claim every is_converted: Bool {
-    if (every pause in old pauses { pause.delays.hide_fairly(is_converted) })
-        and start.delays.hide_fairly(is_converted)
+    if (every pause in old pauses {
+      hidden.is_only_behind_a_conversion(pause.delays, is_converted)
+    })
+        and hidden.is_only_behind_a_conversion(start.delays, is_converted)
         and (hidden_ms == 0 or (is_converted and share.resource is not :conversion)) {
-      every pause in pauses { pause.delays.hide_fairly(is_converted) }
+      every pause in pauses {
+        hidden.is_only_behind_a_conversion(pause.delays, is_converted)
+      }
     }
   }
 

@@ -4,6 +4,7 @@ import ./actions { follow_seeks, in_order, is_between, is_cued, no_seek_until, o
 import ./catalog { Film }
 import ./conversions { Conversions, Piece }
 import ./downloads { Download, Service, own_rate }
+import ./hidden
 import ./jobs { Resource }
 import ./pauses { Pause, Reason, is_paused_at, record_wait }
 import ./playback { Playback }
@@ -74,22 +75,26 @@ pub type Player {
   claim @viewer.device.start_ms <= @viewer.device.buffer_ms
   claim every pause in @pauses { pause.is_explained() }
 
-  // Only a conversion can hide time, and never its own.
+  // The next three groups are about hidden time, whose rule is in hidden.stet. Only a conversion
+  // can hide time, and never its own.
   claim if @download is some(download) {
-    download.hides_fairly(@film) and @chooser.history.last() == choice_of(download)
+    hidden.waits_and_hides_only_if_converted(download, @film)
+      and @chooser.history.last() == choice_of(download)
   }
-  claim every pause in @pauses { pause.delays.hide_fairly(@has_needed_a_conversion()) }
+  claim every pause in @pauses {
+    hidden.is_only_behind_a_conversion(pause.delays, @has_needed_a_conversion())
+  }
 
   // A resource that takes longer than a segment lasts can't keep up, so that's never excused.
-  claim if @download is some(download) { download.hides_at_most(@film.segment_ms) }
-  claim every download in @playback.arrived { download.hides_at_most(@film.segment_ms) }
-  claim every download in @abandoned { download.hides_at_most(@film.segment_ms) }
+  claim if @download is some(download) { hidden.is_at_most(download, @film.segment_ms) }
+  claim every download in @playback.arrived { hidden.is_at_most(download, @film.segment_ms) }
+  claim every download in @abandoned { hidden.is_at_most(download, @film.segment_ms) }
 
   // Nothing is hidden for the first segment after a `play` or a seek, whenever it was requested.
   claim if @download is some(download)
       and @playback.is_empty()
       and @waiting_for is some(:start | :seek) {
-        download.hides_at_most(0)
+        hidden.is_at_most(download, 0)
       }
 
   // Time only passes in `advance`.
@@ -197,18 +202,13 @@ pub fn Player.advance(edit self, now: Millis, ms: Length, service: Service?) {
 
   var download = @download.take() else return
   given = service else panic("every download is served")
+  delays_before = download.delays
+  hidden_ms = download.advance(given, ms)
   if @mode is :playing and @waiting_for is some(reason) {
-    pause = Pause {
-      at_ms: now,
-      position_ms: @playback.position_ms,
-      reason,
-      delays: download.delays,
-    }
-
-    record_wait(edit @pauses, pause, given.share, ms, download.hidden_ms(given, ms))
+    pause = Pause { at_ms: now, position_ms: @playback.position_ms, reason, delays: delays_before }
+    record_wait(edit @pauses, pause, given.share, ms, hidden_ms)
   }
 
-  download.advance(given, ms)
   if download.has_arrived() { @playback.add(download) } else { @download = download }
 }
 
@@ -237,30 +237,16 @@ fn Player.request(edit self, now: Millis, started: Conversions) {
   proved require @mode is not :stopped
 
   // A conversion can't excuse more time than it has been worked on.
-  claim @download is some(download) and download.hides_at_most(started.worked_ms(@piece(download)))
+  claim @download is some(download)
+    and hidden.is_at_most(download, started.worked_ms(@piece(download)))
 
   segment = @playback.next_segment()
   held_ms = @playback.buffered_ms()
   encoding = @chooser.choose(@film, @viewer.device, segment, @playback.arrived, held_ms, now)
   piece = Piece { film: @film_id, encoding, segment }
-  head_start_ms = @head_start_ms(piece, started)
-  @download = Download(@film, segment, encoding, @viewer.is_at_home, now, head_start_ms)
+  hidden_limit_ms = hidden.limit_ms(piece, started, @playback, @waiting_for)
+  @download = Download(@film, segment, encoding, @viewer.is_at_home, now, hidden_limit_ms)
   @chooser.record_request(encoding, segment, @film, now)
-}
-
-// Returns how long the piece's conversion has been worked on, up to the time that it took to read
-// and send the segment before it, and up to the time that a segment lasts.
-fn Player.head_start_ms(self, piece: Piece, started: Conversions) -> Size {
-  // The first request after a press doesn't wait for an earlier download.
-  if @playback.is_empty() and @waiting_for != :stall { return 0 }
-
-  conversion = started.by_piece.get(piece) else return 0
-  before = @playback.arrived.last() else panic("a player that has run dry has shown something")
-
-  // One that was left resting would start again as soon as it was requested.
-  if conversion.ran_until_ms <= before.requested_ms { return 0 }
-  fetching_ms = before.delays.total_ms() - before.converting_ms
-  min(conversion.worked_ms, min(fetching_ms, @film.segment_ms))
 }
 
 fn Player.take_action(edit self) {
@@ -277,9 +263,9 @@ fn Player.take_action(edit self) {
       @playback.seek(to_ms)
       @waiting_for = :seek
       if @download?.segment != @playback.next_segment() { abandon(edit @download, edit @abandoned) }
-
-      // A download that's kept without any buffer is now the first segment after the seek.
-      if @playback.is_empty() and edit @download is some(download) { download.hide_nothing() }
+      if edit @download is some(download) {
+        hidden.after_seek(edit download, @playback, @waiting_for)
+      }
     }
     :stop => {
       @mode = :stopped

@@ -100,7 +100,7 @@ pub fn Report.of(evening: Evening) -> Report {
       viewers[i].requests,
     )
     waited_to_step_up(player, evening.scenario.titles[player.film_id], viewers[i].requests)
-    hid_fairly(player, evening.scenario.titles[player.film_id], viewers[i])
+    hid_only_behind_conversions(player, evening.scenario.titles[player.film_id], viewers[i])
   }
 
   prove every conversion in listed {

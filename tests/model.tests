@@ -24,7 +24,7 @@ type Task {
   finished_ms: Int? = none,
   spent: List<Place> = [],  // For a download, where it was in each millisecond.
   converting_ms: Int = 0,
-  head_start_ms: Int = 0,
+  hidden_limit_ms: Int = 0,
   ran_at_ms: List<Int> = [],  // Each millisecond in which it was worked on.
   was_shown: Bool = false,
 }
@@ -89,7 +89,7 @@ fn Screen.press(edit self, button: Button, edit tasks: List<Task>) {
       @buffer.retain(id => is_near and tasks[id].segment >= target)
       if not is_near { @download = none }
       if @download is some(id) and tasks[id].segment == target {
-        tasks[id].head_start_ms = 0
+        tasks[id].hidden_limit_ms = 0
         for edit place in tasks[id].spent { place.is_hidden = false }
       }
 
@@ -154,7 +154,7 @@ fn Screen.next_format(self, now: Int, tasks: [Task]) -> Format {
   pick
 }
 
-fn Screen.head_start_ms(self, format: Format, tasks: [Task], conversions: Conversions) -> Int {
+fn Screen.hidden_limit_ms(self, format: Format, tasks: [Task], conversions: Conversions) -> Int {
   if @buffer.is_empty() and @reason is some(:start | :seek) { return 0 }
   conversion = tasks[conversions.get((@title.name, format.name, @next())) else return 0]
   before = tasks[@arrivals[@arrivals.size - 1]]
@@ -178,7 +178,7 @@ fn Screen.decide(edit self, now: Int, edit tasks: List<Task>, conversions: Conve
     needed = byte * format.segment_bytes[@next()]
     var steps: List<Step> = [Step { resource: :disk, needed }]
     if not @viewer.is_at_home { steps.push(Step { resource: :upload, needed }) }
-    head_start_ms = @head_start_ms(format, tasks, conversions)
+    hidden_limit_ms = @hidden_limit_ms(format, tasks, conversions)
     @download = tasks.size
     @requests.push(tasks.size)
     tasks.push(Task {
@@ -187,7 +187,7 @@ fn Screen.decide(edit self, now: Int, edit tasks: List<Task>, conversions: Conve
       segment: @next(),
       steps,
       started_ms: now,
-      head_start_ms,
+      hidden_limit_ms,
     })
   }
 }
@@ -255,7 +255,7 @@ fn Model.draw(edit self, i: Int, now: Int, awaited: Int?, groups: [List<Int>]) {
     is_hidden = other == id
       and task.converting_ms > 0
       and task.spent[task.converting_ms..].count(each => each.resource == resource)
-        < task.head_start_ms
+        < task.hidden_limit_ms
     place = Place { resource, jobs: groups[Int(resource)].size, is_hidden }
     if frame is :frozen(_, _) {
       if screen.frames.last() != frame { screen.blame[now] = @tasks[id].spent }

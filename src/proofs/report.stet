@@ -142,7 +142,7 @@ proof fn same_order(film: Film, title: Title, one: Size, other: Size) {
     == outranks(film, one, other)
 }
 
-proof fn hid_fairly(player: Player, title: Title, seen: ViewerReport) {
+proof fn hid_only_behind_conversions(player: Player, title: Title, seen: ViewerReport) {
   require player.film.is_from(title)
   require are_chosen_by(seen.requests, player), has_the_pauses_of(seen, player)
   claim rules.hides_time_only_behind_conversions(title, seen)
