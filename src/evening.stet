@@ -4,9 +4,10 @@
 import ./catalog { Film, check_titles, check_viewers, has_distinct_names, has_film }
 import ./conversions { Conversions, Piece }
 import ./downloads { Service }
+import ./events { sooner }
 import ./jobs { Resource, Share, capacity, divide }
 import ./plan { Awaited, Plan, rate_at, to_conversions, to_downloads }
-import ./player { Player, sooner }
+import ./player { Player }
 import ./rules { can_watch, makes_sense }
 import ./scenario { Length, Millis, Scenario, Server }
 

@@ -4,6 +4,7 @@ import ./actions { follow_seeks, in_order, is_between, is_cued, no_seek_until, o
 import ./catalog { Film }
 import ./conversions { Conversions, Piece }
 import ./downloads { Download, Service, own_rate }
+import ./events { sooner }
 import ./hidden
 import ./jobs { Resource }
 import ./pauses { Pause, Reason, is_paused_at, record_wait }
@@ -158,8 +159,6 @@ pub fn Player.ms_until_decision(self, now: Millis) -> Int? {
   if not @is_showing() { return until_action }
   sooner(until_action, sooner(@playback.ms_left_in_segment(), @ms_until_request()))
 }
-
-pub fn sooner(a: Int?, b: Int?) -> Int? { min(a else return b, b else return a) }
 
 // Lets time pass. The download, if there is one, gets `service`.
 pub fn Player.advance(edit self, now: Millis, ms: Length, service: Service?) {
