@@ -22,6 +22,8 @@ pub type Conversions {
   pub readonly by_piece: Map<Piece, Conversion>,
 
   // The piece just after each unbroken run of finished ones. It may be past the end of its title.
+  // This is only for speed. It lets `first_unfinished` jump over a run, where walking through it at
+  // every event would make a night's time go by the square of a title's length.
   run_ends: SortedSet<Piece>,
 }
   claim every _, conversion in @by_piece {
@@ -55,16 +57,15 @@ pub fn Conversions.need(edit self, piece: Piece, film: Film, now: Millis) -> Sta
   target = film.encodings[piece.encoding]
   source = try target.source
   if not target.needs_converting(piece.segment) { return none }
-  if not @by_piece.has(piece) {
-    stages: List<Stage> = [
-      transfer(:disk, film.encodings[source.encoding].segment_bytes[piece.segment]),
-      converting(source.cost, film.segment_ms),
-      transfer(:disk, target.segment_bytes[piece.segment]),
-    ]
+  if @by_piece.get(piece) is some(conversion) { return conversion.job.stage() }
 
-    @by_piece[piece] = Conversion { started_ms: now, job: Job { stages } }
-  }
+  stages: List<Stage> = [
+    transfer(:disk, film.encodings[source.encoding].segment_bytes[piece.segment]),
+    converting(source.cost, film.segment_ms),
+    transfer(:disk, target.segment_bytes[piece.segment]),
+  ]
 
+  @by_piece[piece] = Conversion { started_ms: now, job: Job { stages } }
   @by_piece.get(piece)?.job.stage()
 }
 
@@ -81,18 +82,23 @@ pub fn Conversions.need_ahead(
   claim if result is some((next, stage)) { @by_piece.get(next)?.job.stage() == stage }
 
   source = try film.encodings[piece.encoding].source
-
-  // Ready segments are in no run, so from one of those the search starts at the first that isn't.
-  var next = Piece { ..piece, segment: max(piece.segment, source.ready_segments) }
-  if next == piece or @by_piece.get(next)?.finished_ms is not none {
-    end = @run_ends.iter().greater_than(next).next() else panic("the piece is in a run")
-    next.segment = end.segment
-  }
-
+  first_to_convert = Piece { ..piece, segment: max(piece.segment + 1, source.ready_segments) }
+  next = @first_unfinished(first_to_convert)
   if next.segment > piece.segment + count or next.segment >= film.segment_count { return none }
 
-  stage = @need(next, film, now) else panic("a run ends at a piece that isn't finished")
+  stage = @need(next, film, now) else panic("the piece is neither ready nor finished")
   (next, stage)
+}
+
+// Returns the first piece, from this one on in its format, that has no finished conversion.
+fn Conversions.first_unfinished(self, from: Piece) -> Piece {
+  if not @is_finished(from) { return from }
+  end = @run_ends.iter().greater_than(from).next() else panic("a finished piece is in a run")
+  Piece { ..from, segment: end.segment }
+}
+
+fn Conversions.is_finished(self, piece: Piece) -> Bool {
+  @by_piece.get(piece)?.finished_ms is not none
 }
 
 pub fn Conversions.advance(edit self, piece: Piece, share: Share, now: Millis, ms: Length) {
@@ -119,7 +125,7 @@ pub fn Conversions.advance(edit self, piece: Piece, share: Share, now: Millis, m
   conversion.finished_ms = now + ms
   next = Piece { ..piece, segment: piece.segment + 1 }
   _ = @run_ends.remove(piece)
-  if @by_piece.get(next)?.finished_ms is none { _ = @run_ends.add(next) }
+  if not @is_finished(next) { _ = @run_ends.add(next) }
 }
 
 // The rest of this file defines the terms that its claims use.
