@@ -190,7 +190,7 @@ pub spec fn Conversions.keeps(self, earlier: Conversions) -> Bool {
   every piece, conversion in earlier.by_piece { @by_piece.get(piece) == conversion }
 }
 
-spec fn Conversions.adds_only_recipes_to(
+pub spec fn Conversions.adds_only_recipes_to(
   self,
   earlier: Conversions,
   film_id: Size,

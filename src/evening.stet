@@ -63,6 +63,8 @@ fn Evening.new(scenario: Scenario) -> Evening {
   claim succeeds == makes_sense(scenario)
 
   checked = check_titles(scenario.titles)
+
+  // Checking a viewer against the films is the same as checking them against the titles.
   prove every viewer in scenario.viewers {
     has_film(viewer, checked)
       == any title in scenario.titles { title.name == viewer.title and can_watch(viewer, title) }
@@ -93,6 +95,7 @@ fn Evening.step(edit self, limit_ms: Length) -> Bool {
   }
 
   for edit player in @players {
+    // Deciding takes no work from the server.
     invariant every resource: Resource {
       used_by(@players, resource) == used_by(old @players, resource)
     }
@@ -101,29 +104,19 @@ fn Evening.step(edit self, limit_ms: Length) -> Bool {
   }
 
   plan = @plan()
-  prove every piece, _ in @conversions.by_piece {
-    @films[piece.film].is_converted(piece.encoding, piece.segment)
-  }
-
-  prove every i, player in @players {
-    if player.download is some(download) and plan.awaited[i]?.is_converting == true {
-      player.film.is_converted(download.encoding, download.segment)
-    }
-  }
-
   shares = divide(@server, plan.stages)
-  prove if plan.stages.size > 0 { shares[0].rate > 0 }
-  ms: Length = min(@ms_until_event(plan, shares) else return false, limit_ms)
 
-  advance_conversions(edit @conversions, plan, shares, @now, ms, @films)
-  prove every player in @players { player.has_waited_for(@conversions) }
-  advance_players(edit @players, plan, shares, @now, ms, @conversions)
+  // Some job can always go on, so a night doesn't end while anyone has a download.
+  prove if plan.stages.size > 0 { shares[0].rate > 0 }
+
+  // Each share goes to one job, so the server isn't overdrawn.
   prove every resource: Resource {
-    to_conversions(plan.conversions, shares, resource)
-        + to_downloads(plan.awaited, shares, resource)
-      <= capacity(@server, resource)
+    plan.handed_out(shares, resource) <= capacity(@server, resource)
   }
 
+  ms: Length = min(@ms_until_event(plan, shares) else return false, limit_ms)
+  advance_conversions(edit @conversions, plan, shares, @now, ms, @films)
+  advance_players(edit @players, plan, shares, @now, ms, @conversions)
   @now += ms
   true
 }
@@ -231,7 +224,8 @@ fn Evening.ms_until_event(self, plan: Plan, shares: [Share]) -> Int? {
   until_event
 }
 
-// A conversion that nobody needs any more is left out, and so rests until somebody does.
+// Lists the jobs that the players need now. A conversion that nobody needs any more is left out,
+// and so rests until somebody does.
 fn Evening.plan(edit self) -> Plan {
   claim result.awaited.size == @players.size
   claim every i, player in @players { serves(result, result.awaited[i], player, @conversions) }
@@ -239,35 +233,53 @@ fn Evening.plan(edit self) -> Plan {
 
   var plan = Plan()
   for at, player in @players {
+    // The plan serves the players so far.
     invariant plan.awaited.size == at
     invariant every i in 0..at { serves(plan, plan.awaited[i], @players[i], @conversions) }
     invariant runs_what_is_next(plan, @conversions)
+
+    // Planning may start conversions, but it works on none.
+    invariant @conversions.keeps(old @conversions) and @conversions.none_finished_after(@now)
+    invariant @conversions.follow_recipes(@films)
     invariant every resource: Resource {
       @conversions.used(resource) == (old @conversions).used(resource)
     }
 
-    invariant @conversions.keeps(old @conversions) and @conversions.none_finished_after(@now)
-    invariant @conversions.follow_recipes(@films)
-
-    download = player.download else {
-      plan.await_nothing()
-      continue
-    }
-
-    piece = player.piece(download)
-    prove piece.film < @films.size and player.film == @films[piece.film]
-    if @conversions.need(piece, player.film, @now) is some(stage) {
-      plan.await_conversion(piece, stage)
-    } else {
-      plan.await_download(download.job.stage() else panic("a download that's done has arrived"))
-      prove every i in 0..=at { serves(plan, plan.awaited[i], @players[i], @conversions) }
-      ahead = @conversions.need_ahead(piece, @server.convert_ahead, player.film, @now)
-      prove every i in 0..=at { serves(plan, plan.awaited[i], @players[i], @conversions) }
-      if ahead is some((next, stage)) { _ = plan.add_conversion(next, stage) }
-    }
+    add_needs(edit plan, edit @conversions, player, @server.convert_ahead, @now)
   }
 
   plan
+}
+
+// Adds what the player's download waits for, which is its segment's conversion or else its own job.
+// Once it has a job of its own, it also drives a conversion ahead of it.
+fn add_needs(
+  edit plan: Plan,
+  edit conversions: Conversions,
+  player: Player,
+  convert_ahead: Size,
+  now: Millis,
+) {
+  proved require runs_what_is_next(plan, conversions)
+  claim runs_what_is_next(plan, conversions)
+  claim plan.extends(old plan) and plan.awaited.size == (old plan).awaited.size + 1
+  claim serves(plan, plan.awaited[plan.awaited.size - 1], player, conversions)
+  claim conversions.keeps(old conversions)
+    and conversions.adds_only_recipes_to(old conversions, player.film_id, player.film)
+  claim every resource: Resource {
+    conversions.used(resource) == (old conversions).used(resource)
+  }
+
+  download = player.download else return plan.await_nothing()
+  piece = player.piece(download)
+  if conversions.need(piece, player.film, now) is some(stage) {
+    return plan.await_conversion(piece, stage)
+  }
+
+  plan.await_download(download.job.stage() else panic("a download that's done has arrived"))
+  if conversions.need_ahead(piece, convert_ahead, player.film, now) is some((next, stage)) {
+    _ = plan.add_conversion(next, stage)
+  }
 }
 
 // The rest of this file defines the terms that its claims use.
@@ -293,7 +305,11 @@ spec fn serves(plan: Plan, awaited: Awaited?, player: Player, conversions: Conve
   download = player.download else return awaited is none
   Awaited { slot, is_converting } = awaited else return false
   piece = Piece { film: player.film_id, encoding: download.encoding, segment: download.segment }
-  if is_converting { return plan.conversions.get(piece) == slot }
+  if is_converting {
+    return player.film.is_converted(download.encoding, download.segment)
+      and plan.conversions.get(piece) == slot
+  }
+
   conversions.is_on_disk(piece, player.film)
     and slot < plan.stages.size
     and download.job.stage() == plan.stages[slot]

@@ -43,6 +43,20 @@ pub spec fn Plan.slot_of(self, owner: Owner) -> Size? {
   }
 }
 
+// Says that all that an earlier one planned is still there, in the same slots.
+pub spec fn Plan.extends(self, earlier: Plan) -> Bool {
+  earlier.stages.size <= @stages.size
+    and earlier.awaited.size <= @awaited.size
+    and (every slot, stage in earlier.stages { @stages[slot] == stage })
+    and (every i, awaited in earlier.awaited { @awaited[i] == awaited })
+    and every piece, slot in earlier.conversions { @conversions.get(piece) == slot }
+}
+
+// Returns how much of a resource its conversions and its downloads get, in all.
+pub spec fn Plan.handed_out(self, shares: [Share], resource: Resource) -> Int {
+  to_conversions(@conversions, shares, resource) + to_downloads(@awaited, shares, resource)
+}
+
 pub spec fn to_conversions(slots: Map<Piece, Size>, shares: [Share], resource: Resource) -> Int {
   slots.entry_list().sum(entry => rate_at(entry.value, shares, resource))
 }
