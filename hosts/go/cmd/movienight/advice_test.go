@@ -9,31 +9,8 @@ import (
 	fs "fourscreens"
 )
 
-const longestRunMs = 1_000_000_000
-
-// Ann can't play the stored format of "Otters". The recipe is for the one that she can.
-func ottersNight(t *testing.T, recipe string, untilMs int) string {
-	return saved(t, fmt.Sprintf(`{
-		"server": {"disk_bytes_per_second": 10000000, "upload_bytes_per_second": 1000000, "conversion_power": 100},
-		"titles": [{"name": "Otters", "segment_ms": 1000, "formats": [
-			{"name": "4K", "codec": "hevc", "height": 2160, "segment_bytes": [400000, 400000, 400000, 400000]},
-			{"name": "sd", "codec": "h264", "height": 480, "segment_bytes": [100000, 100000, 100000, 100000],
-				"recipe": {"from": "4K", %s}}]}],
-		"viewers": [{"name": "Ann", "title": "Otters",
-			"device": {"codecs": ["h264"], "max_height": 1080, "start_ms": 1000},
-			"actions": [{"at_ms": 0, "press": "play"}]}],
-		"until_ms": %d}`, recipe, untilMs))
-}
-
-func expectAdvice(t *testing.T, path, want string) {
-	t.Helper()
-	if got := output(t, "-advise", path); got != want {
-		t.Errorf("got\n%s\nwant\n%s", got, want)
-	}
-}
-
 func TestAdviceOnASlowConversion(t *testing.T) {
-	expectAdvice(t, ottersNight(t, `"cost": 150`, longestRunMs), `As it is: waited 3.64s, stalls: 3, average height: 480
+	expectAdvice(t, saved(t, ottersNight), `As it is: waited 3.64s, stalls: 3, average height: 480
 Prepare sd of Otters (0.4 MB, takes 6.2s): saves 3.53s, stalls: 0, average height: 480
 Raise conversion_power to 400: saves 3.105s, stalls: 0, average height: 480
 Raise upload_bytes_per_second to 4000000: saves 300ms, stalls: 3, average height: 480
@@ -42,22 +19,14 @@ Raise disk_bytes_per_second to 40000000: saves 176ms, stalls: 3, average height:
 }
 
 func TestAdviceWhenNothingHelps(t *testing.T) {
-	expectAdvice(t, ottersNight(t, `"cost": 24999996`, 5000), `As it is: waited 5s, stalls: 0, average height: 0
+	path := saved(t, ottersNight, `"cost": 150`, `"cost": 24999996`, `"until_ms": 1000000000`, `"until_ms": 5000`)
+	expectAdvice(t, path, `As it is: waited 5s, stalls: 0, average height: 0
 Nothing that was tried helps.
 `)
 }
 
 func TestAdviceOnTheNightInTheReadme(t *testing.T) {
-	expectAdvice(t, saved(t, `{
-		"server": {"disk_bytes_per_second": 50000000, "upload_bytes_per_second": 1000000, "conversion_power": 100},
-		"titles": [{"name": "Otters", "segment_ms": 4000, "formats": [
-			{"name": "HD", "codec": "h264", "height": 1080, "segment_bytes": [3000000, 3000000]}]}],
-		"viewers": [
-			{"name": "Ann", "title": "Otters", "device": {"codecs": ["h264"], "max_height": 1080},
-				"actions": [{"at_ms": 0, "press": "play"}]},
-			{"name": "Bo", "title": "Otters", "device": {"codecs": ["h264"], "max_height": 1080},
-				"actions": [{"at_ms": 3060, "press": "play"}]}]}`),
-		`As it is: waited 11.3s, stalls: 1, average height: 1080
+	expectAdvice(t, annAndBoPath, `As it is: waited 11.3s, stalls: 1, average height: 1080
 Raise upload_bytes_per_second to 4000000: saves 9.68s, stalls: 0, average height: 1080
 Without Ann: saves 3.06s, stalls: 0, average height: 1080
 Without Bo: saves 2.12s, stalls: 0, average height: 1080
@@ -75,9 +44,9 @@ Prepare 480p of Otters at Large (509.6 MB, takes 18m46s): saves 6m13s, stalls: 1
 		t.Errorf("got\n%s\nwant\n%s", got, want)
 	}
 
-	advice, err := fs.Advise(sampleNight())
-	if err != nil || len(advice.Remedies) != 12 {
-		t.Fatalf("got %d remedies, and %v", len(advice.Remedies), err)
+	advice := mustAdvise(t, sampleNight())
+	if len(advice.Remedies) != 12 {
+		t.Fatalf("got %d remedies", len(advice.Remedies))
 	}
 	for i, want := range map[int]string{
 		5: "Without Uncle: 288603",
@@ -118,10 +87,7 @@ func changedSample(change fs.Change) fs.Scenario {
 
 func waitsByViewer(t *testing.T, scenario fs.Scenario) map[string]int64 {
 	t.Helper()
-	report, err := fs.Run(scenario)
-	if err != nil {
-		t.Fatal(err)
-	}
+	report := mustRun(t, scenario)
 	waits := map[string]int64{}
 	for _, viewer := range report.Viewers {
 		waits[viewer.Name] = 0
@@ -133,10 +99,7 @@ func waitsByViewer(t *testing.T, scenario fs.Scenario) map[string]int64 {
 }
 
 func TestFollowingTheSamplesAdviceSavesWhatItSays(t *testing.T) {
-	advice, err := fs.Advise(sampleNight())
-	if err != nil {
-		t.Fatal(err)
-	}
+	advice := mustAdvise(t, sampleNight())
 	before := waitsByViewer(t, sampleNight())
 	for _, remedy := range advice.Remedies {
 		var waitedMs, savedMs int64
@@ -168,13 +131,7 @@ func TestAnImpossibleNumberOfReadySegmentsIsExplained(t *testing.T) {
 		"5":  `title "Otters" has more ready_segments of "sd" than it has segments`,
 		"-1": `"titles[0].formats[1].recipe.ready_segments": must be at least 0`,
 	} {
-		path := ottersNight(t, `"cost": 150, "ready_segments": `+ready, longestRunMs)
-		for _, args := range [][]string{{path}, {"-advise", path}} {
-			var out strings.Builder
-			if err := run(args, &out); err == nil || err.Error() != message || out.Len() > 0 {
-				t.Errorf("%v printed %q, and gave %v", args, out.String(), err)
-			}
-		}
+		expectRefusal(t, saved(t, ottersNight, `"cost"`, `"ready_segments": `+ready+`, "cost"`), message)
 	}
 }
 

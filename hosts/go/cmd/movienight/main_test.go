@@ -2,8 +2,6 @@ package main
 
 import (
 	"fmt"
-	"os"
-	"path/filepath"
 	"slices"
 	"strings"
 	"testing"
@@ -11,30 +9,9 @@ import (
 	fs "fourscreens"
 )
 
-func output(t *testing.T, args ...string) string {
-	t.Helper()
-	var out strings.Builder
-	if err := run(args, &out); err != nil {
-		t.Fatal(err)
-	}
-	return out.String()
-}
-
-func saved(t *testing.T, settings string) string {
-	t.Helper()
-	path := filepath.Join(t.TempDir(), "night.json")
-	if err := os.WriteFile(path, []byte(settings), 0o600); err != nil {
-		t.Fatal(err)
-	}
-	return path
-}
-
 func stallsInTheLivingRoom(t *testing.T, scenario fs.Scenario) map[fs.Resource]int {
 	t.Helper()
-	report, err := fs.Run(scenario)
-	if err != nil {
-		t.Fatal(err)
-	}
+	report := mustRun(t, scenario)
 	stalls := map[fs.Resource]int{}
 	for _, pause := range report.Viewers[0].Pauses {
 		if pause.Reason == fs.Stalled {
@@ -44,7 +21,7 @@ func stallsInTheLivingRoom(t *testing.T, scenario fs.Scenario) map[fs.Resource]i
 	return stalls
 }
 
-func TestTheBottleneckIsWhatNeedsUpgrading(t *testing.T) {
+func TestTheLivingRoomsStallsEndWithoutRelativesOrWithTwiceThePower(t *testing.T) {
 	if stalls := stallsInTheLivingRoom(t, sampleNight()); len(stalls) != 1 || stalls[fs.Converter] == 0 {
 		t.Errorf("with relatives: %v", stalls)
 	}
@@ -65,10 +42,7 @@ func qualityChanges(t *testing.T, settleMs int64) (counts []int) {
 	for i := range scenario.Viewers {
 		scenario.Viewers[i].Device.SettleMs = settleMs
 	}
-	report, err := fs.Run(scenario)
-	if err != nil {
-		t.Fatal(err)
-	}
+	report := mustRun(t, scenario)
 	for _, viewer := range report.Viewers {
 		counts = append(counts, len(viewer.QualityChanges))
 	}
@@ -115,17 +89,8 @@ func TestTheGraphOfOneStall(t *testing.T) {
 	}
 }
 
-// This is README's night of Ann and Bo, with a seek added.
 func TestTheSummarySaysWhatKeptAStartOrASeekWaiting(t *testing.T) {
-	path := saved(t, `{
-		"server": {"disk_bytes_per_second": 50000000, "upload_bytes_per_second": 1000000, "conversion_power": 100},
-		"titles": [{"name": "Otters", "segment_ms": 4000, "formats": [
-			{"name": "HD", "codec": "h264", "height": 1080, "segment_bytes": [3000000, 3000000]}]}],
-		"viewers": [
-			{"name": "Ann", "title": "Otters", "device": {"codecs": ["h264"], "max_height": 1080},
-				"actions": [{"at_ms": 0, "press": "play"}, {"at_ms": 10000, "press": {"seek": 0}}]},
-			{"name": "Bo", "title": "Otters", "device": {"codecs": ["h264"], "max_height": 1080},
-				"actions": [{"at_ms": 3060, "press": "play"}]}]}`)
+	path := saved(t, contents(t, annAndBoPath), `"play"}`, `"play"}, {"at_ms": 10000, "press": {"seek": 0}}`)
 	want := `
 
 Ann (finished): waited 8.3s to start or seek, quality changes: 0
@@ -144,10 +109,7 @@ Wasted: `
 	if err != nil {
 		t.Fatal(err)
 	}
-	report, err := fs.Run(scenario)
-	if err != nil {
-		t.Fatal(err)
-	}
+	report := mustRun(t, scenario)
 	for _, pause := range slices.Concat(report.Viewers[0].Pauses, report.Viewers[1].Pauses) {
 		for _, delay := range pause.Delays {
 			if delay.HiddenMs != 0 {
@@ -209,10 +171,7 @@ func TestACrowdFinishesALongFilm(t *testing.T) {
 			Actions: []fs.Action{{AtMs: i * minute, Press: fs.Play}},
 		})
 	}
-	report, err := fs.Run(scenario)
-	if err != nil {
-		t.Fatal(err)
-	}
+	report := mustRun(t, scenario)
 	for _, viewer := range report.Viewers {
 		if viewer.Outcome != fs.Finished || len(viewer.Showings) != 2700 {
 			t.Errorf("%s is %s after %d showings", viewer.Name, viewer.Outcome, len(viewer.Showings))

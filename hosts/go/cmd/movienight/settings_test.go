@@ -12,26 +12,6 @@ import (
 	fs "fourscreens"
 )
 
-// Saves overloadedNight, with the first `old` in it replaced.
-func edited(t *testing.T, old, replacement string) string {
-	t.Helper()
-	if !strings.Contains(overloadedNight, old) {
-		t.Fatalf("the night has no %s", old)
-	}
-	return saved(t, strings.Replace(overloadedNight, old, replacement, 1))
-}
-
-// Expects the file to be refused, with or without -advise, by its name and with this message.
-func expectRefusal(t *testing.T, path, message string) {
-	t.Helper()
-	for _, args := range [][]string{{path}, {"-advise", path}} {
-		var out strings.Builder
-		if err := run(args, &out); err == nil || err.Error() != path+": "+message || out.Len() > 0 {
-			t.Errorf("%v printed %d bytes and gave %v, want %s", args, out.Len(), err, message)
-		}
-	}
-}
-
 func TestAKeyThatIsWrittenTwiceIsRefused(t *testing.T) {
 	const bo = `{"name": "Bo", "title": "T", "is_at_home": true, "device": {"codecs": ["h264"], "max_height": 1080},
 		"actions": [{"at_ms": 0, "press": "play"}]}`
@@ -42,19 +22,20 @@ func TestAKeyThatIsWrittenTwiceIsRefused(t *testing.T) {
 		{`"cost": 50`, `"cost": 50, "Cost": 5`, `"titles[0].formats[1].recipe.Cost": cost is written twice`},
 		{`"play"`, `{"seek": 0, "seek": 4000}`, `"viewers[0].actions[0].press.seek": seek is written twice`},
 	} {
-		expectRefusal(t, edited(t, c.old, c.replacement), c.message)
+		path := saved(t, overloadedNight, c.old, c.replacement)
+		expectRefusal(t, path, path+": "+c.message)
 	}
 }
 
 func TestAValueIsNotMistakenForAKey(t *testing.T) {
-	if got := output(t, edited(t, `"Ann"`, `"name"`)); !strings.Contains(got, "\nname (finished)") {
+	if got := output(t, saved(t, overloadedNight, `"Ann"`, `"name"`)); !strings.Contains(got, "\nname (finished)") {
 		t.Errorf("got\n%s", got)
 	}
-	output(t, edited(t, `["h264"]`, `["h264", "h264", "codecs", "max_height"]`))
+	output(t, saved(t, overloadedNight, `["h264"]`, `["h264", "h264", "codecs", "max_height"]`))
 }
 
 func TestAKeyThatIsWrittenOnceMayBeInCapitals(t *testing.T) {
-	if got, want := output(t, edited(t, `"cost"`, `"Cost"`)), output(t, saved(t, overloadedNight)); got != want {
+	if got, want := output(t, saved(t, overloadedNight, `"cost"`, `"Cost"`)), output(t, saved(t, overloadedNight)); got != want {
 		t.Errorf("got\n%s\nwant\n%s", got, want)
 	}
 }
@@ -141,7 +122,8 @@ func TestAZeroThatWouldBecomeTheDefaultIsRefused(t *testing.T) {
 		{`"max_height"`, `"buffer_ms": 0`, `"viewers[0].device.buffer_ms": buffer_ms`},
 		{`"server"`, `"until_ms": 0`, `"until_ms": until_ms`},
 	} {
-		expectRefusal(t, edited(t, c.before, c.added+", "+c.before), c.message+remedy)
+		path := saved(t, overloadedNight, c.before, c.added+", "+c.before)
+		expectRefusal(t, path, path+": "+c.message+remedy)
 	}
 }
 
@@ -153,7 +135,7 @@ func TestOtherSmallSettingsAreAccepted(t *testing.T) {
 		{`"convert_ahead": 1`, `"convert_ahead": 0, "max_away_height": 0`},
 		{`"cost"`, `"ready_segments": 0, "cost"`},
 	} {
-		output(t, edited(t, c.old, c.replacement))
+		output(t, saved(t, overloadedNight, c.old, c.replacement))
 	}
 }
 
