@@ -17,10 +17,10 @@ var settingNames = map[fs.Resource]string{
 func adviceText(advice fs.Advice) string {
 	var out strings.Builder
 	night := advice.Scores.Night
-	fmt.Fprintf(&out, "As it is: waited %s, %s\n", duration(night.WaitedMs), pictureText(night))
+	fmt.Fprintf(&out, "As it is: waited %s, %s\n", duration(night.WaitedMs), stallsAndHeightText(night))
 	for _, remedy := range advice.Remedies {
 		fmt.Fprintf(&out, "%s: saves %s, %s\n",
-			changeText(remedy.Change), duration(remedy.SavedMs), pictureText(remedy.Scores.Night))
+			changeText(remedy.Change), duration(remedy.SavedMs), stallsAndHeightText(remedy.Scores.Night))
 	}
 	if len(advice.Remedies) == 0 {
 		out.WriteString("Nothing that was tried helps.\n")
@@ -28,7 +28,7 @@ func adviceText(advice fs.Advice) string {
 	return out.String()
 }
 
-func pictureText(score fs.Score) string {
+func stallsAndHeightText(score fs.Score) string {
 	return fmt.Sprintf("stalls: %d, average height: %d", score.Stalls, score.AverageHeight)
 }
 

@@ -2,15 +2,12 @@
 package main
 
 import (
-	"bytes"
-	"cmp"
 	"encoding/json"
 	"errors"
 	"fmt"
 	"io"
 	"os"
 	"strings"
-	"unicode/utf8"
 
 	"fourscreens"
 )
@@ -50,31 +47,6 @@ func run(args []string, out io.Writer) error {
 	default:
 		return errors.New(usage)
 	}
-}
-
-func load(path string) (fourscreens.Scenario, error) {
-	var scenario fourscreens.Scenario
-	settings, err := os.ReadFile(path)
-	if err != nil {
-		return scenario, err
-	}
-	if !utf8.Valid(settings) {
-		return scenario, fmt.Errorf("%s isn't valid UTF-8", path)
-	}
-
-	// The check runs beside the decoding, so that a large file takes no longer to read.
-	checked := make(chan error)
-	go func() { checked <- checkSettings(settings) }()
-	decoder := json.NewDecoder(bytes.NewReader(settings))
-	decoder.DisallowUnknownFields()
-	decodeErr := decoder.Decode(&scenario)
-	if err := cmp.Or(<-checked, decodeErr); err != nil {
-		return scenario, fmt.Errorf("%s: %w", path, err)
-	}
-	if _, err := decoder.Token(); err != io.EOF {
-		return scenario, fmt.Errorf("%s: there's more after the settings", path)
-	}
-	return scenario, nil
 }
 
 func simulate(scenario fourscreens.Scenario, out io.Writer) error {

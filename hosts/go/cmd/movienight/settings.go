@@ -2,11 +2,43 @@ package main
 
 import (
 	"bytes"
+	"cmp"
 	"encoding/json"
 	"fmt"
+	"io"
+	"os"
 	"slices"
 	"strings"
+	"unicode/utf8"
+
+	fs "fourscreens"
 )
+
+// load reads a settings file. A fault that checkSettings finds is named before any from decoding.
+func load(path string) (fs.Scenario, error) {
+	var scenario fs.Scenario
+	settings, err := os.ReadFile(path)
+	if err != nil {
+		return scenario, err
+	}
+	if !utf8.Valid(settings) {
+		return scenario, fmt.Errorf("%s isn't valid UTF-8", path)
+	}
+
+	// The check runs beside the decoding, so that a large file takes no longer to read.
+	checked := make(chan error)
+	go func() { checked <- checkSettings(settings) }()
+	decoder := json.NewDecoder(bytes.NewReader(settings))
+	decoder.DisallowUnknownFields()
+	decodeErr := decoder.Decode(&scenario)
+	if err := cmp.Or(<-checked, decodeErr); err != nil {
+		return scenario, fmt.Errorf("%s: %w", path, err)
+	}
+	if _, err := decoder.Token(); err != io.EOF {
+		return scenario, fmt.Errorf("%s: there's more after the settings", path)
+	}
+	return scenario, nil
+}
 
 // A Scenario can't tell a zero in one of these from one that was left out, and takes the default.
 var nonzeroSettings = []string{"buffer_ms", "start_ms", "settle_ms", "until_ms"}
@@ -26,6 +58,11 @@ func checkSettings(settings []byte) error {
 type place []string
 
 func (p place) String() string { return strings.TrimPrefix(strings.Join(p, ""), ".") }
+
+// then returns the place one step further in. Siblings may share an array, so that each overwrites
+// the last one's step. That's safe because the check finishes with one value before it starts the
+// next, and keeps no place: an error turns its place into text at once.
+func (p place) then(step string) place { return append(p, step) }
 
 // checkValue reads the next value. If that has a key, `setting` is the key's usual spelling.
 func checkValue(decoder *json.Decoder, at place, setting string) error {
@@ -63,7 +100,7 @@ func checkObject(decoder *json.Decoder, at place) error {
 			return err
 		}
 		key := token.(string)
-		atKey := append(at, "."+key)
+		atKey := at.then("." + key)
 
 		// Decoding ignores case, even that of a long s, which only ToUpper turns into a plain one.
 		setting := strings.ToLower(strings.ToUpper(key))
@@ -81,7 +118,7 @@ func checkObject(decoder *json.Decoder, at place) error {
 
 func checkList(decoder *json.Decoder, at place) error {
 	for i := 0; decoder.More(); i++ {
-		if err := checkValue(decoder, append(at, fmt.Sprintf("[%d]", i)), ""); err != nil {
+		if err := checkValue(decoder, at.then(fmt.Sprintf("[%d]", i)), ""); err != nil {
 			return err
 		}
 	}
