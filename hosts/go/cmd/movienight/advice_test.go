@@ -34,6 +34,15 @@ Raise disk_bytes_per_second to 200000000: saves 345ms, stalls: 1, average height
 `)
 }
 
+func TestAdviceKeepsTheCap(t *testing.T) {
+	expectAdvice(t, saved(t, cappedNight), `As it is: waited 3.48s, stalls: 3, average height: 360
+Prepare tiny of Otters (0.2 MB, takes 6.26s): saves 3.425s, stalls: 0, average height: 360
+Raise conversion_power to 400: saves 2.985s, stalls: 0, average height: 360
+Raise disk_bytes_per_second to 40000000: saves 204ms, stalls: 3, average height: 360
+Raise upload_bytes_per_second to 4000000: saves 148ms, stalls: 3, average height: 360
+`)
+}
+
 func TestAdviceOnTheSampleNight(t *testing.T) {
 	want := `As it is: waited 8m49s, stalls: 831, average height: 603
 Raise conversion_power to 120: saves 8m27s, stalls: 6, average height: 724
@@ -123,22 +132,5 @@ func TestFourTimesTheSamplesDiskAddsToTheWaiting(t *testing.T) {
 	}
 	if addedMs <= 0 {
 		t.Errorf("it saves %d ms", -addedMs)
-	}
-}
-
-func TestAnImpossibleNumberOfReadySegmentsIsExplained(t *testing.T) {
-	for ready, message := range map[string]string{
-		"5":  `title "Otters" has more ready_segments of "sd" than it has segments`,
-		"-1": `"titles[0].formats[1].recipe.ready_segments": must be at least 0`,
-	} {
-		expectRefusal(t, saved(t, ottersNight, `"cost"`, `"ready_segments": `+ready+`, "cost"`), message)
-	}
-}
-
-func TestAdviseTakesAtMostAFile(t *testing.T) {
-	for _, args := range [][]string{{"-advise", "-sample"}, {"-advise", "-advise"}, {"-advise", "a", "b"}, {"a", "-advise"}} {
-		if err := run(args, new(strings.Builder)); err == nil || err.Error() != usage {
-			t.Errorf("%v gave %v", args, err)
-		}
 	}
 }

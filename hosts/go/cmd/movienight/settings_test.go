@@ -160,3 +160,32 @@ func TestEveryNumberIsRefusedOrSentAsItWasWritten(t *testing.T) {
 		}
 	}
 }
+
+func TestBadSettingsAreExplained(t *testing.T) {
+	for settings, message := range map[string]string{
+		`{"sever": {}}`: `unknown field "sever"`,
+		`{} {}`:         "there's more after the settings",
+		`{}`:            "must be 1 to",
+		`{"server": {`:  "unexpected EOF",
+		"{\"titles\": [{\"name\": \"Am\xe9lie\"}]}": "isn't valid UTF-8",
+	} {
+		err := run([]string{saved(t, settings)}, new(strings.Builder))
+		if err == nil || !strings.Contains(err.Error(), message) {
+			t.Errorf("%s gave %v", settings, err)
+		}
+	}
+}
+
+func TestAnImpossibleNumberOfReadySegmentsIsExplained(t *testing.T) {
+	for ready, message := range map[string]string{
+		"5":  `title "Otters" has more ready_segments of "sd" than it has segments`,
+		"-1": `"titles[0].formats[1].recipe.ready_segments": must be at least 0`,
+	} {
+		expectRefusal(t, saved(t, ottersNight, `"cost"`, `"ready_segments": `+ready+`, "cost"`), message)
+	}
+}
+
+func TestANegativeCapIsExplained(t *testing.T) {
+	path := saved(t, cappedNight, `"max_away_height": 360`, `"max_away_height": -1`)
+	expectRefusal(t, path, `"server.max_away_height": must be at least 0`)
+}
