@@ -26,3 +26,41 @@ func TestTheGraphOfOneStall(t *testing.T) {
 		}
 	}
 }
+
+// Returns the first viewer's rows, without her name.
+func annsRows(t *testing.T, path string) (pictures, stalls string) {
+	t.Helper()
+	lines := strings.Split(output(t, path), "\n")
+	return strings.TrimPrefix(lines[1], "Ann  "), strings.TrimPrefix(lines[2], "     ")
+}
+
+func TestAStallOnTheUploadIsDrawnWithU(t *testing.T) {
+	path := saved(t, easyNight, `"play"}`, `"play"}, {"at_ms": 1500, "press": {"seek": 999}}`)
+	if _, stalls := annsRows(t, path); stalls == "" || strings.Trim(stalls, " U") != "" {
+		t.Errorf("got %q", stalls)
+	}
+}
+
+func TestEachHeightHasItsBar(t *testing.T) {
+	for height, want := range map[string]string{
+		"719": "▂", "720": "▄", "1079": "▄", "1080": "▆", "2159": "▆", "2160": "█",
+	} {
+		pictures, _ := annsRows(t, saved(t, easyNight, `"height": 1080`, `"height": `+height))
+		if pictures == "" || strings.Trim(pictures, " "+want) != "" {
+			t.Errorf("%s is drawn as %q, want %s", height, pictures, want)
+		}
+	}
+}
+
+// Each column is 10 ms, and the picture changes at 415.
+func TestAColumnThatTwoPicturesShareEquallyGoesToTheLower(t *testing.T) {
+	const b = `{"name": "b", "codec": "h264", "height": 1080, "segment_bytes": [200000, 200000, 200000, 200000]}`
+	pictures, _ := annsRows(t, saved(t, easyNight,
+		`"height": 1080`, `"height": 480`,
+		`100000]}`, `100000]}, `+b,
+		`"segment_ms": 1000`, `"segment_ms": 305`,
+		`"server"`, `"until_ms": 719, "server"`))
+	if want := strings.Repeat(" ", 11) + strings.Repeat("▂", 31) + strings.Repeat("▆", 30); pictures != want {
+		t.Errorf("got\n%s\nwant\n%s", pictures, want)
+	}
+}

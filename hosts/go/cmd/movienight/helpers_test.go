@@ -2,12 +2,24 @@ package main
 
 import (
 	"os"
+	"os/exec"
 	"path/filepath"
 	"strings"
 	"testing"
 
 	fs "fourscreens"
 )
+
+// With this set in its environment, the tests' own program acts as movienight.
+const runsMain = "MOVIENIGHT_TEST_RUNS_MAIN"
+
+func TestMain(m *testing.M) {
+	if os.Getenv(runsMain) != "" {
+		main()
+		return
+	}
+	m.Run()
+}
 
 func contents(t *testing.T, path string) string {
 	t.Helper()
@@ -51,13 +63,18 @@ func expectAdvice(t *testing.T, path, want string) {
 	}
 }
 
-// Expects the file to be refused with this message and no output, with or without -advise.
+// Expects the file to be refused, with or without -advise. The command has to print this message on
+// standard error and nothing on standard output, and exit with 1.
 func expectRefusal(t *testing.T, path, message string) {
 	t.Helper()
 	for _, args := range [][]string{{path}, {"-advise", path}} {
-		var out strings.Builder
-		if err := run(args, &out); err == nil || err.Error() != message || out.Len() > 0 {
-			t.Errorf("%v printed %d bytes and gave %v, want %s", args, out.Len(), err, message)
+		var stdout, stderr strings.Builder
+		command := exec.Command(os.Args[0], args...)
+		command.Env = append(os.Environ(), runsMain+"=1")
+		command.Stdout, command.Stderr = &stdout, &stderr
+		err := command.Run()
+		if command.ProcessState.ExitCode() != 1 || stderr.String() != message+"\n" || stdout.Len() > 0 {
+			t.Errorf("%v printed %d bytes, said %q and gave %v, want %s", args, stdout.Len(), &stderr, err, message)
 		}
 	}
 }

@@ -41,3 +41,20 @@ const overloadedNight = `{
 			"recipe": {"from": "4k", "cost": 50}}]}],
 	"viewers": [{"name": "Ann", "title": "T", "device": {"codecs": ["h264"], "max_height": 1080},
 		"actions": [{"at_ms": 0, "press": "play"}]}]}`
+
+// A segment lasts 1 s. It takes 1.5 s to convert, 0.9 s to send, and 1 ms to read or write.
+const slowNight = `{
+	"server": {"disk_bytes_per_second": 1000000000, "upload_bytes_per_second": 10000, "conversion_power": 100, "convert_ahead": 1},
+	"titles": [{"name": "T", "segment_ms": 1000, "formats": [
+		{"name": "4k", "codec": "hevc", "height": 2160, "segment_bytes": [9000, 9000, 9000]},
+		{"name": "hd", "codec": "h264", "height": 720, "segment_bytes": [9000, 9000, 9000], "recipe": {"from": "4k", "cost": 150}}]}],
+	"viewers": [{"name": "Ann", "title": "T", "device": {"codecs": ["h264"], "max_height": 1080, "start_ms": 1000},
+		"actions": [{"at_ms": 0, "press": "play"}]}]}`
+
+// Nothing has to be converted, and a segment takes 110 ms to read and send.
+const easyNight = `{
+	"server": {"disk_bytes_per_second": 10000000, "upload_bytes_per_second": 1000000, "conversion_power": 100},
+	"titles": [{"name": "T", "segment_ms": 1000, "formats": [
+		{"name": "a", "codec": "h264", "height": 1080, "segment_bytes": [100000, 100000, 100000, 100000]}]}],
+	"viewers": [{"name": "Ann", "title": "T", "device": {"codecs": ["h264"], "max_height": 2160, "start_ms": 1},
+		"actions": [{"at_ms": 0, "press": "play"}]}]}`

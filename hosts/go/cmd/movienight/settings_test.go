@@ -3,6 +3,7 @@ package main
 import (
 	"encoding/json"
 	"fmt"
+	"path/filepath"
 	"reflect"
 	"regexp"
 	"slices"
@@ -113,8 +114,9 @@ func TestNoSettingCanBeGivenTwice(t *testing.T) {
 	}
 }
 
+const cantBeZero = " can't be 0. Write at least 1, or leave it out for the default"
+
 func TestAZeroThatWouldBecomeTheDefaultIsRefused(t *testing.T) {
-	const remedy = " can't be 0. Write at least 1, or leave it out for the default"
 	for _, c := range []struct{ before, added, message string }{
 		{`"max_height"`, `"settle_ms": 0`, `"viewers[0].device.settle_ms": settle_ms`},
 		{`"max_height"`, `"Settle_Ms": 0`, `"viewers[0].device.Settle_Ms": settle_ms`},
@@ -123,7 +125,7 @@ func TestAZeroThatWouldBecomeTheDefaultIsRefused(t *testing.T) {
 		{`"server"`, `"until_ms": 0`, `"until_ms": until_ms`},
 	} {
 		path := saved(t, overloadedNight, c.before, c.added+", "+c.before)
-		expectRefusal(t, path, path+": "+c.message+remedy)
+		expectRefusal(t, path, path+": "+c.message+cantBeZero)
 	}
 }
 
@@ -188,4 +190,30 @@ func TestAnImpossibleNumberOfReadySegmentsIsExplained(t *testing.T) {
 func TestANegativeCapIsExplained(t *testing.T) {
 	path := saved(t, cappedNight, `"max_away_height": 360`, `"max_away_height": -1`)
 	expectRefusal(t, path, `"server.max_away_height": must be at least 0`)
+}
+
+func TestOnlyOneFaultIsNamed(t *testing.T) {
+	const (
+		costTwice = `"titles[0].formats[1].recipe.cost": cost is written twice`
+		zero      = `"viewers[0].device.settle_ms": settle_ms` + cantBeZero
+	)
+	titles, viewers := strings.Index(slowNight, `"titles"`), strings.Index(slowNight, `"viewers"`)
+	viewersFirst := "{" + strings.TrimSuffix(slowNight[viewers:], "}") + "," +
+		slowNight[1:titles] + strings.TrimRight(slowNight[titles:viewers], ",\n\t") + "}"
+
+	for _, c := range []struct{ night, old, replacement, message string }{
+		// Of a repeated key and a 0, it's the first in the file.
+		{slowNight, `"max_height"`, `"settle_ms": 0, "max_height"`, costTwice},
+		{viewersFirst, `"max_height"`, `"settle_ms": 0, "max_height"`, zero},
+		// A misspelled key gives way to those, even if it comes first.
+		{slowNight, `"convert_ahead"`, `"convert_ahed"`, costTwice},
+	} {
+		path := saved(t, c.night, `"cost": 150`, `"cost": 150, "cost": 150`, c.old, c.replacement)
+		expectRefusal(t, path, path+": "+c.message)
+	}
+}
+
+func TestAMissingFileIsNamed(t *testing.T) {
+	path := filepath.Join(t.TempDir(), "missing.json")
+	expectRefusal(t, path, "open "+path+": no such file or directory")
 }

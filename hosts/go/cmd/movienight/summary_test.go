@@ -70,3 +70,27 @@ func TestAnIdleDiskIsNotBlamed(t *testing.T) {
 		t.Errorf("got\n%s", got)
 	}
 }
+
+func TestTheSummaryEndsWithTheWaste(t *testing.T) {
+	for _, c := range []struct{ night, action, want string }{
+		{slowNight, `{"at_ms": 3500, "press": "stop"}`, "0.0 MB of disk traffic, 1.995s of conversion, 0.0 MB of upload"},
+		{easyNight, `{"at_ms": 1500, "press": {"seek": 999}}`, "0.2 MB of disk traffic, 0s of conversion, 0.2 MB of upload"},
+	} {
+		got := output(t, saved(t, c.night, `"play"}`, `"play"}, `+c.action))
+		if !strings.HasSuffix(got, "\nWasted: "+c.want+"\n") {
+			t.Errorf("got\n%s\nwant %s", got, c.want)
+		}
+	}
+}
+
+// Ann's only segment is so large that she waits for the whole night.
+func TestATimeOfAMinuteOrMoreIsRoundedToASecond(t *testing.T) {
+	for untilMs, want := range map[string]string{"59999": "59.999s", "60000": "1m0s", "60499": "1m0s", "60500": "1m1s"} {
+		got := output(t, saved(t, easyNight,
+			`[100000, 100000, 100000, 100000]`, `[1000000000000]`,
+			`"server"`, `"until_ms": `+untilMs+`, "server"`))
+		if !strings.Contains(got, "\nAnn (watching): waited "+want+" ") {
+			t.Errorf("got\n%s\nwant %s", got, want)
+		}
+	}
+}
