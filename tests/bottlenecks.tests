@@ -35,7 +35,7 @@ test "a conversion that can't keep up is blamed, even if most of it overlaps wit
 fn steady_night(edit rng: Rng, busy_ms: [Int; 3]) -> Scenario {
   [disk_ms, conversion_ms, upload_ms] = busy_ms
 
-  // The disk's time goes on reading the source. NOTES.md has the case in which downloads crowd it.
+  // The disk's time goes on reading the source. README.md has the case where downloads crowd it.
   formats = needing_conversion(100 * disk_ms, 100, cost: conversion_ms / 10, count: 60)
 
   // A buffer of less than a segment would cause stalls of its own.
