@@ -45,7 +45,7 @@ Bo (finished): waited 6.12s to start or seek, quality changes: 0
   upload starts: 1, for 6.12s
 Wasted: 0.0 MB of disk traffic, 0s of conversion, 0.0 MB of upload
 ```
-Time runs from left to right, and each viewer has two rows. The first shows the height of their picture, and the second shows what any stall was blamed on. A stall is a pause that comes from running out of video. Here the upload can keep up with one viewer but not with two, so Ann stalls for 2.12 seconds once Bo has joined.
+Time runs from left to right, and each viewer has two rows. The first shows the height of their picture, and the second shows what any stall was blamed on. A *pause* is any wait for video, and a *stall* is a pause that comes from running out of it. Here the upload can keep up with one viewer but not with two, so Ann stalls for 2.12 seconds once Bo has joined.
 
 To try a night of your own, copy that file and change its [settings](#settings). There's also a larger sample, in which three relatives disturb a film in the living room. `movienight` runs that one if you name no file, and `go run ./cmd/movienight -sample > night.json` saves its settings, which take over 12,000 lines.
 

@@ -1,6 +1,6 @@
-// A slow, plain simulator that follows NOTES.md one millisecond at a time, and shares no code with
-// the library. The two have to agree on what each screen does in every millisecond, and on every
-// field of the report.
+// A slow, plain simulator that follows README.md and NOTES.md one millisecond at a time, and shares
+// no code with the library. The two have to agree on what each screen does in every millisecond,
+// and on every field of the report.
 
 import /fourscreens { run }
 import /src/jobs { Resource }
